@@ -1,0 +1,26 @@
+# Notes
+
+## Open questions
+SPEC.md is a short brief, so these were decided without the owner.
+
+- **What is the daily limit?** It starts at 3, and the teacher can change it. It counts all topics
+  together, from midnight to midnight in Malawi (UTC+2).
+- **What is "other support"?** The teacher's own check, or a second opinion from a classmate whose
+  pass still stands. A pupil has one notebook in a topic at a time, which several may check.
+- **Does a reopened pass come back when its checker passes again?** No. Someone has to check the
+  notebook again, since the old check was made on the strength of a pass that fell.
+- **Are the notebooks that an overturned pupil failed reopened too?** No. No pass rests on those
+  checks, and their owners can register again at once.
+- **What is a "sound" pass?** Any that stands. Those that the teacher checked herself are also
+  shown as verified.
+
+## What must always hold
+1. Every standing pass traces back to the teacher, through a chain with no loops.
+2. Overturning a pass reopens exactly those that have no other support.
+3. No pupil checks their own work.
+4. No pupil checks more than the daily limit of notebooks.
+5. Only the teacher can verify a pass or take one away.
+6. The teacher is shown first the notebook on which the most unverified passes depend.
+7. A check that was acknowledged is never lost, and never counted twice.
+
+## Other rules
