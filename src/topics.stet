@@ -1,0 +1,23 @@
+// The topics that the class studies.
+import error
+import json { Json }
+import server/http { Created, Reply, Request, Response, Staff }
+import server/verbs { Verbs }
+import ./state { database, Title, Topic }
+
+pub fn add_routes(edit router: http.Router<Text>) { router.write("POST /topics", add) }
+
+data NewTopic is Json { name: Title }
+data TopicView is Json { id: Text, name: Text }
+
+fn add(teacher: Staff<Text>, request: Request, new: NewTopic) -> Response {
+  database.write(request, teacher, (state, tx) => {
+    (id, topic) = (tx.new_id(), Topic { name: new.name })
+    if state.topics.has_conflict(id, topic) {
+      fail error.conflict("There's already a topic with that name.", code: "taken")
+    }
+
+    state.topics.insert(id, topic)
+    Created(TopicView { id, name: new.name }).respond()
+  })
+}

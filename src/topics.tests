@@ -1,0 +1,20 @@
+import server/scenarios { anonymous, kill, start }
+import ./classroom { add_topic, log_in, refusal, with_server }
+
+test "a topic's name is its own, even after a crash" with scenarios {
+  with_server(() => {
+    teacher = log_in("teacher")
+    _ = add_topic(teacher, "Fractions")
+    kill()
+    start([])
+    expect refusal(teacher.post("/topics", `{"name":"fractions"}`)) == "409 taken"
+    expect teacher.post("/topics", `{"name":"Angles"}`).status() == 201
+  })
+}
+
+test "a topic needs a name, and someone signed in" with scenarios {
+  with_server(() => {
+    expect log_in("teacher").post("/topics", `{"name":" "}`).status() == 400
+    expect anonymous().post("/topics", `{"name":"Angles"}`).status() == 401
+  })
+}
