@@ -24,3 +24,6 @@ SPEC.md is a short brief, so these were decided without the owner.
 7. A check that was acknowledged is never lost, and never counted twice.
 
 ## Other rules
+- A session ends after 15 minutes without a request, or 8 hours after the login.
+- The teacher can replace any pupil's password, and so could log in as that pupil.
+- No two topics, and no two accounts, have names that differ only in case.

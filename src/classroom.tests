@@ -17,6 +17,17 @@ pub fn log_in(name: Str) -> TestClient {
   as_user(name).with_login(anonymous().post("/login", login_body(name, "{name} password")))
 }
 
+// Returns the pupil's id.
+pub fn enroll(teacher: TestClient, name: Str) -> Text {
+  teacher.post("/pupils", login_body(name, "{name} password")).text_at("id")
+}
+
+// Enrolls a pupil, and logs them in.
+pub fn new_pupil(teacher: TestClient, name: Str) -> TestClient {
+  _ = enroll(teacher, name)
+  log_in(name)
+}
+
 // Returns the topic's id.
 pub fn add_topic(teacher: TestClient, name: Str) -> Text {
   teacher.post("/topics", json.object().put("name", name).finish()).text_at("id")

@@ -1,0 +1,47 @@
+import server/scenarios { anonymous, wait }
+import ./classroom { enroll, log_in, login_body, new_pupil, refusal, with_server }
+
+fn login_status(name: Str, password: Str) -> Int {
+  anonymous().post("/login", login_body(name, password)).status()
+}
+
+test "only the teacher enrolls a pupil, and only once" with scenarios {
+  with_server(() => {
+    teacher = log_in("teacher")
+    ann = new_pupil(teacher, "ann")
+    expect ann.post("/pupils", login_body("ann's twin", "twin password")).status() == 403
+    expect refusal(teacher.post("/pupils", login_body("Ann", "other password"))) == "409 taken"
+    pupils = teacher.get("/pupils")
+    expect pupils.int_at("pupils.size") == 1 and pupils.text_at("pupils.0.name") == "ann"
+  })
+}
+
+test "a session that's left open on a shared phone ends" with scenarios {
+  with_server(() => {
+    teacher = log_in("teacher")
+    (ann, bo) = (new_pupil(teacher, "ann"), new_pupil(teacher, "bo"))
+    expect bo.post("/logout", "").status() == 204
+    expect bo.get("/topics").status() == 401
+    expect ann.get("/topics").status() == 200
+    wait(16m)
+    expect ann.get("/topics").status() == 401
+  })
+}
+
+test "a pupil changes their password, and the teacher replaces a forgotten one" with scenarios {
+  with_server(() => {
+    teacher = log_in("teacher")
+    id = enroll(teacher, "ann")
+    change = `{"old_password":"ann password","password":"only ann knows"}`
+    expect log_in("ann").put("/me/password", change).status() == 200
+    expect login_status("ann", "ann password") == 401
+    expect login_status("ann", "only ann knows") == 200
+
+    reset = `{"password":"a fresh start"}`
+    expect new_pupil(teacher, "bo").put("/pupils/{id}/password", reset).status() == 403
+    expect teacher.put("/pupils/nobody/password", reset).status() == 404
+    expect teacher.put("/pupils/{id}/password", reset).status() == 204
+    expect login_status("ann", "only ann knows") == 401
+    expect login_status("ann", "a fresh start") == 200
+  })
+}
