@@ -112,3 +112,132 @@ pub fn Passes.chain_from(self, pupil: Str) -> List<Text> {
 
   chain
 }
+
+// ## Overturning
+
+// The passes that are left once this pupil's is overturned. They're found afresh, outward from the
+// teacher, so pupils who only vouch for each other fall together.
+pub fn Passes.without(self, overturned: Str) -> Passes {
+  claim not result.has(overturned)
+  claim every pupil: Text {
+    if result.has(pupil) { @has(pupil) }
+  }
+
+  claim every pupil: Text {
+    result.is_verified(pupil) == (@is_verified(pupil) and pupil != overturned)
+  }
+
+  claim every a: Text {
+    every b: Text {
+      result.has_approved(a, b) == (@has_approved(a, b) and result.has(a) and b != overturned)
+    }
+  }
+
+  var kept = Map<Text, Pass>()
+  for pupil, pass in @holders {
+    invariant is_rebuilt(kept, self, overturned)
+    invariant every other: Text {
+      kept.has(other) == (@is_verified(other) and other != overturned and not _rest.has(other))
+    }
+
+    if pass.sponsor is none and pupil != overturned {
+      kept[pupil] = Pass { sponsor: none, depth: 0, approved: pass.approved_except(overturned) }
+    }
+  }
+
+  // A Map keeps its order, so it's also the queue of pupils whose approvals are yet to be followed.
+  var done = 0
+  while done < kept.size {
+    invariant 0 <= done <= kept.size
+    invariant is_rebuilt(kept, self, overturned)
+    invariant every other: Text {
+      if @is_verified(other) and other != overturned { kept.has(other) }
+    }
+
+    invariant every i in 0..done {
+      every other in kept.value_at(i).approved { kept.has(other) }
+    }
+
+    checker = copy kept.key_at(done)
+    depth = kept[checker].depth + 1
+    for at, pupil in @holders[checker].approved {
+      invariant done < kept.size and kept.key_at(done) == checker and kept[checker].depth < depth
+      invariant is_rebuilt(kept, self, overturned)
+      invariant every other: Text {
+        if @is_verified(other) and other != overturned { kept.has(other) }
+      }
+
+      invariant every i in 0..done {
+        every other in kept.value_at(i).approved { kept.has(other) }
+      }
+
+      invariant every other in @holders[checker].approved[..at] {
+        other == overturned or kept.has(other)
+      }
+
+      if pupil == overturned or kept.has(pupil) { continue }
+      approved = @holders[pupil].approved_except(overturned)
+      kept[pupil] = Pass { sponsor: checker, depth, approved }
+    }
+
+    done += 1
+  }
+
+  Passes { holders: kept }
+}
+
+fn Pass.approved_except(self, overturned: Str) -> List<Text> {
+  claim every pupil: Text {
+    result.has(pupil) == (@approved.has(pupil) and pupil != overturned)
+  }
+
+  @approved.filter(pupil => pupil != overturned)
+}
+
+// Whether each pass in `kept` is one of `all`, with a chain that avoids the overturned pupil.
+spec fn is_rebuilt(kept: Map<Text, Pass>, all: Passes, overturned: Str) -> Bool {
+  every pupil, pass in kept {
+    pupil != overturned
+      and all.has(pupil)
+      and (pass.sponsor is none) == all.is_verified(pupil)
+      and (every other: Text {
+        pass.approved.has(other) == (all.has_approved(pupil, other) and other != overturned)
+      })
+      and (if pass.sponsor is some(sponsor) {
+        kept.get(sponsor) is some(nearer)
+          and nearer.depth < pass.depth
+          and nearer.approved.has(pupil)
+      })
+  }
+}
+
+// The other pupils whose passes would be reopened if this one's were overturned.
+pub fn Passes.dependents(self, pupil: Str) -> List<Text> {
+  claim every other: Text {
+    result.has(other) == (@has(other) and other != pupil and not @without(pupil).has(other))
+  }
+
+  left = @without(pupil)
+  @holders.keys().filter(other => other != pupil and not left.has(other))
+}
+
+// A pass that has a chain to the teacher without the overturned pupil isn't reopened.
+pub proof fn supported_pass_stays(passes: Passes, overturned: Str, pupil: Str, chain: [Text]) {
+  require passes.is_chain(pupil, chain) and not chain.has(overturned)
+  claim if passes.without(overturned) returns left { left.has(pupil) }
+
+  if chain.size > 1 {
+    supported_pass_stays(passes, overturned, chain[1], chain[1..])
+  }
+}
+
+// And a pass that isn't reopened had such a chain.
+pub proof fn unsupported_pass_falls(passes: Passes, overturned: Str, pupil: Str) {
+  claim if passes.without(overturned) returns left {
+    if left.has(pupil) {
+      if left.chain_from(pupil) returns chain {
+        passes.is_chain(pupil, chain) and not chain.has(overturned)
+      }
+    }
+  }
+}

@@ -23,3 +23,29 @@ test "pupils who pass each other don't make a loop" {
   passes.approve("cy", "bo")
   expect passes.chain_from("bo") == ["bo", "ann"]
 }
+
+test "an overturn reopens all that rested on it, and nothing above it" {
+  passes = line_of(["ann", "bo", "cy", "di"])
+  expect passes.dependents("bo") == ["cy", "di"]
+  expect passes.without("bo") == line_of(["ann"])
+  expect passes.without("nobody") == passes
+}
+
+test "a pass with other support stays, on its other chain" {
+  var passes = line_of(["ann", "bo", "cy", "di"])
+  passes.approve("ann", "cy")
+  expect passes.dependents("bo") == []
+  expect passes.without("bo").chain_from("di") == ["di", "cy", "ann"]
+}
+
+test "pupils who only vouch for each other fall together" {
+  var passes = line_of(["ann", "bo", "cy", "di"])
+  passes.approve("di", "cy")
+  expect passes.dependents("bo") == ["cy", "di"]
+}
+
+test "a pupil who passes again doesn't bring back their old approvals" {
+  var passes = line_of(["ann", "bo", "cy"]).without("bo")
+  passes.verify("bo")
+  expect not passes.has("cy") and not passes.has_approved("ann", "bo")
+}
