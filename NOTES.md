@@ -27,3 +27,5 @@ SPEC.md is a short brief, so these were decided without the owner.
 - A session ends after 15 minutes without a request, or 8 hours after the login.
 - The teacher can replace any pupil's password, and so could log in as that pupil.
 - No two topics, and no two accounts, have names that differ only in case.
+- A pupil can register again in a topic only once their notebook has been returned. The new one
+  replaces it, under a new id.

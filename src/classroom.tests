@@ -33,5 +33,10 @@ pub fn add_topic(teacher: TestClient, name: Str) -> Text {
   teacher.post("/topics", json.object().put("name", name).finish()).text_at("id")
 }
 
+// Returns the notebook's id.
+pub fn hand_in(pupil: TestClient, topic: Str) -> Text {
+  pupil.post("/topics/{topic}/notebooks", `{"exercise":"Page 12"}`).text_at("id")
+}
+
 // The status and the code of a refusal, as in "409 taken".
 pub fn refusal(reply: Reply) -> Text { "{reply.status()} {reply.text_at("error")}" }

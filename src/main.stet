@@ -10,12 +10,14 @@ import server/http
 import server/members
 import server/saved_state
 import ./accounts
+import ./notebooks
 import ./state { database, store_options, teacher_role }
 import ./topics
 
 fn add_routes(edit router: http.Router<Text>) {
   accounts.add_routes(edit router)
   topics.add_routes(edit router)
+  notebooks.add_routes(edit router)
   router.health("/healthz", () => true)
 }
 

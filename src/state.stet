@@ -3,6 +3,7 @@ import unicode
 import server/members
 import server/saved_state { Tx }
 import server/store
+import ./passes { Passes }
 
 // A pupil's role is 0.
 pub const teacher_role = 1
@@ -12,19 +13,66 @@ pub type Title = Text
 
 pub data Pupil { name: Text }
 
-pub data Topic { name: Title }
+pub data Topic { name: Title, passes: Passes }
 pub data TopicIndexes { name: store.Index<Text> }
 
 pub TopicIndexes is store.Indexes<Text, Topic> {
   fn add_keys(edit self, _id: Text, topic: Topic) { @name.add_unique(unicode.name_key(topic.name)) }
 }
 
+// What the last check to decide on a notebook said. Whether its pass still stands is up to the
+// topic's `passes`.
+pub type Mark = unmarked | passed | failed
+
+// A pupil's latest exercise in a topic. Each registration gets a new id, so that a late verdict on
+// old work can't land on new work.
+pub data Notebook {
+  topic: Text,
+  pupil: Text,
+  exercise: Title,
+  registered_at: Moment,
+  mark: Mark = :unmarked,
+}
+
+pub data NotebookIndexes { pupil_and_topic: store.Index<(Text, Text)>, topic: store.Index<Text> }
+
+pub NotebookIndexes is store.Indexes<Text, Notebook> {
+  fn add_keys(edit self, _id: Text, notebook: Notebook) {
+    @pupil_and_topic.add_unique((notebook.pupil, notebook.topic))
+    @topic.add(notebook.topic)
+  }
+}
+
+pub type Status = waiting | passed | reopened | returned
+
+pub fn Notebook.status(self, passes: Passes) -> Status {
+  if passes.has(@pupil) { return :passed }
+  match @mark {
+    :unmarked => :waiting
+    :passed => :reopened
+    :failed => :returned
+  }
+}
+
 pub type State {
   pub pupils: store.Table<Text, Pupil> = store.Table(),  // by account id
   pub topics: store.Table<Text, Topic, store.InMemory, TopicIndexes> = store.Table(),
+  pub notebooks: store.Table<Text, Notebook, store.InMemory, NotebookIndexes> = store.Table(),
 }
 
 pub State is store.Tables
+
+// These take an id that was stored in another row. Pupils and topics are never removed.
+pub fn State.name_of(self, pupil: Str) -> Text {
+  @pupils.get(pupil)?.name else panic("a stored pupil is enrolled")
+}
+
+pub fn State.topic(self, id: Str) -> Topic { @topics.get(id) else panic("a stored topic exists") }
+
+// Oldest first.
+pub fn State.notebooks_in(self, topic: Str) -> List<(Text, Notebook)> {
+  @notebooks.all_with_key(it => it.topic, topic).to_list()
+}
 
 pub const database = saved_state.Database<State>.new()
 
@@ -38,7 +86,8 @@ pub State is saved_state.Stored {
 
   // This runs after every change, whichever route made it. If a rule is broken, nothing is saved.
   fn rules(before: State, after: State, edit tx: Tx) {
-    State { pupils, topics } = after  // A new table won't compile until it's listed here.
+    // A new table won't compile until it's listed here.
+    State { pupils, topics, notebooks } = after
     is_teacher = tx.role >= teacher_role
 
     // A pupil who could make a second account could check their own work with it.
@@ -47,5 +96,13 @@ pub State is saved_state.Stored {
 
     teacher_sets_topics = topics.all_changes(before.topics, (_, _, _) => is_teacher)
     tx.guard_rule("only the teacher sets the topics", teacher_sets_topics)
+
+    own_notebooks = notebooks.all_changes(before.notebooks, (_, was, now) => match (was, now) {
+      (some(a), some(b)) => a.pupil == b.pupil and a.topic == b.topic and a.exercise == b.exercise
+      (some(only), none) | (none, some(only)) => only.pupil == tx.user_id
+      (none, none) => true
+    })
+
+    tx.guard_rule("only its owner registers or replaces a notebook", own_notebooks)
   }
 }

@@ -3,6 +3,7 @@ import error
 import json { Json }
 import server/http { Created, Reply, Request, Response, SignedIn, Staff }
 import server/verbs { Verbs }
+import ./passes { Passes }
 import ./state { database, Title, Topic }
 
 pub fn add_routes(edit router: http.Router<Text>) {
@@ -25,7 +26,7 @@ fn list(_: SignedIn<Text>, request: Request) -> TopicList {
 
 fn add(teacher: Staff<Text>, request: Request, new: NewTopic) -> Response {
   database.write(request, teacher, (state, tx) => {
-    (id, topic) = (tx.new_id(), Topic { name: new.name })
+    (id, topic) = (tx.new_id(), Topic { name: new.name, passes: Passes.new() })
     if state.topics.has_conflict(id, topic) {
       fail error.conflict("There's already a topic with that name.", code: "taken")
     }

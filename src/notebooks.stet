@@ -1,0 +1,81 @@
+// Registering finished exercises, and showing how they stand.
+import error
+import json { Json }
+import server/http { Created, Reply, Request, Response, SignedIn, Staff }
+import server/verbs { Verbs }
+import ./state { database, Notebook, State, Status, Title, Topic }
+
+pub fn add_routes(edit router: http.Router<Text>) {
+  router.write("POST /topics/:id/notebooks", register)
+  router.read("GET /topics/:id/notebooks", list_in_topic)
+  router.read("GET /me/notebooks", list_own)
+}
+
+pub data NotebookView is Json {
+  id: Text,
+  topic_id: Text,
+  topic: Text,
+  pupil: Text,
+  exercise: Text,
+  registered_at: Moment,
+  status: Status,
+}
+
+pub data NotebookList is Json { notebooks: List<NotebookView> }
+
+pub fn view(state: State, topic: Topic, id: Str, notebook: Notebook) -> NotebookView {
+  NotebookView {
+    id,
+    topic_id: notebook.topic,
+    topic: topic.name,
+    pupil: state.name_of(notebook.pupil),
+    exercise: notebook.exercise,
+    registered_at: notebook.registered_at,
+    status: notebook.status(topic.passes),
+  }
+}
+
+data NewNotebook is Json { exercise: Title }
+
+fn register(caller: SignedIn<Text>, request: Request, id: Str, new: NewNotebook) -> Response {
+  database.write(request, caller, (state, tx) => {
+    pupil = tx.user_id
+    if not state.pupils.has(pupil) {
+      fail error.forbidden("Only a pupil can register an exercise.", code: "not_a_pupil")
+    }
+
+    topic = error.found(state.topics.get(id))
+    if state.notebooks.find(it => it.pupil_and_topic, (pupil, id)) is some((earlier_id, earlier)) {
+      match earlier.status(topic.passes) {
+        :returned => state.notebooks.remove(earlier_id)
+        :passed => fail error.conflict("You have passed this topic.", code: "already_passed")
+        :waiting | :reopened =>
+          fail error.conflict("Your notebook is waiting for a check.", code: "already_waiting")
+      }
+    }
+
+    notebook = Notebook { topic: id, pupil, exercise: new.exercise, registered_at: tx.now }
+    notebook_id = tx.new_id()
+    state.notebooks.insert(notebook_id, notebook)
+    Created(view(state, topic, notebook_id, notebook)).respond()
+  })
+}
+
+fn list_in_topic(_: Staff<Text>, request: Request, id: Str) -> NotebookList {
+  database.read(request, state => {
+    topic = error.found(state.topics.get(id))
+    rows = state.notebooks_in(id)
+    NotebookList { notebooks: rows.map(((key, notebook)) => view(state, topic, key, notebook)) }
+  })
+}
+
+fn list_own(caller: SignedIn<Text>, request: Request) -> NotebookList {
+  database.read(request, state => {
+    rows = state.notebooks.all_by(it => it.pupil_and_topic).under(caller.id).to_list()
+    NotebookList {
+      notebooks: rows.map(
+        ((id, notebook)) => view(state, state.topic(notebook.topic), id, notebook)
+      ),
+    }
+  })
+}
