@@ -29,3 +29,4 @@ SPEC.md is a short brief, so these were decided without the owner.
 - No two topics, and no two accounts, have names that differ only in case.
 - A pupil can register again in a topic only once their notebook has been returned. The new one
   replaces it, under a new id.
+- The teacher can pass or fail any notebook at any time, even one that she decided on before.

@@ -38,5 +38,14 @@ pub fn hand_in(pupil: TestClient, topic: Str) -> Text {
   pupil.post("/topics/{topic}/notebooks", `{"exercise":"Page 12"}`).text_at("id")
 }
 
+pub fn review_as(teacher: TestClient, notebook: Str, verdict: Str) -> Reply {
+  teacher.post("/notebooks/{notebook}/review", json.object().put("verdict", verdict).finish())
+}
+
+// The status of the pupil's notebook in the first topic.
+pub fn status_of(pupil: TestClient) -> Text {
+  pupil.get("/me/notebooks").text_at("notebooks.0.status")
+}
+
 // The status and the code of a refusal, as in "409 taken".
 pub fn refusal(reply: Reply) -> Text { "{reply.status()} {reply.text_at("error")}" }

@@ -11,6 +11,7 @@ import server/members
 import server/saved_state
 import ./accounts
 import ./notebooks
+import ./review
 import ./state { database, store_options, teacher_role }
 import ./topics
 
@@ -18,6 +19,7 @@ fn add_routes(edit router: http.Router<Text>) {
   accounts.add_routes(edit router)
   topics.add_routes(edit router)
   notebooks.add_routes(edit router)
+  review.add_routes(edit router)
   router.health("/healthz", () => true)
 }
 

@@ -19,11 +19,14 @@ pub data NotebookView is Json {
   exercise: Text,
   registered_at: Moment,
   status: Status,
+  chain: List<Text>,  // from the pupil back to one whom the teacher checked, if the pass stands
 }
 
 pub data NotebookList is Json { notebooks: List<NotebookView> }
 
 pub fn view(state: State, topic: Topic, id: Str, notebook: Notebook) -> NotebookView {
+  passes = topic.passes
+  chain = if passes.has(notebook.pupil) { passes.chain_from(notebook.pupil) } else { List<Text>() }
   NotebookView {
     id,
     topic_id: notebook.topic,
@@ -31,7 +34,8 @@ pub fn view(state: State, topic: Topic, id: Str, notebook: Notebook) -> Notebook
     pupil: state.name_of(notebook.pupil),
     exercise: notebook.exercise,
     registered_at: notebook.registered_at,
-    status: notebook.status(topic.passes),
+    status: notebook.status(passes),
+    chain: state.names_of(chain),
   }
 }
 
@@ -45,7 +49,7 @@ fn register(caller: SignedIn<Text>, request: Request, id: Str, new: NewNotebook)
     }
 
     topic = error.found(state.topics.get(id))
-    if state.notebooks.find(it => it.pupil_and_topic, (pupil, id)) is some((earlier_id, earlier)) {
+    if state.notebook_of(pupil, id) is some((earlier_id, earlier)) {
       match earlier.status(topic.passes) {
         :returned => state.notebooks.remove(earlier_id)
         :passed => fail error.conflict("You have passed this topic.", code: "already_passed")

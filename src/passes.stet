@@ -34,6 +34,8 @@ pub fn Passes.new() -> Passes {
 
 pub fn Passes.has(self, pupil: Str) -> Bool { @holders.has(pupil) }
 
+pub fn Passes.pupils(self) -> List<Text> { @holders.keys() }
+
 // Whether the teacher has checked this pass herself.
 pub fn Passes.is_verified(self, pupil: Str) -> Bool {
   @holders.get(pupil) is some(pass) and pass.sponsor is none
@@ -218,7 +220,7 @@ pub fn Passes.dependents(self, pupil: Str) -> List<Text> {
   }
 
   left = @without(pupil)
-  @holders.keys().filter(other => other != pupil and not left.has(other))
+  @pupils().filter(other => other != pupil and not left.has(other))
 }
 
 // A pass that has a chain to the teacher without the overturned pupil isn't reopened.

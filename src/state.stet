@@ -20,6 +20,8 @@ pub TopicIndexes is store.Indexes<Text, Topic> {
   fn add_keys(edit self, _id: Text, topic: Topic) { @name.add_unique(unicode.name_key(topic.name)) }
 }
 
+pub type Verdict = pass | fail
+
 // What the last check to decide on a notebook said. Whether its pass still stands is up to the
 // topic's `passes`.
 pub type Mark = unmarked | passed | failed
@@ -67,7 +69,13 @@ pub fn State.name_of(self, pupil: Str) -> Text {
   @pupils.get(pupil)?.name else panic("a stored pupil is enrolled")
 }
 
+pub fn State.names_of(self, pupils: [Text]) -> List<Text> { pupils.map(id => @name_of(id)) }
+
 pub fn State.topic(self, id: Str) -> Topic { @topics.get(id) else panic("a stored topic exists") }
+
+pub fn State.notebook_of(self, pupil: Str, topic: Str) -> (Text, Notebook)? {
+  @notebooks.find(it => it.pupil_and_topic, (pupil, topic))
+}
 
 // Oldest first.
 pub fn State.notebooks_in(self, topic: Str) -> List<(Text, Notebook)> {

@@ -1,10 +1,10 @@
-// The topics that the class studies.
+// The topics that the class studies, and who has passed each.
 import error
 import json { Json }
 import server/http { Created, Reply, Request, Response, SignedIn, Staff }
 import server/verbs { Verbs }
 import ./passes { Passes }
-import ./state { database, Title, Topic }
+import ./state { database, State, Title, Topic }
 
 pub fn add_routes(edit router: http.Router<Text>) {
   router.read("GET /topics", list)
@@ -12,15 +12,25 @@ pub fn add_routes(edit router: http.Router<Text>) {
 }
 
 data NewTopic is Json { name: Title }
-data TopicView is Json { id: Text, name: Text }
 
+// Who has a sound pass: those whom the teacher checked, and those who trace back to them.
+pub data TopicView is Json { id: Text, name: Text, verified: List<Text>, unverified: List<Text> }
 data TopicList is Json { topics: List<TopicView> }
+
+pub fn view(state: State, id: Str, topic: Topic) -> TopicView {
+  passes = topic.passes
+  pupils = passes.pupils()
+  TopicView {
+    id,
+    name: topic.name,
+    verified: state.names_of(pupils.filter(pupil => passes.is_verified(pupil))).sorted(),
+    unverified: state.names_of(pupils.filter(pupil => not passes.is_verified(pupil))).sorted(),
+  }
+}
 
 fn list(_: SignedIn<Text>, request: Request) -> TopicList {
   database.read(request, state => {
-    TopicList {
-      topics: state.topics.all().to_list().map(((id, topic)) => TopicView { id, name: topic.name }),
-    }
+    TopicList { topics: state.topics.all().map(row => view(state, row.key(), row.value())) }
   })
 }
 
@@ -32,6 +42,6 @@ fn add(teacher: Staff<Text>, request: Request, new: NewTopic) -> Response {
     }
 
     state.topics.insert(id, topic)
-    Created(TopicView { id, name: new.name }).respond()
+    Created(view(state, id, topic)).respond()
   })
 }
