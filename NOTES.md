@@ -30,3 +30,6 @@ SPEC.md is a short brief, so these were decided without the owner.
 - A pupil can register again in a topic only once their notebook has been returned. The new one
   replaces it, under a new id.
 - The teacher can pass or fail any notebook at any time, even one that she decided on before.
+- A claim lapses at midnight. It also ends when the teacher decides on that notebook, or when its
+  holder loses their pass.
+- An open claim counts toward the daily limit, and one that ends without a verdict doesn't.

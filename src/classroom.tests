@@ -38,6 +38,10 @@ pub fn hand_in(pupil: TestClient, topic: Str) -> Text {
   pupil.post("/topics/{topic}/notebooks", `{"exercise":"Page 12"}`).text_at("id")
 }
 
+pub fn claim_as(checker: TestClient, notebook: Str) -> Reply {
+  checker.post("/notebooks/{notebook}/claim", "")
+}
+
 pub fn review_as(teacher: TestClient, notebook: Str, verdict: Str) -> Reply {
   teacher.post("/notebooks/{notebook}/review", json.object().put("verdict", verdict).finish())
 }
@@ -49,3 +53,46 @@ pub fn status_of(pupil: TestClient) -> Text {
 
 // The status and the code of a refusal, as in "409 taken".
 pub fn refusal(reply: Reply) -> Text { "{reply.status()} {reply.text_at("error")}" }
+
+// A class with one topic, in which every pupil has registered a notebook.
+pub data Class {
+  teacher: TestClient,
+  topic: Text,
+  pupils: Map<Text, TestClient>,
+  books: Map<Text, Text>,  // each pupil's notebook's id
+}
+
+// The teacher passes the pupils in `passed`, and the others wait.
+pub fn new_class(passed: [Str], waiting: [Str]) -> Class {
+  teacher = log_in("teacher")
+  var class = Class { teacher, topic: add_topic(teacher, "Fractions"), pupils: Map(), books: Map() }
+  for names in [passed, waiting] {
+    for name in names {
+      class.pupils[name] = new_pupil(teacher, name)
+      class.books[name] = hand_in(class.pupils[name], class.topic)
+    }
+  }
+
+  for name in passed { expect class.review(name, "pass").status() == 200 }
+  class
+}
+
+pub fn Class.review(self, pupil: Str, verdict: Str) -> Reply {
+  review_as(@teacher, @books[pupil], verdict)
+}
+
+pub fn Class.claim_book(self, checker: Str, pupil: Str) -> Reply {
+  claim_as(@pupils[checker], @books[pupil])
+}
+
+// Lets time pass, after which everyone has to log in again.
+pub fn Class.come_back_after(edit self, time: Duration) {
+  scenarios.wait(time)
+  @teacher = log_in("teacher")
+  for name in @pupils.keys() { @pupils[name] = log_in(name) }
+}
+
+// Whose notebooks a reply lists, in order.
+pub fn owners(reply: Reply, list: Str = "notebooks") -> List<Text> {
+  List.filled_by(reply.int_at("{list}.size"), i => reply.text_at("{list}.{i}.pupil"))
+}

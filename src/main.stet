@@ -10,6 +10,7 @@ import server/http
 import server/members
 import server/saved_state
 import ./accounts
+import ./checking
 import ./notebooks
 import ./review
 import ./state { database, store_options, teacher_role }
@@ -19,6 +20,7 @@ fn add_routes(edit router: http.Router<Text>) {
   accounts.add_routes(edit router)
   topics.add_routes(edit router)
   notebooks.add_routes(edit router)
+  checking.add_routes(edit router)
   review.add_routes(edit router)
   router.health("/healthz", () => true)
 }

@@ -3,7 +3,7 @@ import error
 import json { Json }
 import server/http { Created, Reply, Request, Response, SignedIn, Staff }
 import server/verbs { Verbs }
-import ./state { database, Notebook, State, Status, Title, Topic }
+import ./state { database, day_of, Notebook, State, Status, Title, Topic }
 
 pub fn add_routes(edit router: http.Router<Text>) {
   router.write("POST /topics/:id/notebooks", register)
@@ -20,11 +20,13 @@ pub data NotebookView is Json {
   registered_at: Moment,
   status: Status,
   chain: List<Text>,  // from the pupil back to one whom the teacher checked, if the pass stands
+  claimed_by: Text?,
 }
 
 pub data NotebookList is Json { notebooks: List<NotebookView> }
+pub type PageSize = Int where 1 <= it <= 200
 
-pub fn view(state: State, topic: Topic, id: Str, notebook: Notebook) -> NotebookView {
+pub fn view(state: State, topic: Topic, id: Str, notebook: Notebook, today: Int) -> NotebookView {
   passes = topic.passes
   chain = if passes.has(notebook.pupil) { passes.chain_from(notebook.pupil) } else { List<Text>() }
   NotebookView {
@@ -36,7 +38,13 @@ pub fn view(state: State, topic: Topic, id: Str, notebook: Notebook) -> Notebook
     registered_at: notebook.registered_at,
     status: notebook.status(passes),
     chain: state.names_of(chain),
+    claimed_by: notebook.claimant(today).map(checker => state.name_of(checker)),
   }
+}
+
+// The same for notebooks of several topics.
+pub fn views(state: State, rows: [(Text, Notebook)], today: Int) -> List<NotebookView> {
+  rows.map(((id, notebook)) => view(state, state.topic(notebook.topic), id, notebook, today))
 }
 
 data NewNotebook is Json { exercise: Title }
@@ -61,25 +69,23 @@ fn register(caller: SignedIn<Text>, request: Request, id: Str, new: NewNotebook)
     notebook = Notebook { topic: id, pupil, exercise: new.exercise, registered_at: tx.now }
     notebook_id = tx.new_id()
     state.notebooks.insert(notebook_id, notebook)
-    Created(view(state, topic, notebook_id, notebook)).respond()
+    Created(view(state, topic, notebook_id, notebook, day_of(tx.now))).respond()
   })
 }
 
 fn list_in_topic(_: Staff<Text>, request: Request, id: Str) -> NotebookList {
+  today = day_of(Clock.now())
   database.read(request, state => {
     topic = error.found(state.topics.get(id))
     rows = state.notebooks_in(id)
-    NotebookList { notebooks: rows.map(((key, notebook)) => view(state, topic, key, notebook)) }
+    NotebookList { notebooks: rows.map(((key, row)) => view(state, topic, key, row, today)) }
   })
 }
 
 fn list_own(caller: SignedIn<Text>, request: Request) -> NotebookList {
+  today = day_of(Clock.now())
   database.read(request, state => {
     rows = state.notebooks.all_by(it => it.pupil_and_topic).under(caller.id).to_list()
-    NotebookList {
-      notebooks: rows.map(
-        ((id, notebook)) => view(state, state.topic(notebook.topic), id, notebook)
-      ),
-    }
+    NotebookList { notebooks: views(state, rows, today) }
   })
 }

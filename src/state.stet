@@ -26,6 +26,16 @@ pub type Verdict = pass | fail
 // topic's `passes`.
 pub type Mark = unmarked | passed | failed
 
+// The number of the day in Malawi, which is two hours ahead of UTC all year.
+pub fn day_of(now: Moment) -> Int {
+  claim result * 86_400_000 <= now.ms() + 7_200_000 < (result + 1) * 86_400_000
+
+  (now.ms() + 2h.ms()).floor_div(24h.ms())
+}
+
+// A pupil's sole right to check a notebook. It lapses at midnight, so claims can't be saved up.
+pub data Claim { checker: Text, day: Int }
+
 // A pupil's latest exercise in a topic. Each registration gets a new id, so that a late verdict on
 // old work can't land on new work.
 pub data Notebook {
@@ -34,14 +44,25 @@ pub data Notebook {
   exercise: Title,
   registered_at: Moment,
   mark: Mark = :unmarked,
+  last_claim: Claim? = none,
 }
 
-pub data NotebookIndexes { pupil_and_topic: store.Index<(Text, Text)>, topic: store.Index<Text> }
+pub fn Notebook.claimant(self, today: Int) -> Text? {
+  last = try @last_claim
+  if last.day == today { last.checker } else { none }
+}
+
+pub data NotebookIndexes {
+  pupil_and_topic: store.Index<(Text, Text)>,
+  topic: store.Index<Text>,
+  claimant_and_day: store.Index<(Text, Int)>,
+}
 
 pub NotebookIndexes is store.Indexes<Text, Notebook> {
   fn add_keys(edit self, _id: Text, notebook: Notebook) {
     @pupil_and_topic.add_unique((notebook.pupil, notebook.topic))
     @topic.add(notebook.topic)
+    if notebook.last_claim is some(last) { @claimant_and_day.add((last.checker, last.day)) }
   }
 }
 
@@ -60,6 +81,7 @@ pub type State {
   pub pupils: store.Table<Text, Pupil> = store.Table(),  // by account id
   pub topics: store.Table<Text, Topic, store.InMemory, TopicIndexes> = store.Table(),
   pub notebooks: store.Table<Text, Notebook, store.InMemory, NotebookIndexes> = store.Table(),
+  pub daily_limit: Size = 3,
 }
 
 pub State is store.Tables
@@ -95,7 +117,7 @@ pub State is saved_state.Stored {
   // This runs after every change, whichever route made it. If a rule is broken, nothing is saved.
   fn rules(before: State, after: State, edit tx: Tx) {
     // A new table won't compile until it's listed here.
-    State { pupils, topics, notebooks } = after
+    State { pupils, topics, notebooks, daily_limit } = after
     is_teacher = tx.role >= teacher_role
 
     // A pupil who could make a second account could check their own work with it.
@@ -104,6 +126,9 @@ pub State is saved_state.Stored {
 
     teacher_sets_topics = topics.all_changes(before.topics, (_, _, _) => is_teacher)
     tx.guard_rule("only the teacher sets the topics", teacher_sets_topics)
+
+    teacher_sets_limit = is_teacher or daily_limit == before.daily_limit
+    tx.guard_rule("only the teacher sets the daily limit", teacher_sets_limit)
 
     own_notebooks = notebooks.all_changes(before.notebooks, (_, was, now) => match (was, now) {
       (some(a), some(b)) => a.pupil == b.pupil and a.topic == b.topic and a.exercise == b.exercise

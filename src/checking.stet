@@ -1,0 +1,119 @@
+// Pupils claiming their classmates' notebooks.
+import error
+import json { Json }
+import server/http { Request, Response, SignedIn, Staff }
+import server/verbs { Verbs }
+import ./notebooks { NotebookList, NotebookView, PageSize }
+import ./passes { Passes }
+import ./state { Claim, database, day_of, Notebook, State }
+
+pub fn add_routes(edit router: http.Router<Text>) {
+  router.read("GET /me/available", list_available)
+  router.read("GET /me/claims", list_claims)
+  router.write("POST /notebooks/:id/claim", claim_notebook)
+  router.write("DELETE /notebooks/:id/claim", give_back)
+  router.read("GET /daily-limit", show_limit)
+  router.write("PUT /daily-limit", set_limit)
+}
+
+type Refusal = own_work | topic_not_passed | needs_no_check | taken | not_claimed | daily_limit
+
+fn Refusal.to_error(self) -> error.Error {
+  match self {
+    :own_work => error.forbidden("Nobody checks their own work.", code: "{self}")
+    :topic_not_passed => error.forbidden("You need a pass in this topic.", code: "{self}")
+    :needs_no_check => error.conflict("This notebook needs no check.", code: "{self}")
+    :taken => error.conflict("A classmate has claimed this notebook.", code: "{self}")
+    :not_claimed => error.conflict("You haven't claimed this notebook today.", code: "{self}")
+    :daily_limit => error.conflict("You have reached the daily limit.", code: "{self}")
+  }
+}
+
+// Why the pupil may not check this notebook today, apart from their daily limit.
+fn why_not(passes: Passes, notebook: Notebook, checker: Str, today: Int) -> Refusal? {
+  claim if result is none { checker != notebook.pupil and passes.has(checker) }
+
+  if checker == notebook.pupil { return :own_work }
+  if not passes.has(checker) { return :topic_not_passed }
+  if notebook.status(passes) is :passed | :returned { return :needs_no_check }
+  if notebook.claimant(today) is some(claimant) and claimant != checker { return :taken }
+  none
+}
+
+fn claims_left(state: State, checker: Str, today: Int) -> Int {
+  used = state.notebooks.count_by(it => it.claimant_and_day, (checker, today))
+  max(state.daily_limit - used, 0)  // The teacher may have lowered the limit.
+}
+
+data Wanted is http.Query { limit: PageSize = 20 }
+
+// The unclaimed notebooks that the caller is fit to check, oldest first.
+fn list_available(caller: SignedIn<Text>, request: Request, wanted: Wanted) -> NotebookList {
+  today = day_of(Clock.now())
+  database.read(request, state => {
+    var found = List<(Text, Notebook)>()
+    for (topic_id, topic) in state.topics.all().to_list() {
+      for (id, notebook) in state.notebooks_in(topic_id) {
+        is_free = notebook.claimant(today) is none
+        if is_free and why_not(topic.passes, notebook, caller.id, today) is none {
+          found.push((id, notebook))
+        }
+      }
+    }
+
+    found.sort_by(((id, _)) => id[..])
+    NotebookList { notebooks: notebooks.views(state, found.first_items(wanted.limit), today) }
+  })
+}
+
+data ClaimList is Json { notebooks: List<NotebookView>, claims_left: Int }
+
+fn list_claims(caller: SignedIn<Text>, request: Request) -> ClaimList {
+  today = day_of(Clock.now())
+  database.read(request, state => {
+    rows = state.notebooks.all_with_key(it => it.claimant_and_day, (caller.id, today)).to_list()
+    ClaimList {
+      notebooks: notebooks.views(state, rows, today),
+      claims_left: claims_left(state, caller.id, today),
+    }
+  })
+}
+
+// Claiming a notebook again changes nothing, so a lost reply costs the pupil nothing.
+fn claim_notebook(caller: SignedIn<Text>, request: Request, id: Str) -> Response {
+  database.write(request, caller, (state, tx) => {
+    (checker, today) = (tx.user_id, day_of(tx.now))
+    var notebook = error.found(state.notebooks.get(id))
+    topic = state.topic(notebook.topic)
+    if why_not(topic.passes, notebook, checker, today) is some(why) { fail why.to_error() }
+    if notebook.claimant(today) is none {
+      if claims_left(state, checker, today) == 0 { fail Refusal.daily_limit.to_error() }
+      notebook.last_claim = Claim { checker, day: today }
+      state.notebooks.put(id, notebook)
+    }
+
+    http.json_of(200, notebooks.view(state, topic, id, notebook, today))
+  })
+}
+
+fn give_back(caller: SignedIn<Text>, request: Request, id: Str) -> Response {
+  database.write(request, caller, (state, tx) => {
+    notebook = error.found(state.notebooks.get(id))
+    if notebook.claimant(day_of(tx.now)) != tx.user_id { fail Refusal.not_claimed.to_error() }
+    state.notebooks.put(id, Notebook { ..notebook, last_claim: none })
+    http.empty(204)
+  })
+}
+
+data DailyLimit is Json { notebooks: Size }
+
+fn show_limit(_: SignedIn<Text>) -> DailyLimit {
+  DailyLimit { notebooks: database.state().daily_limit }
+}
+
+fn set_limit(teacher: Staff<Text>, request: Request, limit: DailyLimit) -> Response {
+  database.write(request, teacher, (state, _) => {
+    state.daily_limit = limit.notebooks
+    http.json_of(200, limit)
+  })
+}

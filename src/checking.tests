@@ -1,0 +1,78 @@
+import tasks
+import server/scenarios
+import ./classroom { add_topic, claim_as, hand_in, new_class, owners, refusal, with_server }
+
+test "a claim needs a pass in that topic, and someone else's free notebook" with scenarios {
+  with_server(() => {
+    class = new_class(["ann", "bo"], ["cy", "di", "ed"])
+    (ann, bo, cy) = (class.pupils["ann"], class.pupils["bo"], class.pupils["cy"])
+    angles = hand_in(cy, add_topic(class.teacher, "Angles"))
+    _ = class.review("ed", "fail")
+    expect owners(ann.get("/me/available")) == ["cy", "di"]
+    expect owners(ann.get("/me/available?limit=1")) == ["cy"]
+    expect owners(cy.get("/me/available")) == []
+
+    expect refusal(class.claim_book("ann", "ann")) == "403 own_work"
+    expect refusal(class.claim_book("cy", "di")) == "403 topic_not_passed"
+    expect refusal(claim_as(ann, angles)) == "403 topic_not_passed"
+    expect refusal(class.claim_book("ann", "bo")) == "409 needs_no_check"
+    expect refusal(class.claim_book("ann", "ed")) == "409 needs_no_check"
+
+    expect class.claim_book("ann", "cy").text_at("claimed_by") == "ann"
+    expect refusal(class.claim_book("bo", "cy")) == "409 taken"
+    expect refusal(bo.delete("/notebooks/{class.books["cy"]}/claim")) == "409 not_claimed"
+    expect owners(ann.get("/me/claims")) == ["cy"] and owners(bo.get("/me/available")) == ["di"]
+  })
+}
+
+test "claims stop at the daily limit, and one that's given back is free again" with scenarios {
+  with_server(() => {
+    class = new_class(["ann"], ["bo", "cy", "di", "ed"])
+    ann = class.pupils["ann"]
+    for name in ["bo", "cy", "di", "di"] { expect class.claim_book("ann", name).status() == 200 }
+    expect refusal(class.claim_book("ann", "ed")) == "409 daily_limit"
+    expect ann.delete("/notebooks/{class.books["bo"]}/claim").status() == 204
+    expect ann.get("/me/claims").int_at("claims_left") == 1
+    expect class.claim_book("ann", "ed").status() == 200
+
+    expect ann.put("/daily-limit", `{"notebooks":4}`).status() == 403
+    expect class.teacher.put("/daily-limit", `{"notebooks":-1}`).status() == 400
+    expect class.teacher.put("/daily-limit", `{"notebooks":4}`).status() == 200
+    expect ann.get("/daily-limit").int_at("notebooks") == 4
+    expect class.claim_book("ann", "bo").status() == 200
+  })
+}
+
+test "a claim lapses at midnight in Malawi" with scenarios {
+  with_server(() => {
+    var class = new_class(["ann", "bo"], ["cy"])
+    _ = class.claim_book("ann", "cy")
+    class.come_back_after(12h + 50m)
+    expect refusal(class.claim_book("bo", "cy")) == "409 taken"
+    scenarios.wait(10m)
+    expect class.claim_book("bo", "cy").status() == 200
+  })
+}
+
+test "the teacher's verdict ends a claim on that notebook, or by that pupil" with scenarios {
+  with_server(() => {
+    class = new_class(["ann", "bo"], ["cy", "di"])
+    for name in ["cy", "di"] { _ = class.claim_book("ann", name) }
+    _ = class.review("cy", "pass")
+    expect owners(class.pupils["ann"].get("/me/claims")) == ["di"]
+    _ = class.review("ann", "fail")
+    expect class.claim_book("bo", "di").status() == 200
+  })
+}
+
+test "of pupils who claim one notebook at once, one gets it" with scenarios {
+  with_server(() => {
+    checkers: [Str] = ["ann", "bo", "cy"]
+    class = new_class(checkers, ["di"])
+    statuses = simulate(
+      only: [],
+      () => tasks.map_index(3, i => class.claim_book(checkers[i], "di").status()),
+    )
+    expect statuses.sorted() == [200, 409, 409]
+  })
+}
