@@ -1,17 +1,18 @@
-// Pupils claiming their classmates' notebooks.
+// Pupils claiming and checking their classmates' notebooks.
 import error
 import json { Json }
 import server/http { Request, Response, SignedIn, Staff }
 import server/verbs { Verbs }
-import ./notebooks { NotebookList, NotebookView, PageSize }
+import ./notebooks { Decision, NotebookList, NotebookView, PageSize }
 import ./passes { Passes }
-import ./state { Claim, database, day_of, Notebook, State }
+import ./state { Check, Claim, database, day_of, Notebook, State }
 
 pub fn add_routes(edit router: http.Router<Text>) {
   router.read("GET /me/available", list_available)
   router.read("GET /me/claims", list_claims)
   router.write("POST /notebooks/:id/claim", claim_notebook)
   router.write("DELETE /notebooks/:id/claim", give_back)
+  router.write("POST /notebooks/:id/check", give_verdict)
   router.read("GET /daily-limit", show_limit)
   router.write("PUT /daily-limit", set_limit)
 }
@@ -41,7 +42,8 @@ fn why_not(passes: Passes, notebook: Notebook, checker: Str, today: Int) -> Refu
 }
 
 fn claims_left(state: State, checker: Str, today: Int) -> Int {
-  used = state.notebooks.count_by(it => it.claimant_and_day, (checker, today))
+  open_claims = state.notebooks.count_by(it => it.claimant_and_day, (checker, today))
+  used = state.checks_made(checker, today) + open_claims
   max(state.daily_limit - used, 0)  // The teacher may have lowered the limit.
 }
 
@@ -102,6 +104,37 @@ fn give_back(caller: SignedIn<Text>, request: Request, id: Str) -> Response {
     if notebook.claimant(day_of(tx.now)) != tx.user_id { fail Refusal.not_claimed.to_error() }
     state.notebooks.put(id, Notebook { ..notebook, last_claim: none })
     http.empty(204)
+  })
+}
+
+fn give_verdict(caller: SignedIn<Text>, request: Request, id: Str, decision: Decision) -> Response {
+  database.write(request, caller, (state, tx) => {
+    (checker, today) = (tx.user_id, day_of(tx.now))
+    var notebook = error.found(state.notebooks.get(id)), topic = state.topic(notebook.topic)
+    if why_not(topic.passes, notebook, checker, today) is some(why) { fail why.to_error() }
+    if notebook.claimant(today) is none { fail Refusal.not_claimed.to_error() }
+
+    // The limit may have been lowered since the claim.
+    if state.checks_made(checker, today) >= state.daily_limit {
+      fail Refusal.daily_limit.to_error()
+    }
+
+    check = Check { topic: notebook.topic, pupil: notebook.pupil, verdict: decision.verdict }
+    check_id = tx.new_id()
+    state.checks.insert((checker, today, check_id), check)
+
+    match decision.verdict {
+      :pass => {
+        topic.passes.approve(checker, notebook.pupil)
+        state.topics.put(notebook.topic, topic)
+        notebook.mark = :passed
+      }
+      :fail => notebook.mark = :failed
+    }
+
+    notebook.last_claim = none
+    state.notebooks.put(id, notebook)
+    http.json_of(200, notebooks.view(state, topic, id, notebook, today))
   })
 }
 

@@ -1,6 +1,8 @@
 import tasks
 import server/scenarios
-import ./classroom { add_topic, claim_as, hand_in, new_class, owners, refusal, with_server }
+import ./classroom {
+  add_topic, check_as, claim_as, hand_in, new_class, owners, refusal, review_as, with_server,
+}
 
 test "a claim needs a pass in that topic, and someone else's free notebook" with scenarios {
   with_server(() => {
@@ -74,5 +76,61 @@ test "of pupils who claim one notebook at once, one gets it" with scenarios {
       () => tasks.map_index(3, i => class.claim_book(checkers[i], "di").status()),
     )
     expect statuses.sorted() == [200, 409, 409]
+  })
+}
+
+test "passes spread in a chain, and a failed notebook is returned" with scenarios {
+  with_server(() => {
+    class = new_class(["ann"], ["bo", "cy", "di"])
+    expect refusal(check_as(class.pupils["ann"], class.books["bo"], "pass")) == "409 not_claimed"
+    _ = class.check("ann", "bo")
+    expect class.check("bo", "cy").json_at("chain") == `["cy","bo","ann"]`
+    expect class.check("cy", "di", "fail").text_at("status") == "returned"
+    expect class.teacher.get("/topics").json_at("topics.0.unverified") == `["bo","cy"]`
+  })
+}
+
+test "the limit counts passes and failures in every topic, until midnight" with scenarios {
+  with_server(() => {
+    var class = new_class(["ann"], ["bo", "cy", "di", "ed"])
+    angles = add_topic(class.teacher, "Angles")
+    _ = review_as(class.teacher, hand_in(class.pupils["ann"], angles), "pass")
+    other = hand_in(class.pupils["bo"], angles)
+    for (name, verdict) in [("bo", "pass"), ("cy", "fail"), ("di", "pass")] {
+      _ = class.check("ann", name, verdict)
+    }
+
+    expect refusal(claim_as(class.pupils["ann"], other)) == "409 daily_limit"
+    class.come_back_after(13h)
+    expect class.pupils["ann"].get("/me/claims").int_at("claims_left") == 3
+    _ = class.check("ann", "ed")
+  })
+}
+
+test "neither yesterday's claim nor a lowered limit allows an extra check" with scenarios {
+  with_server(() => {
+    var class = new_class(["ann"], ["bo", "cy", "di"])
+    _ = class.claim_book("ann", "bo")
+    class.come_back_after(13h)
+    ann = class.pupils["ann"]
+    expect refusal(check_as(ann, class.books["bo"], "pass")) == "409 not_claimed"
+
+    for name in ["cy", "di"] { _ = class.claim_book("ann", name) }
+    _ = class.teacher.put("/daily-limit", `{"notebooks":1}`)
+    expect check_as(ann, class.books["cy"], "pass").status() == 200
+    expect refusal(check_as(ann, class.books["di"], "pass")) == "409 daily_limit"
+  })
+}
+
+test "a pupil who claims on several phones at once stays within the limit" with scenarios {
+  with_server(() => {
+    names: [Str] = ["bo", "cy", "di", "ed"]
+    class = new_class(["ann"], names)
+    _ = class.check("ann", "bo")
+    statuses = simulate(
+      only: [],
+      () => tasks.map_index(3, i => class.claim_book("ann", names[i + 1]).status()),
+    )
+    expect statuses.sorted() == [200, 200, 409]
   })
 }

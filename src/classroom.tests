@@ -42,6 +42,10 @@ pub fn claim_as(checker: TestClient, notebook: Str) -> Reply {
   checker.post("/notebooks/{notebook}/claim", "")
 }
 
+pub fn check_as(checker: TestClient, notebook: Str, verdict: Str) -> Reply {
+  checker.post("/notebooks/{notebook}/check", json.object().put("verdict", verdict).finish())
+}
+
 pub fn review_as(teacher: TestClient, notebook: Str, verdict: Str) -> Reply {
   teacher.post("/notebooks/{notebook}/review", json.object().put("verdict", verdict).finish())
 }
@@ -83,6 +87,14 @@ pub fn Class.review(self, pupil: Str, verdict: Str) -> Reply {
 
 pub fn Class.claim_book(self, checker: Str, pupil: Str) -> Reply {
   claim_as(@pupils[checker], @books[pupil])
+}
+
+// Claims the notebook, and gives a verdict on it.
+pub fn Class.check(self, checker: Str, pupil: Str, verdict: Str = "pass") -> Reply {
+  expect @claim_book(checker, pupil).status() == 200
+  reply = check_as(@pupils[checker], @books[pupil], verdict)
+  expect reply.status() == 200
+  reply
 }
 
 // Lets time pass, after which everyone has to log in again.

@@ -3,7 +3,7 @@ import error
 import json { Json }
 import server/http { Created, Reply, Request, Response, SignedIn, Staff }
 import server/verbs { Verbs }
-import ./state { database, day_of, Notebook, State, Status, Title, Topic }
+import ./state { database, day_of, Notebook, State, Status, Title, Topic, Verdict }
 
 pub fn add_routes(edit router: http.Router<Text>) {
   router.write("POST /topics/:id/notebooks", register)
@@ -24,6 +24,7 @@ pub data NotebookView is Json {
 }
 
 pub data NotebookList is Json { notebooks: List<NotebookView> }
+pub data Decision is Json { verdict: Verdict }
 pub type PageSize = Int where 1 <= it <= 200
 
 pub fn view(state: State, topic: Topic, id: Str, notebook: Notebook, today: Int) -> NotebookView {

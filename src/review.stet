@@ -3,16 +3,15 @@ import error
 import json { Json }
 import server/http { Request, Response, Staff }
 import server/verbs { Verbs }
-import ./notebooks { NotebookView }
+import ./notebooks { Decision, NotebookView }
 import ./passes { Passes }
-import ./state { database, day_of, Notebook, State, Verdict }
+import ./state { database, day_of, Notebook, State }
 import ./topics { TopicView }
 
 pub fn add_routes(edit router: http.Router<Text>) {
   router.write("POST /notebooks/:id/review", review)
 }
 
-data Decision is Json { verdict: Verdict }
 data Outcome is Json { notebook: NotebookView, reopened: List<Text>, topic: TopicView }
 
 // The teacher needs no claim and has no limit, and her verdict replaces any earlier one.

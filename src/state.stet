@@ -77,10 +77,14 @@ pub fn Notebook.status(self, passes: Passes) -> Status {
   }
 }
 
+// The record of one verdict by a pupil. It outlasts the notebook, and the pass that it gave.
+pub data Check { topic: Text, pupil: Text, verdict: Verdict }
+
 pub type State {
   pub pupils: store.Table<Text, Pupil> = store.Table(),  // by account id
   pub topics: store.Table<Text, Topic, store.InMemory, TopicIndexes> = store.Table(),
   pub notebooks: store.Table<Text, Notebook, store.InMemory, NotebookIndexes> = store.Table(),
+  pub checks: store.Table<(Text, Int, Text), Check> = store.Table(),  // by checker, day and id
   pub daily_limit: Size = 3,
 }
 
@@ -97,6 +101,10 @@ pub fn State.topic(self, id: Str) -> Topic { @topics.get(id) else panic("a store
 
 pub fn State.notebook_of(self, pupil: Str, topic: Str) -> (Text, Notebook)? {
   @notebooks.find(it => it.pupil_and_topic, (pupil, topic))
+}
+
+pub fn State.checks_made(self, checker: Str, day: Int) -> Int {
+  @checks.count_under((checker, day))
 }
 
 // Oldest first.
@@ -117,14 +125,15 @@ pub State is saved_state.Stored {
   // This runs after every change, whichever route made it. If a rule is broken, nothing is saved.
   fn rules(before: State, after: State, edit tx: Tx) {
     // A new table won't compile until it's listed here.
-    State { pupils, topics, notebooks, daily_limit } = after
+    State { pupils, topics, notebooks, checks, daily_limit } = after
     is_teacher = tx.role >= teacher_role
 
     // A pupil who could make a second account could check their own work with it.
     teacher_enrolls = pupils.all_changes(before.pupils, (_, _, _) => is_teacher)
     tx.guard_rule("only the teacher enrolls pupils", teacher_enrolls)
 
-    teacher_sets_topics = topics.all_changes(before.topics, (_, _, _) => is_teacher)
+    teacher_sets_topics =
+      topics.all_changes(before.topics, (_, was, now) => is_teacher or was?.name == now?.name)
     tx.guard_rule("only the teacher sets the topics", teacher_sets_topics)
 
     teacher_sets_limit = is_teacher or daily_limit == before.daily_limit
