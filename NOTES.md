@@ -33,3 +33,7 @@ SPEC.md is a short brief, so these were decided without the owner.
 - A claim lapses at midnight. It also ends when the teacher decides on that notebook, or when its
   holder loses their pass.
 - An open claim counts toward the daily limit, and one that ends without a verdict doesn't.
+- A second opinion that fails a pass only marks it as disputed. The dispute ends when the teacher
+  decides on that notebook, or when either pupil loses their pass.
+- A pupil may give a second opinion on someone in their own chain. That supports the pass only
+  while the checker has a chain that avoids it.

@@ -17,13 +17,21 @@ pub fn add_routes(edit router: http.Router<Text>) {
   router.write("PUT /daily-limit", set_limit)
 }
 
-type Refusal = own_work | topic_not_passed | needs_no_check | taken | not_claimed | daily_limit
+type Refusal =
+  | own_work
+  | topic_not_passed
+  | needs_no_check
+  | already_checked
+  | taken
+  | not_claimed
+  | daily_limit
 
 fn Refusal.to_error(self) -> error.Error {
   match self {
     :own_work => error.forbidden("Nobody checks their own work.", code: "{self}")
     :topic_not_passed => error.forbidden("You need a pass in this topic.", code: "{self}")
     :needs_no_check => error.conflict("This notebook needs no check.", code: "{self}")
+    :already_checked => error.conflict("You have checked this notebook.", code: "{self}")
     :taken => error.conflict("A classmate has claimed this notebook.", code: "{self}")
     :not_claimed => error.conflict("You haven't claimed this notebook today.", code: "{self}")
     :daily_limit => error.conflict("You have reached the daily limit.", code: "{self}")
@@ -36,7 +44,11 @@ fn why_not(passes: Passes, notebook: Notebook, checker: Str, today: Int) -> Refu
 
   if checker == notebook.pupil { return :own_work }
   if not passes.has(checker) { return :topic_not_passed }
-  if notebook.status(passes) is :passed | :returned { return :needs_no_check }
+  if notebook.mark is :failed or passes.is_verified(notebook.pupil) { return :needs_no_check }
+  if passes.has_approved(checker, notebook.pupil) or notebook.doubters.has(checker) {
+    return :already_checked
+  }
+
   if notebook.claimant(today) is some(claimant) and claimant != checker { return :taken }
   none
 }
@@ -49,21 +61,24 @@ fn claims_left(state: State, checker: Str, today: Int) -> Int {
 
 data Wanted is http.Query { limit: PageSize = 20 }
 
-// The unclaimed notebooks that the caller is fit to check, oldest first.
+// The unclaimed notebooks that the caller is fit to check, oldest first. Those that have a pass,
+// and so only need a second opinion, come last.
 fn list_available(caller: SignedIn<Text>, request: Request, wanted: Wanted) -> NotebookList {
   today = day_of(Clock.now())
   database.read(request, state => {
-    var found = List<(Text, Notebook)>()
+    var first_checks = List<(Text, Notebook)>(), second_opinions = List<(Text, Notebook)>()
     for (topic_id, topic) in state.topics.all().to_list() {
       for (id, notebook) in state.notebooks_in(topic_id) {
         is_free = notebook.claimant(today) is none
         if is_free and why_not(topic.passes, notebook, caller.id, today) is none {
-          found.push((id, notebook))
+          edit group = if topic.passes.has(notebook.pupil) { second_opinions } else { first_checks }
+          group.push((id, notebook))
         }
       }
     }
 
-    found.sort_by(((id, _)) => id[..])
+    found =
+      first_checks.sorted_by(((id, _)) => id[..]) + second_opinions.sorted_by(((id, _)) => id[..])
     NotebookList { notebooks: notebooks.views(state, found.first_items(wanted.limit), today) }
   })
 }
@@ -129,6 +144,8 @@ fn give_verdict(caller: SignedIn<Text>, request: Request, id: Str, decision: Dec
         state.topics.put(notebook.topic, topic)
         notebook.mark = :passed
       }
+      // Only the teacher can take a pass away, so this just tells her of the doubt.
+      :fail if topic.passes.has(notebook.pupil) => notebook.doubters.push(checker)
       :fail => notebook.mark = :failed
     }
 

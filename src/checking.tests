@@ -134,3 +134,45 @@ test "a pupil who claims on several phones at once stays within the limit" with 
     expect statuses.sorted() == [200, 200, 409]
   })
 }
+
+test "a second opinion keeps a pass standing when its first checker falls" with scenarios {
+  with_server(() => {
+    class = new_class(["ann", "bo"], ["cy", "di"])
+    _ = class.check("ann", "cy")
+    expect refusal(class.claim_book("ann", "cy")) == "409 already_checked"
+    expect owners(class.pupils["bo"].get("/me/available")) == ["di", "cy"]
+    expect class.check("bo", "cy").json_at("passed_by") == `["ann","bo"]`
+
+    expect class.review("ann", "fail").json_at("reopened") == "[]"
+    own = class.pupils["cy"].get("/me/notebooks")
+    expect own.json_at("notebooks.0.chain") == `["cy","bo"]`
+    expect own.json_at("notebooks.0.passed_by") == `["bo"]`
+  })
+}
+
+test "pupils can't keep their passes by checking each other" with scenarios {
+  with_server(() => {
+    class = new_class(["ann"], ["bo", "cy"])
+    for (checker, pupil) in [("ann", "bo"), ("bo", "cy"), ("cy", "bo")] {
+      _ = class.check(checker, pupil)
+    }
+
+    expect class.review("ann", "fail").json_at("reopened") == `["bo","cy"]`
+  })
+}
+
+test "a second opinion can dispute a pass, but not take it away" with scenarios {
+  with_server(() => {
+    class = new_class(["ann", "bo", "cy"], ["di"])
+    _ = class.check("ann", "di")
+    _ = class.check("bo", "di", "fail")
+    disputed = class.check("cy", "di", "fail")
+    expect disputed.text_at("status") == "passed"
+      and disputed.json_at("disputed_by") == `["bo","cy"]`
+    expect refusal(class.claim_book("bo", "di")) == "409 already_checked"
+
+    _ = class.review("bo", "fail")
+    expect class.pupils["di"].get("/me/notebooks").json_at("notebooks.0.disputed_by") == `["cy"]`
+    expect class.review("di", "pass").json_at("notebook.disputed_by") == "[]"
+  })
+}

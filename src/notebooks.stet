@@ -19,7 +19,9 @@ pub data NotebookView is Json {
   exercise: Text,
   registered_at: Moment,
   status: Status,
-  chain: List<Text>,  // from the pupil back to one whom the teacher checked, if the pass stands
+  chain: List<Text>,      // from the pupil back to one whom the teacher checked, if the pass stands
+  passed_by: List<Text>,  // the classmates whose checks support the pass
+  disputed_by: List<Text>,
   claimed_by: Text?,
 }
 
@@ -39,6 +41,8 @@ pub fn view(state: State, topic: Topic, id: Str, notebook: Notebook, today: Int)
     registered_at: notebook.registered_at,
     status: notebook.status(passes),
     chain: state.names_of(chain),
+    passed_by: state.names_of(passes.checkers_of(notebook.pupil)).sorted(),
+    disputed_by: state.names_of(notebook.doubters).sorted(),
     claimed_by: notebook.claimant(today).map(checker => state.name_of(checker)),
   }
 }

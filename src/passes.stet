@@ -45,6 +45,10 @@ pub fn Passes.has_approved(self, checker: Str, pupil: Str) -> Bool {
   @holders.get(checker) is some(pass) and pass.approved.has(pupil)
 }
 
+pub fn Passes.checkers_of(self, pupil: Str) -> List<Text> {
+  @holders.filter_map((checker, pass) => if pass.approved.has(pupil) { copy checker } else { none })
+}
+
 // Records that the teacher has passed the pupil, who may have had a pass already.
 pub fn Passes.verify(edit self, pupil: Str) {
   claim every other: Text { @has(other) == (other == pupil or (old self).has(other)) }

@@ -5,7 +5,7 @@ import server/http { Request, Response, Staff }
 import server/verbs { Verbs }
 import ./notebooks { Decision, NotebookView }
 import ./passes { Passes }
-import ./state { database, day_of, Notebook, State }
+import ./state { database, day_of, State }
 import ./topics { TopicView }
 
 pub fn add_routes(edit router: http.Router<Text>) {
@@ -33,8 +33,9 @@ fn review(teacher: Staff<Text>, request: Request, id: Str, decision: Decision) -
 
     state.topics.put(notebook.topic, topic)
     notebook.last_claim = none
+    notebook.doubters = []
     state.notebooks.put(id, notebook)
-    drop_unsound_claims(edit state, notebook.topic, topic.passes)
+    drop_stale_claims_and_doubts(edit state, notebook.topic, topic.passes)
     http.json_of(200, Outcome {
       notebook: notebooks.view(state, topic, id, notebook, day_of(tx.now)),
       reopened: state.names_of(reopened).sorted(),
@@ -43,11 +44,12 @@ fn review(teacher: Staff<Text>, request: Request, id: Str, decision: Decision) -
   })
 }
 
-// Frees the notebooks that were claimed by pupils who have lost their passes.
-fn drop_unsound_claims(edit state: State, topic: Str, passes: Passes) {
-  for (id, notebook) in state.notebooks_in(topic) {
-    if notebook.last_claim is some(last) and not passes.has(last.checker) {
-      state.notebooks.put(id, Notebook { ..notebook, last_claim: none })
-    }
+// A claim or a doubt needs its maker's pass, and a doubt also needs the pass that it's about.
+fn drop_stale_claims_and_doubts(edit state: State, topic: Str, passes: Passes) {
+  for (id, was) in state.notebooks_in(topic) {
+    var notebook = copy was
+    if was.last_claim is some(last) and not passes.has(last.checker) { notebook.last_claim = none }
+    notebook.doubters.retain(doubter => passes.has(doubter) and passes.has(was.pupil))
+    if notebook != was { state.notebooks.put(id, notebook) }
   }
 }

@@ -45,6 +45,7 @@ pub data Notebook {
   registered_at: Moment,
   mark: Mark = :unmarked,
   last_claim: Claim? = none,
+  doubters: List<Text> = [],  // those whose second opinion was that the pass is wrong
 }
 
 pub fn Notebook.claimant(self, today: Int) -> Text? {
@@ -125,7 +126,7 @@ pub State is saved_state.Stored {
   // This runs after every change, whichever route made it. If a rule is broken, nothing is saved.
   fn rules(before: State, after: State, edit tx: Tx) {
     // A new table won't compile until it's listed here.
-    State { pupils, topics, notebooks, checks, daily_limit } = after
+    State { pupils, topics, notebooks, checks: _, daily_limit } = after
     is_teacher = tx.role >= teacher_role
 
     // A pupil who could make a second account could check their own work with it.
