@@ -62,18 +62,18 @@ fn register(caller: SignedIn<Text>, request: Request, id: Str, new: NewNotebook)
     }
 
     topic = error.found(state.topics.get(id))
-    if state.notebook_of(pupil, id) is some((earlier_id, earlier)) {
-      match earlier.status(topic.passes) {
-        :returned => state.notebooks.remove(earlier_id)
-        :passed => fail error.conflict("You have passed this topic.", code: "already_passed")
-        :waiting | :reopened =>
-          fail error.conflict("Your notebook is waiting for a check.", code: "already_waiting")
-      }
+    earlier = state.notebook_of(pupil, id)
+    match earlier.map(((_, notebook)) => notebook.status(topic.passes)) {
+      none | some(:returned) => {}
+      some(:passed) => fail error.conflict("You have passed this topic.", code: "already_passed")
+      some(:waiting | :reopened) =>
+        fail error.conflict("Your notebook is waiting for a check.", code: "already_waiting")
     }
 
     notebook = Notebook { topic: id, pupil, exercise: new.exercise, registered_at: tx.now }
     notebook_id = tx.new_id()
     state.notebooks.insert(notebook_id, notebook)
+    if earlier is some((earlier_id, _)) { state.notebooks.remove(earlier_id) }
     Created(view(state, topic, notebook_id, notebook, day_of(tx.now))).respond()
   })
 }

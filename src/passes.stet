@@ -49,6 +49,16 @@ pub fn Passes.checkers_of(self, pupil: Str) -> List<Text> {
   @holders.filter_map((checker, pass) => if pass.approved.has(pupil) { copy checker } else { none })
 }
 
+// Whether no pass has been taken away since `earlier`, and the same ones are verified.
+pub fn Passes.keeps_standing_of(self, earlier: Passes) -> Bool {
+  claim result == every pupil: Text {
+    (@has(pupil) or not earlier.has(pupil)) and @is_verified(pupil) == earlier.is_verified(pupil)
+  }
+
+  earlier.holders.all((pupil, _) => @has(pupil))
+    and @holders.all((pupil, _) => @is_verified(pupil) == earlier.is_verified(pupil))
+}
+
 // Records that the teacher has passed the pupil, who may have had a pass already.
 pub fn Passes.verify(edit self, pupil: Str) {
   claim every other: Text { @has(other) == (other == pupil or (old self).has(other)) }

@@ -126,7 +126,7 @@ pub State is saved_state.Stored {
   // This runs after every change, whichever route made it. If a rule is broken, nothing is saved.
   fn rules(before: State, after: State, edit tx: Tx) {
     // A new table won't compile until it's listed here.
-    State { pupils, topics, notebooks, checks: _, daily_limit } = after
+    State { pupils, topics, notebooks, checks, daily_limit } = after
     is_teacher = tx.role >= teacher_role
 
     // A pupil who could make a second account could check their own work with it.
@@ -147,5 +147,48 @@ pub State is saved_state.Stored {
     })
 
     tx.guard_rule("only its owner registers or replaces a notebook", own_notebooks)
+
+    // The rest are also proved, for every route.
+    (user, today) = (copy tx.user_id, day_of(tx.now))
+    checks_are_kept = checks.all_changes(before.checks, ((checker, day, _), was, _) => {
+      was is none and checker == user and day == today
+    })
+
+    kept_checks =
+      tx.keeps_rule("a check is recorded for good, by its checker and day", checks_are_kept)
+    proved require kept_checks
+
+    not_own_work =
+      checks.all_changes(before.checks, ((checker, _, _), _, now) => now?.pupil != checker)
+    kept_not_own_work = tx.keeps_rule("no pupil checks their own work", not_own_work)
+    proved require kept_not_own_work
+
+    within_limit = checks.all_changes(before.checks, ((checker, day, _), _, _) => {
+      checks.count_under((checker, day)) <= daily_limit
+    })
+
+    kept_within_limit = tx.keeps_rule("no pupil checks more than the daily limit", within_limit)
+    proved require kept_within_limit
+
+    // Without this, a route could get around the last two by not recording its check.
+    has_checked = checks.count_under((user, today)) > before.checks.count_under((user, today))
+    same_topics = topics.all_changes(before.topics, (_, _, _) => false)
+    same_verdicts = notebooks.all_changes(before.notebooks, (_, was, now) => match (was, now) {
+      (some(a), some(b)) => a.mark == b.mark and a.doubters == b.doubters
+      (none, some(new)) => new.mark is :unmarked and new.doubters.is_empty()
+      (_, none) => true
+    })
+
+    checks_are_recorded = is_teacher or has_checked or (same_topics and same_verdicts)
+    kept_recorded = tx.keeps_rule("a pupil's verdict is recorded as a check", checks_are_recorded)
+    proved require kept_recorded
+
+    teacher_has_last_word = is_teacher or topics.all_changes(before.topics, (_, was, now) => {
+      was is some(earlier) and now is some(later) and later.passes.keeps_standing_of(earlier.passes)
+    })
+
+    kept_last_word =
+      tx.keeps_rule("only the teacher verifies or removes a pass", teacher_has_last_word)
+    proved require kept_last_word
   }
 }
