@@ -37,3 +37,5 @@ SPEC.md is a short brief, so these were decided without the owner.
   decides on that notebook, or when either pupil loses their pass.
 - A pupil may give a second opinion on someone in their own chain. That supports the pass only
   while the checker has a chain that avoids it.
+- A pass depends on a notebook only if overturning that notebook would reopen it. In the teacher's
+  queue, a tie goes to a disputed pass, and then to the oldest notebook.

@@ -108,3 +108,10 @@ pub fn Class.come_back_after(edit self, time: Duration) {
 pub fn owners(reply: Reply, list: Str = "notebooks") -> List<Text> {
   List.filled_by(reply.int_at("{list}.size"), i => reply.text_at("{list}.{i}.pupil"))
 }
+
+// The teacher's queue, as each pupil's name and how many passes depend on theirs.
+pub fn ranking(queue: Reply) -> List<Text> {
+  List.filled_by(queue.int_at("unverified.size"), i => {
+    "{queue.text_at("unverified.{i}.notebook.pupil")} {queue.int_at("unverified.{i}.dependents")}"
+  })
+}

@@ -12,6 +12,7 @@ import server/saved_state
 import ./accounts
 import ./checking
 import ./notebooks
+import ./queue
 import ./review
 import ./state { database, store_options, teacher_role }
 import ./topics
@@ -22,6 +23,7 @@ fn add_routes(edit router: http.Router<Text>) {
   notebooks.add_routes(edit router)
   checking.add_routes(edit router)
   review.add_routes(edit router)
+  queue.add_routes(edit router)
   router.health("/healthz", () => true)
 }
 
