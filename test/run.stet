@@ -1,4 +1,4 @@
-// Runs the built server, on real sockets and files.
+// Runs the built server, on real sockets and files, for a class of full size.
 import exec
 import json { Json }
 import settings
@@ -7,6 +7,16 @@ import web
 data Login is Json { name: Text, password: Text }
 data Session is Json { token: Text }
 data Made is Json { id: Text }
+data Notebook is Json { id: Text, pupil: Text }
+data Entry is Json { dependents: Int, notebook: Notebook }
+data Queue is Json { unverified: List<Entry> }
+data Topic is Json { verified: List<Text>, unverified: List<Text> }
+data Topics is Json { topics: List<Topic> }
+data Outcome is Json { reopened: List<Text> }
+
+const class_size = 150
+const topic_count = 10
+const pass = `{"verdict":"pass"}`
 
 // Starts the server, and waits until it says that it's ready.
 fn start() -> exec.Child {
@@ -34,8 +44,47 @@ fn log_in(name: Str) -> web.Client {
   api
 }
 
+// Passes the whole class in one chain, which is the most work for the queue and for an overturn.
+fn pass_in_one_chain(teacher: web.Client, pupils: [web.Client], topic_name: Str) {
+  topic = teacher.post_json<Made>("/topics", json.object().put("name", topic_name).finish()).id
+  for i, pupil in pupils {
+    id = pupil.post_json<Made>("/topics/{topic}/notebooks", `{"exercise":"Page 12"}`).id
+    if i == 0 {
+      _ = teacher.post_json<Outcome>("/notebooks/{id}/review", pass)
+    } else {
+      _ = pupils[i - 1].post_json<Made>("/notebooks/{id}/claim", "\{}")
+      _ = pupils[i - 1].post_json<Made>("/notebooks/{id}/check", pass)
+    }
+  }
+}
+
 fn main() {
+  var server = start()
+  teacher = log_in("teacher")
+  limit = json.object().put("notebooks", topic_count).finish()
+  _ = teacher.request("/daily-limit", web.Request { method: "PUT", body: :json(limit) })
+  var pupils = List<web.Client>()
+  for i in 0..class_size {
+    login = Login { name: "pupil{i}", password: "pupil{i} password" }
+    _ = teacher.post_json<Made>("/pupils", json.encode(login))
+    pupils.push(log_in(login.name))
+  }
+
+  for i in 0..topic_count { pass_in_one_chain(teacher, pupils, "Topic {i}") }
+
+  top = teacher.get_json<Queue>("/review?limit=200").unverified[0]
+  if top.notebook.pupil != "pupil1" or top.dependents != class_size - 2 {
+    panic("the queue starts with the wrong notebook")
+  }
+
+  outcome = teacher.post_json<Outcome>("/notebooks/{top.notebook.id}/review", `{"verdict":"fail"}`)
+  if outcome.reopened.size != class_size - 2 { panic("the wrong passes were reopened") }
+
+  // The passes and the overturn are really on the disk.
+  _ = exec.stop(server, :kill, 0s)
   server = start()
-  _ = log_in("teacher").post_json<Made>("/topics", `{"name":"Fractions"}`)
+  topics = teacher.get_json<Topics>("/topics").topics
+  if topics[0] != Topic { verified: ["pupil0"], unverified: [] } { panic("the overturn is lost") }
+  if topics[1].unverified.size != class_size - 1 { panic("passes are lost") }
   if exec.stop(server, :term, 10s) is not :exited(0) { panic("the server didn't stop cleanly") }
 }
