@@ -1,3 +1,96 @@
 # Classmates Checking Exercises
 
-An HTTP service in which pupils who have passed a topic check their classmates' notebooks.
+An HTTP service for one teacher and her class. Pupils register finished exercises, and those who
+have passed a topic check their classmates' notebooks, so passes spread in chains. The teacher is
+given the notebooks on which the most unverified passes depend. If she overturns one, the passes
+that have no other support are reopened. [NOTES.md](NOTES.md) has the rules, and the questions that
+the brief left open.
+
+## Running it
+
+    stet build
+    TEACHER_NAME=banda TEACHER_PASSWORD='a long password' tmp/main
+
+The first start makes the teacher's account. It listens on `HOST` and `PORT` (127.0.0.1:8080), and
+keeps its data in the folder `DATA` (data/). It speaks plain HTTP, so to serve phones, put it behind
+a proxy that has TLS, and list its names in `HOSTS`.
+
+In another shell, the teacher passes Ann, Ann passes Bo, and the teacher then overturns Ann:
+
+    call() { curl -s "127.0.0.1:8080$2" -H "Authorization: Bearer $1" ${3:+--json "$3"}; echo; }
+    field() { python3 -c "import json, sys; print(json.load(sys.stdin)['$1'])"; }
+    login() { curl -s 127.0.0.1:8080/login --json "$1" | field token; }
+
+    teacher=$(login '{"name": "banda", "password": "a long password"}')
+    call $teacher /pupils '{"name": "ann", "password": "green mango"}'
+    call $teacher /pupils '{"name": "bo", "password": "blue bicycle"}'
+    topic=$(call $teacher /topics '{"name": "Fractions"}' | field id)
+
+    ann=$(login '{"name": "ann", "password": "green mango"}')
+    bo=$(login '{"name": "bo", "password": "blue bicycle"}')
+    anns=$(call $ann /topics/$topic/notebooks '{"exercise": "Page 12"}' | field id)
+    bos=$(call $bo /topics/$topic/notebooks '{"exercise": "Page 12"}' | field id)
+
+    call $teacher /notebooks/$anns/review '{"verdict": "pass"}'
+    call $ann /notebooks/$bos/claim '{}'
+    call $ann /notebooks/$bos/check '{"verdict": "pass"}'
+    call $teacher /review
+    call $teacher /notebooks/$anns/review '{"verdict": "fail"}' | field reopened  # ['bo']
+
+## Routes
+
+Bodies are JSON. A refusal looks like `{"error": "own_work", "message": "…"}`. A write can carry an
+`Idempotency-Key` header, so that sending it again is safe.
+
+| Route | Who | What it does |
+|-|-|-|
+| `POST /login` `{name, password}` | anyone | Gives a bearer `token` |
+| `POST /logout` | signed in | Ends the session, before the phone is passed on |
+| `PUT /me/password` `{old_password, password}` | signed in | Changes the password, and gives a new `token` |
+| `GET /topics` | signed in | Who has a sound pass in each topic, `verified` by the teacher or `unverified` |
+| `GET /daily-limit` | signed in | How many `notebooks` a pupil may check in a day |
+| `POST /topics/:id/notebooks` `{exercise}` | pupil | Registers a finished exercise |
+| `GET /me/notebooks` | pupil | Their own notebooks |
+| `GET /me/available?limit=20` | pupil | Notebooks that they're fit to check, with second opinions last |
+| `GET /me/claims` | pupil | What they have claimed, and their `claims_left` today |
+| `POST`, `DELETE /notebooks/:id/claim` | pupil | Claims a notebook until midnight, or gives it back |
+| `POST /notebooks/:id/check` `{verdict}` | pupil | Says `pass` or `fail` of a claimed notebook |
+| `GET /review?limit=10` | teacher | The `unverified` passes with the most `dependents`, and a notebook from each `unstarted` topic, which nobody has passed |
+| `POST /notebooks/:id/review` `{verdict}` | teacher | Verifies or overturns. Shows who is `reopened`, and who still has a pass |
+| `GET /topics/:id/notebooks` | teacher | Every notebook in a topic |
+| `POST /topics` `{name}` | teacher | Adds a topic |
+| `GET`, `POST /pupils` `{name, password}` | teacher | Lists or enrolls pupils |
+| `PUT /pupils/:id/password` `{password}` | teacher | Replaces a forgotten password |
+| `PUT /daily-limit` `{notebooks}` | teacher | Sets the limit |
+| `GET /healthz` | anyone | Says that the server is up |
+
+A notebook's `status` is `waiting`, `passed`, `returned` (it failed) or `reopened` (its pass lost its
+support). It also shows its `chain` back to the teacher, and whom it's `passed_by`, `disputed_by`
+and `claimed_by`. A `limit` is 1 to 200, and a topic's name or an exercise 1 to 200 characters.
+
+## What's proved
+
+- Every standing pass traces back to the teacher through a chain with no loops, and nobody's pass is
+  supported by their own check (src/passes.stet).
+- The overturn of a pass leaves standing exactly those that have a chain without it, and lists
+  exactly the others as its dependents. That the route saves and shows that result is only tested.
+- No request can record a pupil's check of their own work, or one that takes them over the daily
+  limit. No pupil can change a pass or a verdict without a check being recorded for them that day,
+  and no record is ever edited or removed (src/state.stet). That a record names the notebook's real
+  owner is only tested.
+- No pupil's request can verify a pass or take one away.
+- Of the unverified passes that were found, the queue shows those with the most dependents, in that
+  order (src/queue.stet). Finding and counting them, and the order of ties, are only tested.
+
+The proofs trust the library's store and sign-in, and the machine's clock.
+
+**Checked on every write:** only the teacher enrolls pupils, adds topics or sets the limit, and only
+its owner registers a notebook.
+
+**Only tested:** who may use each route, claims and disputes, requests that arrive together, and
+that a crash, a power cut or a full disk loses no acknowledged check. Random school days are
+compared with a plain model, and test/run.stet takes 150 pupils through the built server.
+
+With 150 pupils and 60 topics, the teacher's queue took half a second, the other lists and an
+overturn took under 30 ms, and the server used under 100 MB. The queue's time grows with the square
+of the class's size.
