@@ -75,7 +75,7 @@ and `claimed_by`. A `limit` is 1 to 200, and a topic's name or an exercise 1 to 
 - The overturn of a pass leaves standing exactly those that have a chain without it, and lists
   exactly the others as its dependents. That the route saves and shows that result is only tested.
 - No request can record a pupil's check of their own work, or one that takes them over the daily
-  limit. No pupil can change a pass or a verdict without a check being recorded for them that day,
+  limit. No pupil can give a pass or any other verdict without a check being recorded for them that day,
   and no record is ever edited or removed (src/state.stet). That a record names the notebook's real
   owner is only tested.
 - No pupil's request can verify a pass or take one away.

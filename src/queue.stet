@@ -27,7 +27,7 @@ fn unverified_passes(state: State) -> List<Candidate> {
 // Among equals, a disputed pass comes first, and then the oldest notebook.
 fn most_depended_on(candidates: [Candidate], limit: PageSize) -> List<Candidate> {
   claim result.size == min(limit, candidates.size)
-  claim every chosen in result { candidates.has(chosen) }
+  claim every chosen in result { result.count_of(chosen) <= candidates.count_of(chosen) }
   claim every j in 0..result.size {
     every i in 0..j { result[i].dependents >= result[j].dependents }
   }
