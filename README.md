@@ -78,14 +78,12 @@ and `claimed_by`. A `limit` is 1 to 200, and a topic's name or an exercise 1 to 
   limit. No pupil can give a pass or any other verdict without a check being recorded for them that day,
   and no record is ever edited or removed (src/state.stet). That a record names the notebook's real
   owner is only tested.
-- No pupil's request can verify a pass or take one away.
+- No pupil's request can verify a pass, take one away, enroll a pupil, add a topic or set the limit.
+  Only its owner registers or replaces a notebook.
 - Of the unverified passes that were found, the queue shows those with the most dependents, in that
   order (src/queue.stet). Finding and counting them, and the order of ties, are only tested.
 
 The proofs trust the library's store and sign-in, and the machine's clock.
-
-**Checked on every write:** only the teacher enrolls pupils, adds topics or sets the limit, and only
-its owner registers a notebook.
 
 **Only tested:** who may use each route, claims and disputes, requests that arrive together, and
 that a crash, a power cut or a full disk loses no acknowledged check. Random school days are

@@ -124,6 +124,7 @@ pub State is saved_state.Stored {
   keeps_members = true
 
   // This runs after every change, whichever route made it. If a rule is broken, nothing is saved.
+  // Each `proved require` also has it proved that no route can break that rule.
   fn rules(before: State, after: State, edit tx: Tx) {
     // A new table won't compile until it's listed here.
     State { pupils, topics, notebooks, checks, daily_limit } = after
@@ -131,14 +132,17 @@ pub State is saved_state.Stored {
 
     // A pupil who could make a second account could check their own work with it.
     teacher_enrolls = pupils.all_changes(before.pupils, (_, _, _) => is_teacher)
-    tx.guard_rule("only the teacher enrolls pupils", teacher_enrolls)
+    kept_enrolling = tx.keeps_rule("only the teacher enrolls pupils", teacher_enrolls)
+    proved require kept_enrolling
 
     teacher_sets_topics =
       topics.all_changes(before.topics, (_, was, now) => is_teacher or was?.name == now?.name)
-    tx.guard_rule("only the teacher sets the topics", teacher_sets_topics)
+    kept_topics = tx.keeps_rule("only the teacher sets the topics", teacher_sets_topics)
+    proved require kept_topics
 
     teacher_sets_limit = is_teacher or daily_limit == before.daily_limit
-    tx.guard_rule("only the teacher sets the daily limit", teacher_sets_limit)
+    kept_limit = tx.keeps_rule("only the teacher sets the daily limit", teacher_sets_limit)
+    proved require kept_limit
 
     own_notebooks = notebooks.all_changes(before.notebooks, (_, was, now) => match (was, now) {
       (some(a), some(b)) => a.pupil == b.pupil and a.topic == b.topic and a.exercise == b.exercise
@@ -146,9 +150,9 @@ pub State is saved_state.Stored {
       (none, none) => true
     })
 
-    tx.guard_rule("only its owner registers or replaces a notebook", own_notebooks)
+    kept_owners = tx.keeps_rule("only its owner registers or replaces a notebook", own_notebooks)
+    proved require kept_owners
 
-    // The rest are also proved, for every route.
     (user, today) = (copy tx.user_id, day_of(tx.now))
     checks_are_kept = checks.all_changes(before.checks, ((checker, day, _), was, _) => {
       was is none and checker == user and day == today
