@@ -78,6 +78,8 @@ and `claimed_by`. A `limit` is 1 to 200, and a topic's name or an exercise 1 to 
   limit. No pupil can give a pass or any other verdict without a check being recorded for them that day,
   and no record is ever edited or removed (src/state.stet). That a record names the notebook's real
   owner is only tested.
+- A pupil has at most one notebook in a topic, and it's there, marked as passed, for as long as their
+  pass stands (src/rules.stet).
 - No pupil's request can verify a pass, take one away, enroll a pupil, add a topic or set the limit.
   Only its owner registers or replaces a notebook.
 - Of the unverified passes that were found, the queue shows those with the most dependents, in that

@@ -47,6 +47,13 @@ fn review(teacher: Staff<Text>, request: Request, id: Str, decision: Decision) -
 // A claim or a doubt needs its maker's pass, and a doubt also needs the pass that it's about.
 fn drop_stale_claims_and_doubts(edit state: State, topic: Str, passes: Passes) {
   for (id, was) in state.notebooks_in(topic) {
+    invariant every key: Text {
+      match ((old state).notebooks.row(key), state.notebooks.row(key)) {
+        (some(a), some(b)) => a.pupil == b.pupil and a.topic == b.topic and a.mark == b.mark
+        (a, b) => a is none and b is none
+      }
+    }
+
     var notebook = copy was
     if was.last_claim is some(last) and not passes.has(last.checker) { notebook.last_claim = none }
     notebook.doubters.retain(doubter => passes.has(doubter) and passes.has(was.pupil))

@@ -4,6 +4,7 @@ import server/members
 import server/saved_state { Tx }
 import server/store
 import ./passes { Passes }
+import ./rules
 
 // A pupil's role is 0.
 pub const teacher_role = 1
@@ -194,5 +195,15 @@ pub State is saved_state.Stored {
     kept_last_word =
       tx.keeps_rule("only the teacher verifies or removes a pass", teacher_has_last_word)
     proved require kept_last_word
+
+    have_notebooks = rules.passes_keep_their_notebooks(before, after)
+    kept_notebooks = tx.keeps_rule("a pass has a notebook that's marked as passed", have_notebooks)
+    proved require kept_notebooks
+
+    // This is only proved, since testing it would read every row.
+    if not tx.skips_proof {
+      proved require if rules.has_one_notebook_each(before) { rules.has_one_notebook_each(after) }
+      proved require if rules.is_consistent(before) { rules.every_pass_has_notebook(after) }
+    }
   }
 }

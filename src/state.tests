@@ -16,11 +16,16 @@ fn change_passes(edit state: State, change: fn(edit Passes)) {
   state.topics.put("fractions", topic)
 }
 
+fn set_mark(edit state: State, pupil: Str, mark: Mark) {
+  _ = state.notebooks.update("{pupil}'s", notebook => { notebook.mark = mark })
+}
+
 // Names the rule that stops `user` from making this edit, or returns "". To start with, the teacher
 // has passed Ann, Ann has made one check, and Bo is waiting.
 fn broken_rule(user: Str, make_edit: fn(edit State)) -> Text {
   var before = State {}
   before.topics.insert("fractions", Topic { name: "Fractions", passes: Passes.new() })
+  before.notebooks.insert("ann's", Notebook { ..notebook_by("ann"), mark: :passed })
   change_passes(edit before, passes => passes.verify("ann"))
   record(edit before, "ann", "cy")
   before.notebooks.insert("bo's", notebook_by("bo"))
@@ -87,6 +92,26 @@ test "only the teacher verifies or removes a pass" {
   })
 
   expect broken.contains("verifies or removes")
+}
+
+test "a pass is only given on a notebook that's marked as passed" {
+  (pupil, mark) = (each("bo", "nobody"), each(Mark.all))
+  broken = broken_rule("teacher", state => {
+    change_passes(edit state, passes => passes.verify(pupil))
+    set_mark(edit state, "bo", mark)
+  })
+
+  if pupil == "bo" and mark is :passed {
+    expect broken == ""
+  } else {
+    expect broken.contains("has a notebook")
+  }
+}
+
+test "a notebook stays, and stays marked as passed, while its pass stands" {
+  expect broken_rule("ann", state => state.notebooks.remove("ann's")).contains("has a notebook")
+  expect broken_rule("teacher", state => set_mark(edit state, "ann", each(Mark.failed, :unmarked)))
+    .contains("has a notebook")
 }
 
 test "the day changes at 22:00 UTC" {
