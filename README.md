@@ -75,9 +75,10 @@ and `claimed_by`. A `limit` is 1 to 200, and a topic's name or an exercise 1 to 
 - The overturn of a pass leaves standing exactly those that have a chain without it, and lists
   exactly the others as its dependents. That the route saves and shows that result is only tested.
 - No request can record a pupil's check of their own work, or one that takes them over the daily
-  limit. No pupil can give a pass or any other verdict without a check being recorded for them that day,
-  and no record is ever edited or removed (src/state.stet). That a record names the notebook's real
-  owner is only tested.
+  limit, and no record is ever edited or removed (src/state.stet).
+- Each verdict by a pupil has one record, under their name and that day. The request gives just the
+  recorded verdict, on the recorded notebook, and changes no other pass or notebook. The checker had
+  a pass in that topic and that day's claim, and no earlier check of theirs still counted there.
 - A pupil has at most one notebook in a topic, and it's there, marked as passed, for as long as their
   pass stands (src/rules.stet).
 - No pupil's request can verify a pass, take one away, enroll a pupil, add a topic or set the limit.

@@ -49,6 +49,11 @@ pub fn Passes.checkers_of(self, pupil: Str) -> List<Text> {
   @holders.filter_map((checker, pass) => if pass.approved.has(pupil) { copy checker } else { none })
 }
 
+// Whether `rule(checker, pupil)` is true wherever the one has passed the other.
+pub fn Passes.all_approvals(self, rule: fn(Str, Str) -> Bool) -> Bool {
+  @holders.all((checker, pass) => pass.approved.all(pupil => rule(checker, pupil)))
+}
+
 // Whether no pass has been taken away since `earlier`, and the same ones are verified.
 pub fn Passes.keeps_standing_of(self, earlier: Passes) -> Bool {
   claim result == every pupil: Text {

@@ -1,6 +1,63 @@
 // The longer conditions in `State.rules`. Each looks only at the rows before and after a change,
 // and calls nothing that a route uses to make one, so a slip in a route isn't repeated here.
-import ./state { Notebook, State }
+import ./passes { Passes }
+import ./state { Check, Claim, Notebook, State }
+
+// ## A pupil's check
+
+// Whether the change gives this check's verdict, on the notebook that it names, and no other.
+pub fn carries_out(before: State, after: State, checker: Str, check: Check) -> Bool {
+  earlier = before.topics.get(check.topic)?.passes else return false
+  later = after.topics.get(check.topic)?.passes else return false
+  right_passes = match check.verdict {
+    :pass => adds_approval(earlier, later, checker, check.pupil)
+      and after.topics.all_changes(before.topics, (id, _, _) => id == check.topic)
+    :fail => after.topics.all_changes(before.topics, (_, _, _) => false)
+  }
+
+  marks_none = after.notebooks.all_changes(before.notebooks, (_, _, _) => false)
+  marks_no_other = after.notebooks.all_changes(before.notebooks, (_, was, now) => {
+    (some(a), some(b)) = (was, now) else return false
+    if a.topic != check.topic or a.pupil != check.pupil or b.last_claim is not none { return false }
+    match (check.verdict, earlier.has(a.pupil)) {
+      (:pass, _) => b.mark is :passed and b.doubters == a.doubters
+      (:fail, false) => b.mark is :failed and b.doubters == a.doubters
+      (:fail, true) => b.mark == a.mark and b.doubters == a.doubters + [copy checker]
+    }
+  })
+
+  right_passes and marks_no_other and not marks_none
+}
+
+// Whether the only difference is that the checker has passed the pupil.
+fn adds_approval(earlier: Passes, later: Passes, checker: Str, pupil: Str) -> Bool {
+  claim result == every a: Text {
+    later.has(a) == (earlier.has(a) or a == pupil)
+      and later.is_verified(a) == earlier.is_verified(a)
+      and every b: Text {
+        later.has_approved(a, b) == (earlier.has_approved(a, b) or (a == checker and b == pupil))
+      }
+  }
+
+  later.has_approved(checker, pupil)
+    and later.keeps_standing_of(earlier)
+    and later.pupils().all(other => earlier.has(other) or other == pupil)
+    and earlier.all_approvals((a, b) => later.has_approved(a, b))
+    and later.all_approvals((a, b) => earlier.has_approved(a, b) or (a == checker and b == pupil))
+}
+
+// Whether the checker has a pass in the topic, and today's claim on each notebook that changes,
+// which nobody has returned and they haven't checked before.
+pub fn may_check(before: State, after: State, checker: Str, today: Int, check: Check) -> Bool {
+  passes = before.topics.get(check.topic)?.passes else return false
+  passes.has(checker)
+    and not passes.has_approved(checker, check.pupil)
+    and after.notebooks.all_old_rows(before.notebooks, notebook => {
+      notebook.last_claim == Claim { checker, day: today }
+        and notebook.mark is not :failed
+        and not notebook.doubters.has(checker)
+    })
+}
 
 // ## Passes and notebooks
 

@@ -175,7 +175,15 @@ pub State is saved_state.Stored {
     kept_within_limit = tx.keeps_rule("no pupil checks more than the daily limit", within_limit)
     proved require kept_within_limit
 
-    // Without this, a route could get around the last two by not recording its check.
+    teacher_has_last_word = is_teacher or topics.all_changes(before.topics, (_, was, now) => {
+      was is some(earlier) and now is some(later) and later.passes.keeps_standing_of(earlier.passes)
+    })
+
+    kept_last_word =
+      tx.keeps_rule("only the teacher verifies or removes a pass", teacher_has_last_word)
+    proved require kept_last_word
+
+    // Without this, a route could get around the rules on checks by not recording its check.
     has_checked = checks.count_under((user, today)) > before.checks.count_under((user, today))
     same_topics = topics.all_changes(before.topics, (_, _, _) => false)
     same_verdicts = notebooks.all_changes(before.notebooks, (_, was, now) => match (was, now) {
@@ -188,13 +196,21 @@ pub State is saved_state.Stored {
     kept_recorded = tx.keeps_rule("a pupil's verdict is recorded as a check", checks_are_recorded)
     proved require kept_recorded
 
-    teacher_has_last_word = is_teacher or topics.all_changes(before.topics, (_, was, now) => {
-      was is some(earlier) and now is some(later) and later.passes.keeps_standing_of(earlier.passes)
+    // And without this, one record would cover any number of verdicts.
+    is_carried_out = checks.all_changes(before.checks, (_, _, now) => {
+      now is some(check) and rules.carries_out(before, after, user, check)
     })
 
-    kept_last_word =
-      tx.keeps_rule("only the teacher verifies or removes a pass", teacher_has_last_word)
-    proved require kept_last_word
+    matches_record = is_carried_out and checks.size() <= before.checks.size() + 1
+    kept_matching = tx.keeps_rule("a check does just what its one record says", matches_record)
+    proved require kept_matching
+
+    is_entitled = checks.all_changes(before.checks, (_, _, now) => {
+      now is some(check) and rules.may_check(before, after, user, today, check)
+    })
+
+    kept_entitled = tx.keeps_rule("a check takes a pass and a claim, and is made once", is_entitled)
+    proved require kept_entitled
 
     have_notebooks = rules.passes_keep_their_notebooks(before, after)
     kept_notebooks = tx.keeps_rule("a pass has a notebook that's marked as passed", have_notebooks)

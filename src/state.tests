@@ -1,40 +1,85 @@
 // These tests break each rule in `State.rules` on purpose. The routes never do, so nothing else
 // would notice if a rule were weakened or removed.
 
-fn notebook_by(pupil: Str) -> Notebook {
-  Notebook { topic: "fractions", pupil, exercise: "Page 12", registered_at: Moment.epoch() }
+fn notebook_by(pupil: Str, topic: Str = "fractions") -> Notebook {
+  Notebook { topic, pupil, exercise: "Page 12", registered_at: Moment.epoch() }
 }
 
-fn record(edit state: State, checker: Str, pupil: Str, day: Int = 0) {
-  check = Check { topic: "fractions", pupil, verdict: :pass }
+fn record(edit state: State, checker: Str, pupil: Str, day: Int = 0, verdict: Verdict = :pass) {
+  check = Check { topic: "fractions", pupil, verdict }
   state.checks.insert((checker, day, "{state.checks.size()}"), check)
 }
 
-fn change_passes(edit state: State, change: fn(edit Passes)) {
-  var topic = state.topic("fractions")
+fn change_passes(edit state: State, change: fn(edit Passes), topic_id: Str = "fractions") {
+  var topic = state.topic(topic_id)
   change(edit topic.passes)
-  state.topics.put("fractions", topic)
+  state.topics.put(topic_id, topic)
+}
+
+fn change_notebook(edit state: State, pupil: Str, change: fn(edit Notebook)) {
+  if not state.notebooks.update("{pupil}'s", change) { panic("no such notebook") }
 }
 
 fn set_mark(edit state: State, pupil: Str, mark: Mark) {
-  _ = state.notebooks.update("{pupil}'s", notebook => { notebook.mark = mark })
+  change_notebook(edit state, pupil, notebook => notebook.mark = mark)
 }
 
-// Names the rule that stops `user` from making this edit, or returns "". To start with, the teacher
-// has passed Ann, Ann has made one check, and Bo is waiting.
-fn broken_rule(user: Str, make_edit: fn(edit State)) -> Text {
-  var before = State {}
-  before.topics.insert("fractions", Topic { name: "Fractions", passes: Passes.new() })
-  before.notebooks.insert("ann's", Notebook { ..notebook_by("ann"), mark: :passed })
-  change_passes(edit before, passes => passes.verify("ann"))
-  record(edit before, "ann", "cy")
-  before.notebooks.insert("bo's", notebook_by("bo"))
+fn set_claim(edit state: State, pupil: Str, last_claim: Claim?) {
+  change_notebook(edit state, pupil, notebook => notebook.last_claim = last_claim)
+}
 
+// In fractions, the teacher has passed Ann and Di, Ann has passed Cy, and Bo and Ed are waiting.
+// Ann has claimed Bo's notebook, and Di has claimed Cy's. In angles, only Ann has a pass.
+fn small_class() -> State {
+  var state = State {}
+  for name in ["fractions", "angles"] {
+    state.topics.insert(name, Topic { name, passes: Passes.new() })
+    change_passes(edit state, passes => passes.verify("ann"), name)
+  }
+
+  state.notebooks.insert("angles", Notebook { ..notebook_by("ann", "angles"), mark: :passed })
+  for name in ["ann", "bo", "cy", "di", "ed"] {
+    state.notebooks.insert("{name}'s", notebook_by(name))
+  }
+
+  for name in ["ann", "cy", "di"] { set_mark(edit state, name, :passed) }
+  change_passes(edit state, passes => passes.verify("di"))
+  change_passes(edit state, passes => passes.approve("ann", "cy"))
+  record(edit state, "ann", "cy")
+  set_claim(edit state, "bo", Claim { checker: "ann", day: 0 })
+  set_claim(edit state, "cy", Claim { checker: "di", day: 0 })
+  state
+}
+
+// Names the first rule that stops `user` from making this edit, or returns "".
+fn broken_rule(user: Str, make_edit: fn(edit State), before: State = small_class()) -> Text {
   role = if user == "teacher" { teacher_role } else { 0 }
   var after = copy before, tx = saved_state.fake_tx(user, Moment.epoch(), role)
   make_edit(edit after)
   saved_state.run_rules(before, after, edit tx)
   tx.broken_rule.map(e => "{e.text()}") else ""
+}
+
+// All that a fair check does, apart from its record.
+fn apply_verdict(edit state: State, checker: Str, pupil: Str, verdict: Verdict) {
+  has_pass = state.topic("fractions").passes.has(pupil)
+  if verdict is :pass {
+    change_passes(edit state, passes => passes.approve(checker, pupil))
+  }
+
+  change_notebook(edit state, pupil, notebook => {
+    notebook.last_claim = none
+    match verdict {
+      :pass => notebook.mark = :passed
+      :fail if has_pass => notebook.doubters.push(checker)
+      :fail => notebook.mark = :failed
+    }
+  })
+}
+
+fn make_check(edit state: State, checker: Str, pupil: Str, verdict: Verdict = :pass) {
+  record(edit state, checker, pupil, verdict: verdict)
+  apply_verdict(edit state, checker, pupil, verdict)
 }
 
 test "only the teacher runs the class" {
@@ -51,7 +96,7 @@ test "only the teacher runs the class" {
 test "only its owner registers or replaces a notebook" {
   expect broken_rule("bo", state => state.notebooks.remove("bo's")) == ""
   expect broken_rule("ann", state => state.notebooks.remove("bo's")).contains("its owner")
-  expect broken_rule("ann", state => state.notebooks.insert("cy's", notebook_by("cy")))
+  expect broken_rule("ann", state => state.notebooks.insert("fay's", notebook_by("fay")))
     .contains("its owner")
   expect broken_rule("ann", state => state.notebooks.put("bo's", notebook_by("ann")))
     .contains("its owner")
@@ -65,8 +110,14 @@ test "a check is recorded for good, by its checker and day" {
 
 test "no pupil checks their own work, or more than the limit" {
   expect broken_rule("ann", state => record(edit state, "ann", "ann")).contains("own work")
-  expect broken_rule("ann", state => for _ in 0..2 { record(edit state, "ann", "bo") }) == ""
   expect broken_rule("ann", state => for _ in 0..3 { record(edit state, "ann", "bo") })
+    .contains("more than")
+
+  var before = small_class()
+  record(edit before, "ann", "fay")
+  expect broken_rule("ann", state => make_check(edit state, "ann", "bo"), before) == ""
+  record(edit before, "ann", "gus")
+  expect broken_rule("ann", state => make_check(edit state, "ann", "bo"), before)
     .contains("more than")
 }
 
@@ -78,6 +129,77 @@ test "a pupil's verdict is recorded as a check" {
   })
 
   expect unrecorded.contains("recorded as a check")
+}
+
+test "a fair check or second opinion breaks no rule" {
+  (checker, pupil) = each(("ann", "bo"), ("di", "cy"))
+  expect broken_rule(checker, state => make_check(edit state, checker, pupil, each(Verdict.all)))
+    == ""
+}
+
+test "a check gives the verdict that it records, in its checker's name, on that notebook" {
+  recorded = each(Verdict.all)
+  broken = broken_rule("ann", state => {
+    record(edit state, "ann", "bo", verdict: recorded)
+    match each(0..5) {
+      0 => {}
+      1 => set_claim(edit state, "bo", none)
+      2 => apply_verdict(edit state, "ann", "bo", if recorded is :pass { :fail } else { :pass })
+      3 => apply_verdict(edit state, "ann", "ed", recorded)
+      else => apply_verdict(edit state, "di", "bo", :pass)
+    }
+  })
+
+  expect broken.contains("its one record")
+}
+
+test "a check does nothing more, and is recorded once" {
+  verdict = each(Verdict.all)
+  broken = broken_rule("ann", state => {
+    make_check(edit state, "ann", "bo", verdict)
+    match each(0..7) {
+      0 => apply_verdict(edit state, "ann", "ed", each(Verdict.all))
+      1 => apply_verdict(edit state, "di", "cy", each(Verdict.all))
+      2 => change_passes(edit state, passes => passes.approve("di", "bo"))
+      3 => change_passes(edit state, passes => passes.approve("ann", "bo"), "angles")
+      4 => change_notebook(edit state, "bo", notebook => notebook.doubters.push("di"))
+      5 => set_claim(edit state, "bo", Claim { checker: "ann", day: 0 })
+      else => record(edit state, "ann", "bo", verdict: verdict)
+    }
+  })
+
+  expect broken.contains("its one record")
+}
+
+test "a check takes a pass and a claim, and is made once" {
+  var before = small_class()
+  (checker, pupil) = match each(0..7) {
+    0 => ("ann", "ed")  // Nobody has claimed it.
+    1 => ("di", "bo")   // Ann has.
+    2 => {
+      set_claim(edit before, "bo", Claim { checker: "ann", day: -1 })
+      ("ann", "bo")
+    }
+    3 => {
+      set_claim(edit before, "bo", Claim { checker: "ed", day: 0 })
+      ("ed", "bo")
+    }
+    4 => {
+      set_claim(edit before, "cy", Claim { checker: "ann", day: 0 })
+      ("ann", "cy")
+    }
+    5 => {
+      change_notebook(edit before, "cy", notebook => notebook.doubters.push("di"))
+      ("di", "cy")
+    }
+    else => {
+      set_mark(edit before, "bo", :failed)
+      ("ann", "bo")
+    }
+  }
+
+  expect broken_rule(checker, state => make_check(edit state, checker, pupil, :fail), before)
+    .contains("a pass and a claim")
 }
 
 test "only the teacher verifies or removes a pass" {
