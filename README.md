@@ -72,8 +72,9 @@ and `claimed_by`. A `limit` is 1 to 200, and a topic's name or an exercise 1 to 
 
 - Every standing pass traces back to the teacher through a chain with no loops, and nobody's pass is
   supported by their own check (src/passes.stet).
-- The overturn of a pass leaves standing exactly those that have a chain without it, and lists
-  exactly the others as its dependents. That the route saves and shows that result is only tested.
+- A request takes passes away only by an overturn, which returns that pupil's notebook. It leaves
+  standing exactly those in the topic that have a chain without that pupil. That the route shows
+  who was reopened is only tested.
 - No request can record a pupil's check of their own work, or one that takes them over the daily
   limit, and no record is ever edited or removed (src/state.stet).
 - Each verdict by a pupil has one record, under their name and that day. The request gives just the

@@ -136,23 +136,27 @@ pub fn Passes.chain_from(self, pupil: Str) -> List<Text> {
 
 // ## Overturning
 
+// Whether these passes are `earlier` less the overturned one, and less the approvals by those who
+// have fallen. The two lemmas below show that this settles exactly who stands.
+pub spec fn Passes.is_overturn_of(self, earlier: Passes, overturned: Str) -> Bool {
+  not @has(overturned)
+    and (every pupil: Text {
+      if @has(pupil) { earlier.has(pupil) }
+    })
+    and (every pupil: Text {
+      @is_verified(pupil) == (earlier.is_verified(pupil) and pupil != overturned)
+    })
+    and (every a: Text {
+      every b: Text {
+        @has_approved(a, b) == (earlier.has_approved(a, b) and @has(a) and b != overturned)
+      }
+    })
+}
+
 // The passes that are left once this pupil's is overturned. They're found afresh, outward from the
 // teacher, so pupils who only vouch for each other fall together.
 pub fn Passes.without(self, overturned: Str) -> Passes {
-  claim not result.has(overturned)
-  claim every pupil: Text {
-    if result.has(pupil) { @has(pupil) }
-  }
-
-  claim every pupil: Text {
-    result.is_verified(pupil) == (@is_verified(pupil) and pupil != overturned)
-  }
-
-  claim every a: Text {
-    every b: Text {
-      result.has_approved(a, b) == (@has_approved(a, b) and result.has(a) and b != overturned)
-    }
-  }
+  claim result.is_overturn_of(self, overturned)
 
   var kept = Map<Text, Pass>()
   for pupil, pass in @holders {
@@ -243,22 +247,26 @@ pub fn Passes.dependents(self, pupil: Str) -> List<Text> {
 }
 
 // A pass that has a chain to the teacher without the overturned pupil isn't reopened.
-pub proof fn supported_pass_stays(passes: Passes, overturned: Str, pupil: Str, chain: [Text]) {
+pub proof fn supported_pass_stays(
+  passes: Passes,
+  left: Passes,
+  overturned: Str,
+  pupil: Str,
+  chain: [Text],
+) {
+  require left.is_overturn_of(passes, overturned)
   require passes.is_chain(pupil, chain) and not chain.has(overturned)
-  claim if passes.without(overturned) returns left { left.has(pupil) }
+  claim left.has(pupil)
 
   if chain.size > 1 {
-    supported_pass_stays(passes, overturned, chain[1], chain[1..])
+    supported_pass_stays(passes, left, overturned, chain[1], chain[1..])
   }
 }
 
 // And a pass that isn't reopened had such a chain.
-pub proof fn unsupported_pass_falls(passes: Passes, overturned: Str, pupil: Str) {
-  claim if passes.without(overturned) returns left {
-    if left.has(pupil) {
-      if left.chain_from(pupil) returns chain {
-        passes.is_chain(pupil, chain) and not chain.has(overturned)
-      }
-    }
+pub proof fn unsupported_pass_falls(passes: Passes, left: Passes, overturned: Str, pupil: Str) {
+  require left.is_overturn_of(passes, overturned) and left.has(pupil)
+  claim if left.chain_from(pupil) returns chain {
+    passes.is_chain(pupil, chain) and not chain.has(overturned)
   }
 }

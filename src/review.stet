@@ -25,8 +25,11 @@ fn review(teacher: Staff<Text>, request: Request, id: Str, decision: Decision) -
         notebook.mark = :passed
       }
       :fail => {
-        reopened = topic.passes.dependents(notebook.pupil)
-        topic.passes = topic.passes.without(notebook.pupil)
+        if topic.passes.has(notebook.pupil) {
+          reopened = topic.passes.dependents(notebook.pupil)
+          topic.passes = topic.passes.without(notebook.pupil)
+        }
+
         notebook.mark = :failed
       }
     }

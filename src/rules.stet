@@ -1,7 +1,7 @@
 // The longer conditions in `State.rules`. Each looks only at the rows before and after a change,
 // and calls nothing that a route uses to make one, so a slip in a route isn't repeated here.
 import ./passes { Passes }
-import ./state { Check, Claim, Notebook, State }
+import ./state { Check, Claim, Mark, Notebook, State }
 
 // ## A pupil's check
 
@@ -59,26 +59,78 @@ pub fn may_check(before: State, after: State, checker: Str, today: Int, check: C
     })
 }
 
+// ## The teacher's review
+
+// Whether the passes in each topic change only by the teacher's own, or by the overturn of one
+// whose notebook is returned. And each new mark on a notebook has to have that effect.
+pub fn only_reviews(before: State, after: State) -> Bool {
+  passes_follow_marks = after.topics.all_changes(before.topics, (id, was, now) => {
+    earlier = was?.passes else Passes.new()
+    later = now?.passes else return false
+    only_verifies(earlier, later) or earlier.pupils().any(pupil => {
+      not later.has(pupil)
+        and finds_mark(after, pupil, id, :failed)
+        and overturns(earlier, later, pupil)
+    })
+  })
+
+  passes_follow_marks and after.notebooks.all_changes(before.notebooks, (_, was, now) => {
+    notebook = now else return true
+    if notebook.mark == (was?.mark else :unmarked) { return true }
+    earlier = before.topics.get(notebook.topic)?.passes else return false
+    later = after.topics.get(notebook.topic)?.passes else return false
+    match notebook.mark {
+      :passed => later.is_verified(notebook.pupil)
+      :failed => overturns(earlier, later, notebook.pupil)
+      :unmarked => false
+    }
+  })
+}
+
+// Whether the only difference, if any, is that more pupils have the teacher's own pass.
+fn only_verifies(earlier: Passes, later: Passes) -> Bool {
+  claim result == every a: Text {
+    later.has(a) == (earlier.has(a) or later.is_verified(a))
+      and (later.is_verified(a) or not earlier.is_verified(a))
+      and every b: Text { later.has_approved(a, b) == earlier.has_approved(a, b) }
+  }
+
+  earlier.pupils().all(a => later.has(a) and (later.is_verified(a) or not earlier.is_verified(a)))
+    and later.pupils().all(a => earlier.has(a) or later.is_verified(a))
+    and earlier.all_approvals((a, b) => later.has_approved(a, b))
+    and later.all_approvals((a, b) => earlier.has_approved(a, b))
+}
+
+fn overturns(earlier: Passes, later: Passes, pupil: Str) -> Bool {
+  claim result == later.is_overturn_of(earlier, pupil)
+
+  not later.has(pupil)
+    and later.pupils().all(a => earlier.has(a))
+    and earlier.pupils().all(a => a == pupil or later.is_verified(a) == earlier.is_verified(a))
+    and earlier.all_approvals((a, b) => later.has_approved(a, b) or not later.has(a) or b == pupil)
+    and later.all_approvals((a, b) => earlier.has_approved(a, b))
+}
+
 // ## Passes and notebooks
 
 fn has_pass(state: State, pupil: Str, topic: Str) -> Bool {
   state.topics.get(topic) is some(found) and found.passes.has(pupil)
 }
 
-pub spec fn has_passed_notebook(state: State, pupil: Str, topic: Str) -> Bool {
+pub spec fn has_mark(state: State, pupil: Str, topic: Str, mark: Mark) -> Bool {
   any id: Text {
     state.notebooks.row(id) is some(notebook)
       and notebook.pupil == pupil
       and notebook.topic == topic
-      and notebook.mark is :passed
+      and notebook.mark == mark
   }
 }
 
-fn finds_passed_notebook(state: State, pupil: Str, topic: Str) -> Bool {
-  claim result == has_passed_notebook(state, pupil, topic)
+fn finds_mark(state: State, pupil: Str, topic: Str, mark: Mark) -> Bool {
+  claim result == has_mark(state, pupil, topic, mark)
 
   rows = state.notebooks.all_with_key(it => it.pupil_and_topic, (pupil, topic)).to_list()
-  rows.any(((_, notebook)) => notebook.mark is :passed)
+  rows.any(((_, notebook)) => notebook.mark == mark)
 }
 
 // A pass is only given on a notebook that's marked as passed, which stays so while the pass stands.
@@ -86,8 +138,7 @@ pub fn passes_keep_their_notebooks(before: State, after: State) -> Bool {
   given_on_notebooks = after.topics.all_changes(before.topics, (id, was, now) => {
     later = now else return true
     later.passes.pupils().all(pupil => {
-      (was is some(earlier) and earlier.passes.has(pupil))
-        or finds_passed_notebook(after, pupil, id)
+      (was is some(earlier) and earlier.passes.has(pupil)) or finds_mark(after, pupil, id, :passed)
     })
   })
 
@@ -118,7 +169,7 @@ pub spec fn every_pass_has_notebook(state: State) -> Bool {
   every topic: Text {
     every pupil: Text {
       if state.topics.row(topic) is some(found) and found.passes.has(pupil) {
-        has_passed_notebook(state, pupil, topic)
+        has_mark(state, pupil, topic, :passed)
       }
     }
   }

@@ -216,6 +216,11 @@ pub State is saved_state.Stored {
     kept_notebooks = tx.keeps_rule("a pass has a notebook that's marked as passed", have_notebooks)
     proved require kept_notebooks
 
+    is_review = has_checked or rules.only_reviews(before, after)
+    kept_review =
+      tx.keeps_rule("a review verifies a pass, or reopens just what rests on it", is_review)
+    proved require kept_review
+
     // This is only proved, since testing it would read every row.
     if not tx.skips_proof {
       proved require if rules.has_one_notebook_each(before) { rules.has_one_notebook_each(after) }

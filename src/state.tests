@@ -216,6 +216,79 @@ test "only the teacher verifies or removes a pass" {
   expect broken.contains("verifies or removes")
 }
 
+fn overturn(edit state: State, pupil: Str) {
+  change_passes(edit state, passes => passes = passes.without(pupil))
+  set_mark(edit state, pupil, :failed)
+}
+
+test "a fair review breaks no rule" {
+  pupil = each("ann", "bo", "cy", "di")
+  broken = broken_rule("teacher", state => {
+    for name in ["bo", "cy"] { set_claim(edit state, name, none) }
+    if each(true, false) {
+      change_passes(edit state, passes => passes.verify(pupil))
+      set_mark(edit state, pupil, :passed)
+    } else {
+      overturn(edit state, pupil)
+    }
+  })
+
+  expect broken == ""
+}
+
+test "an overturn reopens no more and no less than what rests on it" {
+  // Cy's pass rests on Ann's, unless Di has given a second opinion.
+  (has_other_support, cy_stands) = (each(true, false), each(true, false))
+  var before = small_class()
+  set_claim(edit before, "bo", none)
+  if has_other_support { make_check(edit before, "di", "cy") }
+  broken = broken_rule("teacher", before: before, make_edit: state => {
+    set_mark(edit state, "ann", :failed)
+    change_passes(edit state, passes => {
+      passes = Passes.new()
+      passes.verify("di")
+      if cy_stands { passes.approve("di", "cy") }
+    })
+  })
+
+  if cy_stands == has_other_support {
+    expect broken == ""
+  } else {
+    expect broken.contains("a review")
+  }
+}
+
+test "the teacher's request changes passes and marks only as a review does" {
+  broken = broken_rule("teacher", state => match each(0..9) {
+    0 => change_passes(edit state, passes => passes = passes.without("di"))  // It isn't returned.
+    1 => change_passes(edit state, passes => passes.approve("di", "cy"))
+    2 => set_mark(edit state, "ed", :passed)
+    3 => {
+      overturn(edit state, "ann")
+      set_mark(edit state, "cy", :unmarked)
+    }
+    4 => state.topics.remove("angles")
+    5 => {
+      overturn(edit state, "ann")
+      change_passes(edit state, passes => passes = passes.without("ann"), "angles")
+    }
+    6 => {
+      overturn(edit state, "ann")
+      set_mark(edit state, "cy", :failed)  // It should only be reopened.
+    }
+    7 => {
+      overturn(edit state, "ann")
+      change_passes(edit state, passes => passes.verify("cy"))
+    }
+    else => {
+      change_passes(edit state, passes => passes.approve("ann", "bo"))
+      set_mark(edit state, "bo", :passed)
+    }
+  })
+
+  expect broken.contains("a review")
+}
+
 test "a pass is only given on a notebook that's marked as passed" {
   (pupil, mark) = (each("bo", "nobody"), each(Mark.all))
   broken = broken_rule("teacher", state => {
