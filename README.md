@@ -73,8 +73,10 @@ and `claimed_by`. A `limit` is 1 to 200, and a topic's name or an exercise 1 to 
 - Every standing pass traces back to the teacher through a chain with no loops, and nobody's pass is
   supported by their own check (src/passes.stet).
 - A request takes passes away only by an overturn, which returns that pupil's notebook. It leaves
-  standing exactly those in the topic that have a chain without that pupil. That the route shows
-  who was reopened is only tested.
+  standing exactly those in the topic that have a chain without that pupil.
+- The function behind the review route applies the teacher's verdict to the notebook that she named,
+  and lists exactly who was reopened (src/review.stet). The one behind the check route records the
+  verdict and the notebook that were sent, and accepts a due first check (src/checking.stet).
 - No request can record a pupil's check of their own work, or one that takes them over the daily
   limit, and no record is ever edited or removed (src/state.stet).
 - Each verdict by a pupil has one record, under their name and that day. The request gives just the

@@ -5,7 +5,7 @@ import server/http { Request, Response, SignedIn, Staff }
 import server/verbs { Verbs }
 import ./notebooks { Decision, NotebookList, NotebookView, PageSize }
 import ./passes { Passes }
-import ./state { Check, Claim, database, day_of, Notebook, State }
+import ./state { Check, Claim, database, day_of, Notebook, State, Verdict }
 
 pub fn add_routes(edit router: http.Router<Text>) {
   router.read("GET /me/available", list_available)
@@ -124,35 +124,66 @@ fn give_back(caller: SignedIn<Text>, request: Request, id: Str) -> Response {
 
 fn give_verdict(caller: SignedIn<Text>, request: Request, id: Str, decision: Decision) -> Response {
   database.write(request, caller, (state, tx) => {
-    (checker, today) = (tx.user_id, day_of(tx.now))
-    var notebook = error.found(state.notebooks.get(id)), topic = state.topic(notebook.topic)
-    if why_not(topic.passes, notebook, checker, today) is some(why) { fail why.to_error() }
-    if notebook.claimant(today) is none { fail Refusal.not_claimed.to_error() }
-
-    // The limit may have been lowered since the claim.
-    if state.checks_made(checker, today) >= state.daily_limit {
-      fail Refusal.daily_limit.to_error()
-    }
-
-    check = Check { topic: notebook.topic, pupil: notebook.pupil, verdict: decision.verdict }
-    check_id = tx.new_id()
-    state.checks.insert((checker, today, check_id), check)
-
-    match decision.verdict {
-      :pass => {
-        topic.passes.approve(checker, notebook.pupil)
-        state.topics.put(notebook.topic, topic)
-        notebook.mark = :passed
-      }
-      // Only the teacher can take a pass away, so this just tells her of the doubt.
-      :fail if topic.passes.has(notebook.pupil) => notebook.doubters.push(checker)
-      :fail => notebook.mark = :failed
-    }
-
-    notebook.last_claim = none
-    state.notebooks.put(id, notebook)
-    http.json_of(200, notebooks.view(state, topic, id, notebook, today))
+    (today, check_id) = (day_of(tx.now), tx.new_id())
+    make_check(edit state, tx.user_id, today, check_id, id, decision.verdict)
+    notebook = state.notebooks.get(id) else panic("a checked notebook stays")
+    http.json_of(200, notebooks.view(state, state.topic(notebook.topic), id, notebook, today))
   })
+}
+
+fn make_check(
+  edit state: State,
+  checker: Str,
+  today: Int,
+  check_id: Str,
+  id: Str,
+  verdict: Verdict,
+) {
+  // `State.rules` ties the rest to the record, but can't see the request that it should match.
+  claim if succeeds {
+    (old state).notebooks.row(id) is some(notebook)
+      and state.checks.row((checker, today, check_id))
+        == Check { topic: notebook.topic, pupil: notebook.pupil, verdict }
+  }
+
+  // Refusing everything would keep those rules too.
+  claim if is_due(old state, checker, today, id) { succeeds }
+
+  var notebook = error.found(state.notebooks.get(id)), topic = state.topic(notebook.topic)
+  if why_not(topic.passes, notebook, checker, today) is some(why) { fail why.to_error() }
+  if notebook.claimant(today) is none { fail Refusal.not_claimed.to_error() }
+
+  // The limit may have been lowered since the claim.
+  if state.checks_made(checker, today) >= state.daily_limit { fail Refusal.daily_limit.to_error() }
+
+  check = Check { topic: notebook.topic, pupil: notebook.pupil, verdict }
+  state.checks.insert((checker, today, check_id), check)
+
+  match verdict {
+    :pass => {
+      topic.passes.approve(checker, notebook.pupil)
+      state.topics.put(notebook.topic, topic)
+      notebook.mark = :passed
+    }
+    // Only the teacher can take a pass away, so this just tells her of the doubt.
+    :fail if topic.passes.has(notebook.pupil) => notebook.doubters.push(checker)
+    :fail => notebook.mark = :failed
+  }
+
+  notebook.last_claim = none
+  state.notebooks.put(id, notebook)
+}
+
+// Whether a pupil who has a pass, and is under the limit, has claimed a notebook that has none.
+spec fn is_due(state: State, checker: Str, today: Int, id: Str) -> Bool {
+  state.notebooks.row(id) is some(notebook)
+    and state.topics.row(notebook.topic) is some(topic)
+    and topic.passes.has(checker)
+    and not topic.passes.has(notebook.pupil)
+    and notebook.mark is not :failed
+    and notebook.doubters.is_empty()
+    and notebook.last_claim == Claim { checker, day: today }
+    and state.checks.count_in(:under((checker, today))) < state.daily_limit
 }
 
 data DailyLimit is Json { notebooks: Size }

@@ -5,7 +5,7 @@ import server/http { Request, Response, Staff }
 import server/verbs { Verbs }
 import ./notebooks { Decision, NotebookView }
 import ./passes { Passes }
-import ./state { database, day_of, State }
+import ./state { database, day_of, State, Verdict }
 import ./topics { TopicView }
 
 pub fn add_routes(edit router: http.Router<Text>) {
@@ -14,37 +14,64 @@ pub fn add_routes(edit router: http.Router<Text>) {
 
 data Outcome is Json { notebook: NotebookView, reopened: List<Text>, topic: TopicView }
 
-// The teacher needs no claim and has no limit, and her verdict replaces any earlier one.
 fn review(teacher: Staff<Text>, request: Request, id: Str, decision: Decision) -> Response {
   database.write(request, teacher, (state, tx) => {
-    var notebook = error.found(state.notebooks.get(id))
-    var topic = state.topic(notebook.topic), reopened = List<Text>()
-    match decision.verdict {
-      :pass => {
-        topic.passes.verify(notebook.pupil)
-        notebook.mark = :passed
-      }
-      :fail => {
-        if topic.passes.has(notebook.pupil) {
-          reopened = topic.passes.dependents(notebook.pupil)
-          topic.passes = topic.passes.without(notebook.pupil)
-        }
-
-        notebook.mark = :failed
-      }
-    }
-
-    state.topics.put(notebook.topic, topic)
-    notebook.last_claim = none
-    notebook.doubters = []
-    state.notebooks.put(id, notebook)
-    drop_stale_claims_and_doubts(edit state, notebook.topic, topic.passes)
+    reopened = decide(edit state, id, decision.verdict)
+    notebook = state.notebooks.get(id) else panic("a reviewed notebook stays")
+    topic = state.topic(notebook.topic)
     http.json_of(200, Outcome {
       notebook: notebooks.view(state, topic, id, notebook, day_of(tx.now)),
       reopened: state.names_of(reopened).sorted(),
       topic: topics.view(state, notebook.topic, topic),
     })
   })
+}
+
+// The teacher needs no claim and has no limit, and her verdict replaces any earlier one. Returns
+// the other pupils whose passes are reopened.
+fn decide(edit state: State, id: Str, verdict: Verdict) -> List<Text> {
+  // `State.rules` can't see the request, so these say that it's this verdict on this notebook.
+  claim succeeds == (old state).notebooks.has(id)
+  claim if succeeds and (old state).notebooks.row(id) is some(notebook) {
+    state.topics.differs_only_at((old state).topics, notebook.topic)
+      and (old state).topics.row(notebook.topic) is some(was)
+      and state.topics.row(notebook.topic) is some(now)
+      and match verdict {
+        :pass => every pupil: Text {
+          now.passes.is_verified(pupil)
+            == (was.passes.is_verified(pupil) or pupil == notebook.pupil)
+        }
+        :fail => now.passes.is_overturn_of(was.passes, notebook.pupil)
+      }
+      and every pupil: Text {
+        result.has(pupil)
+          == (was.passes.has(pupil) and not now.passes.has(pupil) and pupil != notebook.pupil)
+      }
+  }
+
+  var notebook = error.found(state.notebooks.get(id))
+  var topic = state.topic(notebook.topic), reopened = List<Text>()
+  match verdict {
+    :pass => {
+      topic.passes.verify(notebook.pupil)
+      notebook.mark = :passed
+    }
+    :fail => {
+      if topic.passes.has(notebook.pupil) {
+        reopened = topic.passes.dependents(notebook.pupil)
+        topic.passes = topic.passes.without(notebook.pupil)
+      }
+
+      notebook.mark = :failed
+    }
+  }
+
+  state.topics.put(notebook.topic, topic)
+  notebook.last_claim = none
+  notebook.doubters = []
+  state.notebooks.put(id, notebook)
+  drop_stale_claims_and_doubts(edit state, notebook.topic, topic.passes)
+  reopened
 }
 
 // A claim or a doubt needs its maker's pass, and a doubt also needs the pass that it's about.
