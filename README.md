@@ -84,6 +84,8 @@ and `claimed_by`. A `limit` is 1 to 200, and a topic's name or an exercise 1 to 
   a pass in that topic and that day's claim, and no earlier check of theirs still counted there.
 - A pupil has at most one notebook in a topic, and it's there, marked as passed, for as long as their
   pass stands (src/rules.stet).
+- Nobody takes over another's claim, or makes a claim or a dispute in another's name. Neither
+  outlasts its maker's pass, and a dispute doesn't outlast the pass that it's about.
 - No pupil's request can verify a pass, take one away, enroll a pupil, add a topic or set the limit.
   Only its owner registers or replaces a notebook.
 - Of the unverified passes that were found, the queue shows those with the most dependents, in that
@@ -91,7 +93,7 @@ and `claimed_by`. A `limit` is 1 to 200, and a topic's name or an exercise 1 to 
 
 The proofs trust the library's store and sign-in, and the machine's clock.
 
-**Only tested:** who may use each route, claims and disputes, requests that arrive together, and
+**Only tested:** who may use each route, who may claim what, requests that arrive together, and
 that a crash, a power cut or a full disk loses no acknowledged check. Random school days are
 compared with a plain model, and test/run.stet takes 150 pupils through the built server.
 

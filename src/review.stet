@@ -5,7 +5,8 @@ import server/http { Request, Response, Staff }
 import server/verbs { Verbs }
 import ./notebooks { Decision, NotebookView }
 import ./passes { Passes }
-import ./state { database, day_of, State, Verdict }
+import ./rules
+import ./state { database, day_of, Notebook, State, Verdict }
 import ./topics { TopicView }
 
 pub fn add_routes(edit router: http.Router<Text>) {
@@ -76,12 +77,29 @@ fn decide(edit state: State, id: Str, verdict: Verdict) -> List<Text> {
 
 // A claim or a doubt needs its maker's pass, and a doubt also needs the pass that it's about.
 fn drop_stale_claims_and_doubts(edit state: State, topic: Str, passes: Passes) {
-  for (id, was) in state.notebooks_in(topic) {
+  claim every id: Text {
+    if state.notebooks.row(id) is some(notebook) and notebook.topic == topic {
+      rules.is_backed_by(notebook, passes)
+    }
+  }
+
+  rows = state.notebooks_in(topic)
+  prove every id: Text {
+    if state.notebooks.row(id) is some(notebook) and notebook.topic == topic {
+      any i in 0..rows.size { rows[i].0 == id }
+    }
+  }
+
+  for done, (id, was) in rows {
     invariant every key: Text {
       match ((old state).notebooks.row(key), state.notebooks.row(key)) {
-        (some(a), some(b)) => a.pupil == b.pupil and a.topic == b.topic and a.mark == b.mark
+        (some(a), some(b)) => only_drops_claim_or_doubts(a, b)
         (a, b) => a is none and b is none
       }
+    }
+
+    invariant every i in 0..done {
+      state.notebooks.row(rows[i].0) is some(notebook) and rules.is_backed_by(notebook, passes)
     }
 
     var notebook = copy was
@@ -89,4 +107,12 @@ fn drop_stale_claims_and_doubts(edit state: State, topic: Str, passes: Passes) {
     notebook.doubters.retain(doubter => passes.has(doubter) and passes.has(was.pupil))
     if notebook != was { state.notebooks.put(id, notebook) }
   }
+}
+
+spec fn only_drops_claim_or_doubts(was: Notebook, now: Notebook) -> Bool {
+  was.pupil == now.pupil
+    and was.topic == now.topic
+    and was.mark == now.mark
+    and (now.last_claim is none or now.last_claim == was.last_claim)
+    and every doubter in now.doubters { was.doubters.has(doubter) }
 }

@@ -59,6 +59,28 @@ pub fn may_check(before: State, after: State, checker: Str, today: Int, check: C
     })
 }
 
+// Whether each new claim is the user's own, for today, on a notebook that was free, and each new
+// doubt is theirs too. Only the teacher can end someone else's claim.
+pub fn acts_in_own_name(
+  before: State,
+  after: State,
+  user: Str,
+  is_teacher: Bool,
+  today: Int,
+) -> Bool {
+  after.notebooks.all_changes(before.notebooks, (_, was, now) => {
+    notebook = now else return true
+    (last_claim, doubters) = (was?.last_claim, was?.doubters else [])
+    is_free = last_claim?.day != today
+    is_fair_claim = notebook.last_claim == last_claim or match notebook.last_claim {
+      some(new) => is_free and new == Claim { checker: user, day: today }
+      none => is_free or is_teacher or last_claim?.checker == user
+    }
+
+    is_fair_claim and notebook.doubters.all(doubter => doubter == user or doubters.has(doubter))
+  })
+}
+
 // ## The teacher's review
 
 // Whether the passes in each topic change only by the teacher's own, or by the overturn of one
@@ -150,9 +172,12 @@ pub fn passes_keep_their_notebooks(before: State, after: State) -> Bool {
   })
 }
 
-// What's true of all the rows together, and not just of those that one change has touched.
+// ## All the rows together
+
 pub spec fn is_consistent(state: State) -> Bool {
-  has_one_notebook_each(state) and every_pass_has_notebook(state)
+  has_one_notebook_each(state)
+    and every_pass_has_notebook(state)
+    and has_no_stale_claims_or_doubts(state)
 }
 
 pub spec fn has_one_notebook_each(state: State) -> Bool {
@@ -173,6 +198,20 @@ pub spec fn every_pass_has_notebook(state: State) -> Bool {
       }
     }
   }
+}
+
+// A claim or a doubt needs its maker's pass, and a doubt also needs the pass that it's about.
+pub spec fn has_no_stale_claims_or_doubts(state: State) -> Bool {
+  every id: Text {
+    if state.notebooks.row(id) is some(notebook) {
+      state.topics.row(notebook.topic) is some(topic) and is_backed_by(notebook, topic.passes)
+    }
+  }
+}
+
+pub spec fn is_backed_by(notebook: Notebook, passes: Passes) -> Bool {
+  (if notebook.last_claim is some(last) { passes.has(last.checker) })
+    and every doubter in notebook.doubters { passes.has(doubter) and passes.has(notebook.pupil) }
 }
 
 pub proof fn new_state_is_consistent() { claim is_consistent(State {}) }

@@ -212,6 +212,10 @@ pub State is saved_state.Stored {
     kept_entitled = tx.keeps_rule("a check takes a pass and a claim, and is made once", is_entitled)
     proved require kept_entitled
 
+    in_own_name = rules.acts_in_own_name(before, after, user, is_teacher, today)
+    kept_own_name = tx.keeps_rule("nobody takes or forges another's claim or doubt", in_own_name)
+    proved require kept_own_name
+
     have_notebooks = rules.passes_keep_their_notebooks(before, after)
     kept_notebooks = tx.keeps_rule("a pass has a notebook that's marked as passed", have_notebooks)
     proved require kept_notebooks
@@ -225,6 +229,7 @@ pub State is saved_state.Stored {
     if not tx.skips_proof {
       proved require if rules.has_one_notebook_each(before) { rules.has_one_notebook_each(after) }
       proved require if rules.is_consistent(before) { rules.every_pass_has_notebook(after) }
+      proved require if rules.is_consistent(before) { rules.has_no_stale_claims_or_doubts(after) }
     }
   }
 }

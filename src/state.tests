@@ -216,6 +216,24 @@ test "only the teacher verifies or removes a pass" {
   expect broken.contains("verifies or removes")
 }
 
+test "nobody takes or forges another's claim or doubt" {
+  own = Claim { checker: "di", day: 0 }
+  expect broken_rule("di", state => set_claim(edit state, "ed", own)) == ""
+  expect broken_rule("di", state => set_claim(edit state, "cy", none)) == ""
+
+  (user, pupil, last_claim) = each<(Str, Str, Claim?)>(
+    ("di", "bo", own),
+    ("di", "bo", none),
+    ("di", "ed", Claim { ..own, day: 1 }),
+    ("ann", "ed", own),
+    ("teacher", "ed", own),
+  )
+  expect broken_rule(user, state => set_claim(edit state, pupil, last_claim)).contains("forges")
+  expect broken_rule("teacher", state => {
+    change_notebook(edit state, "cy", notebook => notebook.doubters.push("di"))
+  }).contains("forges")
+}
+
 fn overturn(edit state: State, pupil: Str) {
   change_passes(edit state, passes => passes = passes.without(pupil))
   set_mark(edit state, pupil, :failed)
