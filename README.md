@@ -88,8 +88,9 @@ and `claimed_by`. A `limit` is 1 to 200, and a topic's name or an exercise 1 to 
   outlasts its maker's pass, and a dispute doesn't outlast the pass that it's about.
 - No pupil's request can verify a pass, take one away, enroll a pupil, add a topic or set the limit.
   Only its owner registers or replaces a notebook.
-- Of the unverified passes that were found, the queue shows those with the most dependents, in that
-  order (src/queue.stet). Finding and counting them, and the order of ties, are only tested.
+- The teacher's queue has only unverified passes, each once, with the number of others that its
+  overturn would reopen. They're in that order, with ties as NOTES.md says. A pass is only left out
+  of a full page whose every entry has at least as many dependents (src/queue.stet).
 
 The proofs trust the library's store and sign-in, and the machine's clock.
 

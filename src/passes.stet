@@ -242,6 +242,8 @@ pub fn Passes.dependents(self, pupil: Str) -> List<Text> {
     result.has(other) == (@has(other) and other != pupil and not @without(pupil).has(other))
   }
 
+  claim every other in result { result.count_of(other) == 1 }
+
   left = @without(pupil)
   @pupils().filter(other => other != pupil and not left.has(other))
 }
