@@ -90,7 +90,8 @@ and `claimed_by`. A `limit` is 1 to 200, and a topic's name or an exercise 1 to 
   Only its owner registers or replaces a notebook.
 - The teacher's queue has only unverified passes, each once, with the number of others that its
   overturn would reopen. They're in that order, with ties as NOTES.md says. A pass is only left out
-  of a full page whose every entry has at least as many dependents (src/queue.stet).
+  of a full page whose every entry has at least as many dependents (src/queue.stet). Each topic that
+  nobody has passed offers her a notebook, if one is waiting. That it's the oldest is only tested.
 
 The proofs trust the library's store and sign-in, and the machine's clock.
 

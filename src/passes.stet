@@ -34,6 +34,12 @@ pub fn Passes.new() -> Passes {
 
 pub fn Passes.has(self, pupil: Str) -> Bool { @holders.has(pupil) }
 
+pub fn Passes.is_empty(self) -> Bool {
+  claim result == every pupil: Text { not @has(pupil) }
+
+  @holders.is_empty()
+}
+
 pub fn Passes.pupils(self) -> List<Text> { @holders.keys() }
 
 // Whether the teacher has checked this pass herself.

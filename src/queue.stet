@@ -121,19 +121,61 @@ fn next_to_verify(state: State, limit: PageSize) -> List<Candidate> {
   most_depended_on(unverified_passes(state), limit)
 }
 
+spec fn can_start_topic(state: State, notebook: Notebook) -> Bool {
+  notebook.mark is not :failed
+    and state.topics.row(notebook.topic) is some(topic)
+    and topic.passes.is_empty()
+}
+
+spec fn can_be_started(state: State, topic: Str) -> Bool {
+  any id: Text {
+    state.notebooks.row(id) is some(notebook)
+      and notebook.topic == topic
+      and can_start_topic(state, notebook)
+  }
+}
+
 // No pupil can check anything in a topic that nobody has passed, so the teacher has to start it.
 // This is the oldest notebook that waits in each such topic.
 fn first_in_unstarted_topics(state: State) -> List<(Text, Notebook)> {
+  claim every (id, notebook) in result {
+    state.notebooks.row(id) == notebook and can_start_topic(state, notebook)
+  }
+
+  claim every topic: Text {
+    if can_be_started(state, topic) {
+      any (_, first) in result { first.topic == topic }
+    }
+  }
+
   var found = List<(Text, Notebook)>()
-  for (topic_id, topic) in state.topics.all().to_list() {
-    if not topic.passes.pupils().is_empty() { continue }
-    rows = state.notebooks_in(topic_id)
-    if rows.first_where(((_, notebook)) => notebook.mark is not :failed) is some(row) {
+  topics = state.topics.all().to_list()
+  for done, (topic_id, topic) in topics {
+    invariant every (id, notebook) in found {
+      state.notebooks.row(id) == notebook and can_start_topic(state, notebook)
+    }
+
+    invariant every i in 0..done {
+      (any (_, first) in found { first.topic == topics[i].0 })
+        or not can_be_started(state, topics[i].0)
+    }
+
+    if topic.passes.is_empty() and first_unreturned(state, topic_id) is some(row) {
       found.push(row)
     }
   }
 
   found
+}
+
+fn first_unreturned(state: State, topic: Str) -> (Text, Notebook)? {
+  claim if result is some((id, first)) {
+    state.notebooks.row(id) == first and first.topic == topic and first.mark is not :failed
+  } else {
+    not can_be_started(state, topic)
+  }
+
+  state.notebooks_in(topic).first_where(((_, notebook)) => notebook.mark is not :failed)
 }
 
 data Wanted is http.Query { limit: PageSize = 10 }
