@@ -96,8 +96,9 @@ and `claimed_by`. A `limit` is 1 to 200, and a topic's name or an exercise 1 to 
 The proofs trust the library's store and sign-in, and the machine's clock.
 
 **Only tested:** who may use each route, who may claim what, requests that arrive together, and
-that a crash, a power cut or a full disk loses no acknowledged check. Random school days are
-compared with a plain model, and test/run.stet takes 150 pupils through the built server.
+that a crash, a power cut or a full disk loses no acknowledged check. Random school days, with two
+topics, open claims, a changing limit and restarts, are compared with a plain model after every step
+(src/model.tests). test/run.stet takes 150 pupils through the built server.
 
 With 150 pupils and 60 topics, the teacher's queue took half a second, the other lists and an
 overturn took under 30 ms, and the server used under 100 MB. The queue's time grows with the square

@@ -6,128 +6,179 @@ import server/access_test { Customer }
 import server/request_search
 import server/scenarios { Reply, kill, start }
 import ./classroom {
-  Class, add_topic, check_as, claim_as, hand_in, log_in, new_class, new_pupil, owners, ranking,
+  Class, add_topic, check_as, claim_as, hand_in, log_in, new_class, new_pupil, ranking, refusal,
   review_as, status_of, with_server,
 }
+import ./model { Book, checkers_in, Model, Topic }
+import ./notebooks { NotebookView }
 
-// One topic, written from the words of SPEC.md and NOTES.md. It calls nothing of the server's.
-type Model {
-  statuses: Map<Text, Text>,
-  supports: List<(Text, Text)> = [],  // who has passed whom
-  doubts: List<(Text, Text)> = [],
-  checkers_today: List<Text> = [],
-}
+const pupil_names: [Str] = ["ann", "bo", "cy", "di", "ed", "fay"]
 
-// Tries every chain from the pupil to the teacher that repeats nobody and avoids these pupils.
-fn Model.traces_back(self, pupil: Str, avoided: List<Text>) -> Bool {
-  not avoided.has(pupil) and @supports.any(((checker, passed)) => {
-    passed == pupil and (checker == "teacher" or @traces_back(checker, avoided + [copy pupil]))
-  })
-}
+// The server and the model, side by side.
+type Twins { class: Class, topic_ids: List<Text>, book_ids: Map<Book, Text> = Map(), model: Model }
 
-fn Model.has_pass(self, pupil: Str) -> Bool { @traces_back(pupil, []) }
-fn Model.is_verified(self, pupil: Str) -> Bool { @supports.has(("teacher", pupil)) }
-
-fn Model.falls_with(self, overturned: Str) -> List<Text> {
-  @statuses.keys().filter(pupil => {
-    pupil != overturned and @has_pass(pupil) and not @traces_back(pupil, [copy overturned])
-  })
-}
-
-// Returns whether the check is allowed.
-fn Model.check(edit self, checker: Str, pupil: Str, verdict: Str) -> Bool {
-  if checker == pupil or not @has_pass(checker) or @checkers_today.count(it => it == checker) == 3 {
-    return false
-  }
-
-  if @statuses[pupil] == "returned" or @is_verified(pupil) { return false }
-  if @supports.has((checker, pupil)) or @doubts.has((checker, pupil)) { return false }
-  @checkers_today.push(checker)
-  if verdict == "pass" {
-    @supports.push((checker, pupil))
-    @statuses[pupil] = "passed"
-  } else if @has_pass(pupil) {
-    @doubts.push((checker, pupil))
-  } else {
-    @statuses[pupil] = "returned"
-  }
-
-  true
-}
-
-// Returns who is reopened.
-fn Model.review(edit self, pupil: Str, verdict: Str) -> List<Text> {
-  @doubts.retain(((_, doubted)) => doubted != pupil)
-  if verdict == "pass" {
-    @supports.push(("teacher", pupil))
-    @statuses[pupil] = "passed"
-    return []
-  }
-
-  reopened = @falls_with(pupil)
-  for other in reopened { @statuses[other] = "reopened" }
-  @statuses[pupil] = "returned"
-  fallen = reopened + [copy pupil]
-  @supports.retain(((a, b)) => not fallen.has(a) and not fallen.has(b))
-  @doubts.retain(((a, b)) => not fallen.has(a) and not fallen.has(b))
-  reopened
+fn new_twins() -> Twins {
+  var class = new_class([], [])
+  for name in pupil_names { class.pupils[name] = new_pupil(class.teacher, name) }
+  topic_ids: List<Text> = [copy class.topic, add_topic(class.teacher, "Angles")]
+  Twins { class, topic_ids, model: Model { topics: topic_ids.map(_ => Topic {}) } }
 }
 
 fn texts_at(reply: Reply, path: Str) -> List<Text> { json.decode<List<Text>>(reply.json_at(path)) }
 
-fn expect_agreement(class: Class, model: Model) {
-  books = class.teacher.get("/topics/{class.topic}/notebooks")
-  expect owners(books).sorted() == model.statuses.keys()
-  for i, pupil in owners(books) {
-    expect books.text_at("notebooks.{i}.status") == model.statuses[pupil]
-    chain = texts_at(books, "notebooks.{i}.chain") + ["teacher"]
-    expect (chain[0] == pupil) == model.has_pass(pupil) and Set.of(chain).size == chain.size
-    for j in 1..chain.size { expect model.supports.has((chain[j], chain[j - 1])) }
+// The model lists every refusal that applies, since the spec doesn't say which one comes first.
+fn expect_outcome(reply: Reply, success: Int, refusals: [Text]) {
+  if refusals.is_empty() {
+    expect reply.status() == success
+  } else {
+    expect refusals.has(refusal(reply))
+  }
+}
+
+fn Twins.register(edit self, book: Book) {
+  path = "/topics/{@topic_ids[book.topic]}/notebooks"
+  reply = @class.pupils[book.pupil].post(path, `{"exercise":"Page 12"}`)
+  expect_outcome(reply, 201, @model.register(book))
+  if reply.status() == 201 { @book_ids[book] = reply.text_at("id") }
+}
+
+fn Twins.claim_book(edit self, checker: Str, book: Book) {
+  reply = claim_as(@class.pupils[checker], @book_ids[book])
+  expect_outcome(reply, 200, @model.claim_book(checker, book))
+}
+
+fn Twins.give_back(edit self, checker: Str, book: Book) {
+  reply = @class.pupils[checker].delete("/notebooks/{@book_ids[book]}/claim")
+  expect_outcome(reply, 204, @model.give_back(checker, book))
+}
+
+fn Twins.check(edit self, checker: Str, book: Book, verdict: Str) {
+  reply = check_as(@class.pupils[checker], @book_ids[book], verdict)
+  expect_outcome(reply, 200, @model.check(checker, book, verdict))
+}
+
+fn Twins.review(edit self, book: Book, verdict: Str) {
+  reply = review_as(@class.teacher, @book_ids[book], verdict)
+  expect texts_at(reply, "reopened") == @model.review(book, verdict)
+  @expect_book(reply, "notebook", book)
+  @expect_passes(reply, "topic", book.topic)
+}
+
+fn Twins.set_limit(edit self, limit: Int) {
+  expect @class.teacher.put("/daily-limit", json.object().put("notebooks", limit).finish()).status()
+    == 200
+  @model.limit = limit
+}
+
+fn Twins.expect_book(self, reply: Reply, path: Str, book: Book) {
+  shown = json.decode<NotebookView>(reply.json_at(path))
+  (topic, pupil) = (@model.topics[book.topic], book.pupil)
+  expect shown.id == @book_ids[book] and shown.topic_id == @topic_ids[book.topic]
+  expect shown.pupil == pupil and shown.status.name == topic.statuses[pupil]
+  expect shown.passed_by == checkers_in(topic.supports, pupil)
+  expect shown.disputed_by == checkers_in(topic.doubts, pupil)
+  expect shown.claimed_by == checkers_in(topic.claims, pupil).first()
+  chain = shown.chain + ["teacher"]
+  expect (chain[0] == pupil) == topic.has_pass(pupil) and Set.of(chain).size == chain.size
+  for i in 1..chain.size { expect topic.supports.has((chain[i], chain[i - 1])) }
+}
+
+fn Twins.expect_books(self, reply: Reply, books: [Book], list: Str = "notebooks") {
+  expect reply.int_at("{list}.size") == books.size
+  for i, book in books { @expect_book(reply, "{list}.{i}", book) }
+}
+
+fn Twins.expect_passes(self, reply: Reply, path: Str, topic_number: Size) {
+  topic = @model.topics[topic_number]
+  holders = topic.statuses.keys().sorted().filter(pupil => topic.has_pass(pupil))
+  expect texts_at(reply, "{path}.verified") == holders.filter(it => topic.is_verified(it))
+  expect texts_at(reply, "{path}.unverified") == holders.filter(it => not topic.is_verified(it))
+}
+
+// Compares all that the teacher and this pupil can see.
+fn Twins.expect_agreement(self, name: Str, page_size: Int) {
+  (teacher, pupil) = (@class.teacher, @class.pupils[name])
+  board = pupil.get("/topics")
+  for i, id in @topic_ids {
+    @expect_passes(board, "topics.{i}", i)
+    @expect_books(teacher.get("/topics/{id}/notebooks"), @model.books.filter(it => it.topic == i))
   }
 
-  verified = model.statuses.keys().filter(it => model.is_verified(it))
-  unverified = model.statuses.keys().filter(it => model.has_pass(it) and not verified.has(it))
-  board = class.teacher.get("/topics")
-  expect texts_at(board, "topics.0.verified") == verified
-  expect texts_at(board, "topics.0.unverified") == unverified
+  queue = teacher.get("/review?limit={page_size}")
+  ranked = @model.queue()
+  expect ranking(queue)
+    == ranked.first_items(page_size).map(it => "{it.pupil} {@model.dependents(it)}")
+  for i, book in ranked.first_items(page_size) {
+    @expect_book(queue, "unverified.{i}.notebook", book)
+  }
 
-  // The notebooks are listed oldest first, and the sort is stable.
-  ranked = owners(books).filter(it => unverified.has(it)).sorted_by(pupil => {
-    (-model.falls_with(pupil).size, not model.doubts.any(((_, doubted)) => doubted == pupil))
-  })
+  @expect_books(queue, @model.unstarted(), "unstarted")
 
-  expect ranking(class.teacher.get("/review"))
-    == ranked.map(it => "{it} {model.falls_with(it).size}")
+  claims = pupil.get("/me/claims")
+  @expect_books(claims, @model.claimed_by(name))
+  expect claims.int_at("claims_left") == @model.claims_left(name)
+  available = pupil.get("/me/available?limit={page_size}")
+  @expect_books(available, @model.available_to(name).first_items(page_size))
+  own = @model.books.filter(it => it.pupil == name).sorted_by(it => it.topic)
+  @expect_books(pupil.get("/me/notebooks"), own)
+  expect pupil.get("/daily-limit").int_at("notebooks") == @model.limit
+}
+
+// Usually one of the likely books, since most others would only be refused, but it may be any.
+fn Twins.pick(self, edit rng: random.Rng, likely: [Book]) -> Book {
+  books = if likely.is_empty() or rng.below(6) == 0 { @model.books[..] } else { likely }
+  books[rng.below(books.size)]
+}
+
+fn Twins.take_step(edit self, edit rng: random.Rng, name: Str) {
+  verdict = if rng.below(5) == 0 { "fail" } else { "pass" }
+  (available, claimed) = (@model.available_to(name), @model.claimed_by(name))
+  match rng.below(20) {
+    0..=2 => @register(Book { topic: rng.below(@topic_ids.size), pupil: name })
+    3..=6 => @claim_book(name, @pick(edit rng, available))
+    7..=9 => @check(name, @pick(edit rng, claimed), verdict)
+    10 => @give_back(name, @pick(edit rng, claimed))
+    11 => @set_limit([0, 1, 2, 3, 3, 4, 5, 8][rng.below(8)])
+    12 => @review(@pick(edit rng, []), if rng.below(3) == 0 { "pass" } else { "fail" })
+    13 => @review(
+      @pick(edit rng, @model.queue().first_items(2)),
+      if rng.below(3) == 0 { "pass" } else { "fail" },
+    )
+    else => if @model.unstarted().first() is some(book) and rng.below(2) == 0 {
+      @review(book, "pass")
+    } else {
+      book = @pick(edit rng, available)
+      @claim_book(name, book)
+      @check(name, book, verdict)
+    }
+  }
 }
 
 test "a few busy days agree with the model" (seed: u64) with scenarios {
   set_time_limit(2m)
   with_server(() => {
-    names: [Str] = ["ann", "bo", "cy", "di", "ed", "fay"]
-    var class = new_class([], names), rng = random.new(seed)
-    var model = Model { statuses: Map.of(names, name => (copy name, "waiting")) }
-    for step in 1..=120 {
-      (checker, pupil) = (names[rng.below(names.size)], names[rng.below(names.size)])
-      if step % 40 == 0 {
+    var twins = new_twins(), rng = random.new(seed)
+    for name in pupil_names {
+      for topic in 0..twins.topic_ids.size {
+        if name != "fay" { twins.register(Book { topic, pupil: name }) }
+      }
+    }
+
+    for step in 1..=200 {
+      name = pupil_names[rng.below(pupil_names.size)]
+      if step % 25 == 0 {
         kill()
         start([])
-        class.come_back_after(24h)
-        model.checkers_today.clear()
-      } else if model.statuses[pupil] == "returned" and rng.below(2) == 0 {
-        class.books[pupil] = hand_in(class.pupils[pupil], class.topic)
-        model.statuses[pupil] = "waiting"
-      } else if model.supports.is_empty() or rng.below(8) == 0 {
-        verdict = if model.supports.is_empty() or rng.below(3) == 0 { "pass" } else { "fail" }
-        expect texts_at(class.review(pupil, verdict), "reopened") == model.review(pupil, verdict)
-      } else {
-        verdict = if rng.below(5) == 0 { "fail" } else { "pass" }
-        is_allowed = model.check(checker, pupil, verdict)
-        expect (class.claim_book(checker, pupil).status() == 200) == is_allowed
-        reply = check_as(class.pupils[checker], class.books[pupil], verdict)
-        expect (reply.status() == 200) == is_allowed
       }
 
-      expect_agreement(class, model)
+      if step % 60 == 0 {
+        twins.class.come_back_after(24h)
+        twins.model.pass_midnight()
+      } else {
+        twins.take_step(edit rng, name)
+      }
+
+      twins.expect_agreement(name, [1, 2, 200, 200][rng.below(4)])
     }
   })
 }

@@ -1,0 +1,170 @@
+// A plain model of the class, written from the words of SPEC.md, NOTES.md and README.md. It calls
+// nothing of the server's. main.tests takes both through the same days.
+
+pub data Topic {
+  statuses: Map<Text, Text> = Map(),  // for each pupil who has registered a notebook
+  supports: List<(Text, Text)> = [],  // who has passed whom
+  doubts: List<(Text, Text)> = [],
+  claims: List<(Text, Text)> = [],  // who has claimed whose notebook today
+}
+
+// Tries every chain from the pupil to the teacher that repeats nobody and avoids these pupils.
+fn Topic.traces_back(self, pupil: Str, avoided: List<Text>) -> Bool {
+  not avoided.has(pupil) and @supports.any(((checker, passed)) => {
+    passed == pupil and (checker == "teacher" or @traces_back(checker, avoided + [copy pupil]))
+  })
+}
+
+pub fn Topic.has_pass(self, pupil: Str) -> Bool { @traces_back(pupil, []) }
+pub fn Topic.is_verified(self, pupil: Str) -> Bool { @supports.has(("teacher", pupil)) }
+
+pub fn Topic.falls_with(self, overturned: Str) -> List<Text> {
+  @statuses.keys().sorted().filter(pupil => {
+    pupil != overturned and @has_pass(pupil) and not @traces_back(pupil, [copy overturned])
+  })
+}
+
+// The classmates who are paired with this pupil in a topic's supports, doubts or claims.
+pub fn checkers_in(pairs: [(Text, Text)], pupil: Str) -> List<Text> {
+  pairs.filter(((a, b)) => a != "teacher" and b == pupil).map(((a, _)) => copy a).sorted()
+}
+
+pub data Book { topic: Size, pupil: Text }
+
+pub data Model {
+  topics: List<Topic>,
+  books: List<Book> = [],  // oldest first
+  checkers_today: List<Text> = [],
+  limit: Int = 3,
+}
+
+// ## Requests
+// Each returns every refusal that applies, and only acts if there's none.
+
+pub fn Model.register(edit self, book: Book) -> List<Text> {
+  edit topic = @topics[book.topic]
+  match topic.statuses.get(book.pupil) else "returned" {
+    "passed" => return ["409 already_passed"]
+    "waiting" | "reopened" => return ["409 already_waiting"]
+    else => topic.statuses[book.pupil] = "waiting"
+  }
+
+  @books.retain(other => other != book)
+  @books.push(book)
+  []
+}
+
+fn Model.objections(self, checker: Str, book: Book) -> List<Text> {
+  (topic, pupil) = (@topics[book.topic], book.pupil)
+  var found = List<Text>()
+  if checker == pupil { found.push("403 own_work") }
+  if not topic.has_pass(checker) { found.push("403 topic_not_passed") }
+  if topic.statuses[pupil] == "returned" or topic.is_verified(pupil) {
+    found.push("409 needs_no_check")
+  }
+
+  if (topic.supports + topic.doubts).has((checker, pupil)) { found.push("409 already_checked") }
+  if checkers_in(topic.claims, pupil).any(other => other != checker) { found.push("409 taken") }
+  found
+}
+
+pub fn Model.claim_book(edit self, checker: Str, book: Book) -> List<Text> {
+  var refusals = @objections(checker, book)
+  is_new = not @claimed_by(checker).has(book)
+  if is_new and @claims_left(checker) == 0 { refusals.push("409 daily_limit") }
+  if is_new and refusals.is_empty() { @topics[book.topic].claims.push((checker, book.pupil)) }
+  refusals
+}
+
+pub fn Model.give_back(edit self, checker: Str, book: Book) -> List<Text> {
+  if not @claimed_by(checker).has(book) { return ["409 not_claimed"] }
+  @topics[book.topic].claims.retain(((_, pupil)) => pupil != book.pupil)
+  []
+}
+
+pub fn Model.check(edit self, checker: Str, book: Book, verdict: Str) -> List<Text> {
+  var refusals = @objections(checker, book)
+  if not @claimed_by(checker).has(book) { refusals.push("409 not_claimed") }
+  if @checkers_today.count(it => it == checker) >= @limit { refusals.push("409 daily_limit") }
+  if not refusals.is_empty() { return refusals }
+
+  @checkers_today.push(checker)
+  edit topic = @topics[book.topic]
+  topic.claims.retain(((_, pupil)) => pupil != book.pupil)
+  if verdict == "pass" {
+    topic.supports.push((checker, book.pupil))
+    topic.statuses[book.pupil] = "passed"
+  } else if topic.has_pass(book.pupil) {
+    topic.doubts.push((checker, book.pupil))
+  } else {
+    topic.statuses[book.pupil] = "returned"
+  }
+
+  []
+}
+
+// This is never refused. It returns who is reopened.
+pub fn Model.review(edit self, book: Book, verdict: Str) -> List<Text> {
+  edit topic = @topics[book.topic]
+  topic.doubts.retain(((_, pupil)) => pupil != book.pupil)
+  topic.claims.retain(((_, pupil)) => pupil != book.pupil)
+  if verdict == "pass" {
+    topic.supports.push(("teacher", book.pupil))
+    topic.statuses[book.pupil] = "passed"
+    return []
+  }
+
+  reopened = topic.falls_with(book.pupil)
+  for other in reopened { topic.statuses[other] = "reopened" }
+  topic.statuses[book.pupil] = "returned"
+  fallen = reopened + [copy book.pupil]
+  topic.supports.retain(((a, b)) => not fallen.has(a) and not fallen.has(b))
+  topic.doubts.retain(((a, b)) => not fallen.has(a) and not fallen.has(b))
+  topic.claims.retain(((checker, _)) => not fallen.has(checker))
+  reopened
+}
+
+pub fn Model.pass_midnight(edit self) {
+  @checkers_today.clear()
+  for edit topic in @topics { topic.claims.clear() }
+}
+
+// ## Lists
+// The sorts are stable, so of two notebooks that tie, the older comes first.
+
+pub fn Model.claimed_by(self, checker: Str) -> List<Book> {
+  @books.filter(book => @topics[book.topic].claims.has((checker, book.pupil)))
+}
+
+pub fn Model.claims_left(self, checker: Str) -> Int {
+  max(@limit - @checkers_today.count(it => it == checker) - @claimed_by(checker).size, 0)
+}
+
+pub fn Model.available_to(self, checker: Str) -> List<Book> {
+  @books
+    .filter(book => @objections(checker, book).is_empty() and not @claimed_by(checker).has(book))
+    .sorted_by(book => @topics[book.topic].has_pass(book.pupil))
+}
+
+pub fn Model.dependents(self, book: Book) -> Int { @topics[book.topic].falls_with(book.pupil).size }
+
+pub fn Model.queue(self) -> List<Book> {
+  unverified = @books.filter(book => {
+    @topics[book.topic].has_pass(book.pupil) and not @topics[book.topic].is_verified(book.pupil)
+  })
+
+  unverified.sorted_by(book => {
+    (-@dependents(book), checkers_in(@topics[book.topic].doubts, book.pupil).is_empty())
+  })
+}
+
+pub fn Model.unstarted(self) -> List<Book> {
+  var found = List<Book>()
+  for i, topic in @topics {
+    if topic.statuses.keys().any(pupil => topic.has_pass(pupil)) { continue }
+    waiting = @books.filter(book => book.topic == i and topic.statuses[book.pupil] != "returned")
+    found.extend(waiting.first_items(1))
+  }
+
+  found
+}
