@@ -1,7 +1,8 @@
 import tasks
 import server/scenarios
 import ./classroom {
-  add_topic, check_as, claim_as, hand_in, new_class, owners, refusal, review_as, with_server,
+  add_topic, check_as, claim_as, hand_in, new_class, owners, refusal, review_as, status_of,
+  with_server,
 }
 
 test "a claim needs a pass in that topic, and someone else's free notebook" with scenarios {
@@ -132,6 +133,40 @@ test "a pupil who claims on several phones at once stays within the limit" with 
       () => tasks.map_index(3, i => class.claim_book("ann", names[i + 1]).status()),
     )
     expect statuses.sorted() == [200, 200, 409]
+  })
+}
+
+test "a verdict that's sent from two phones at once is counted once" with scenarios {
+  with_server(() => {
+    class = new_class(["ann"], ["bo"])
+    (ann, verdicts) = (class.pupils["ann"], ["pass", "fail"])
+    _ = class.claim_book("ann", "bo")
+    replies = simulate(
+      only: [],
+      () => tasks.map_index(2, i => check_as(ann, class.books["bo"], verdicts[i])),
+    )
+    expect replies.map(reply => reply.status()).sorted() == [200, 409]
+    expect status_of(class.pupils["bo"])
+      == if replies[0].status() == 200 { "passed" } else { "returned" }
+    expect ann.get("/me/claims").int_at("claims_left") == 2
+  })
+}
+
+test "verdicts that arrive together stay within a lowered limit" with scenarios {
+  with_server(() => {
+    names: [Str] = ["bo", "cy"]
+    class = new_class(["ann"], names)
+    for name in names { _ = class.claim_book("ann", name) }
+    _ = class.teacher.put("/daily-limit", `{"notebooks":1}`)
+    replies = simulate(only: [], () => tasks.map_index(2, i => {
+      check_as(class.pupils["ann"], class.books[names[i]], "pass")
+    }))
+
+    expect replies.filter(reply => reply.status() != 200).map(refusal) == ["409 daily_limit"]
+    for i, reply in replies {
+      expect status_of(class.pupils[names[i]])
+        == if reply.status() == 200 { "passed" } else { "waiting" }
+    }
   })
 }
 
