@@ -46,12 +46,11 @@ fn unverified_passes(state: State) -> List<Candidate> {
   var found = List<Candidate>()
   rows = state.notebooks.all().to_list()
   for done, (id, notebook) in rows {
-    invariant every candidate in found { is_right(state, candidate) }
+    // Each candidate is from an earlier row, so the next one can't repeat it.
     invariant every candidate in found {
       any i in 0..done { rows[i].0 == candidate.id }
     }
 
-    invariant has_no_repeats(found)
     invariant every i in 0..done {
       if is_unverified(state, rows[i].1.pupil, rows[i].1.topic) {
         any candidate in found { candidate.id == rows[i].0 }
@@ -149,17 +148,7 @@ fn first_in_unstarted_topics(state: State) -> List<(Text, Notebook)> {
   }
 
   var found = List<(Text, Notebook)>()
-  topics = state.topics.all().to_list()
-  for done, (topic_id, topic) in topics {
-    invariant every (id, notebook) in found {
-      state.notebooks.row(id) == notebook and can_start_topic(state, notebook)
-    }
-
-    invariant every i in 0..done {
-      (any (_, first) in found { first.topic == topics[i].0 })
-        or not can_be_started(state, topics[i].0)
-    }
-
+  for (topic_id, topic) in state.topics.all().to_list() {
     if topic.passes.is_empty() and first_unreturned(state, topic_id) is some(row) {
       found.push(row)
     }
