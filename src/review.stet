@@ -6,7 +6,7 @@ import server/verbs { Verbs }
 import ./notebooks { Decision, NotebookView }
 import ./passes { Passes }
 import ./rules
-import ./state { database, day_of, Notebook, State, Verdict }
+import ./state { database, day_of, Mark, Notebook, State, Verdict }
 import ./topics { TopicView }
 
 pub fn add_routes(edit router: http.Router<Text>) {
@@ -33,6 +33,10 @@ fn review(teacher: Staff<Text>, request: Request, id: Str, decision: Decision) -
 fn decide(edit state: State, id: Str, verdict: Verdict) -> List<Text> {
   // `State.rules` can't see the request, so these say that it's this verdict on this notebook.
   claim succeeds == (old state).notebooks.has(id)
+  claim if succeeds {
+    state.notebooks.row(id)?.mark == if verdict is :pass { Mark.passed } else { Mark.failed }
+  }
+
   claim if succeeds and (old state).notebooks.row(id) is some(notebook) {
     state.topics.differs_only_at((old state).topics, notebook.topic)
       and (old state).topics.row(notebook.topic) is some(was)
