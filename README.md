@@ -70,35 +70,51 @@ and `claimed_by`. A `limit` is 1 to 200, and a topic's name or an exercise 1 to 
 
 ## What's proved
 
+**Of every route,** including any that's added later (src/state.stet and src/rules.stet):
 - Every standing pass traces back to the teacher through a chain with no loops, and nobody's pass is
   supported by their own check (src/passes.stet).
-- A request takes passes away only by an overturn, which returns that pupil's notebook. It leaves
-  standing exactly those in the topic that have a chain without that pupil.
-- The function behind the review route applies the teacher's verdict to the notebook that she named,
-  and lists exactly who was reopened (src/review.stet). The one behind the check route records the
-  verdict and the notebook that were sent, and accepts a due first check (src/checking.stet).
-- No request can record a pupil's check of their own work, or one that takes them over the daily
-  limit, and no record is ever edited or removed (src/state.stet).
-- Each verdict by a pupil has one record, under their name and that day. The request gives just the
-  recorded verdict, on the recorded notebook, and changes no other pass or notebook. The checker had
-  a pass in that topic and that day's claim, and no earlier check of theirs still counted there.
-- A pupil has at most one notebook in a topic, and it's there, marked as passed, for as long as their
-  pass stands (src/rules.stet).
+- Passes are only taken away by an overturn, which returns that pupil's notebook. It leaves standing
+  exactly those in the topic that have a chain without that pupil.
+- Each verdict by a pupil has one record, under their name and that day, which is never edited or
+  removed. The request gives just the recorded verdict, on the recorded notebook, and changes no
+  other pass or notebook.
+- The checker had a pass in that topic and that day's claim, and wasn't already supporting or
+  disputing that pass. It wasn't their own work, and didn't take them over the daily limit.
+- A pupil has at most one notebook in a topic. It's there, marked as passed, for as long as their
+  pass stands. Only its owner registers or replaces it.
 - Nobody takes over another's claim, or makes a claim or a dispute in another's name. Neither
   outlasts its maker's pass, and a dispute doesn't outlast the pass that it's about.
 - No pupil's request can verify a pass, take one away, enroll a pupil, add a topic or set the limit.
-  Only its owner registers or replaces a notebook.
+
+These are also checked on every write, apart from the chains, and from claims and disputes ending
+with their passes. What's said of all the rows is proved of a store that starts empty and is only
+changed by these routes.
+
+**Of the functions behind three routes:**
+- A review is accepted for any notebook that exists. It gives the teacher's verdict on that one, and
+  lists exactly who else lost their pass (src/review.stet).
+- A check records the verdict and the notebook that were sent. It's accepted if the checker has a
+  pass, holds the claim and is under the limit, and the notebook is waiting or reopened, with no
+  dispute (src/checking.stet).
 - The teacher's queue has only unverified passes, each once, with the number of others that its
-  overturn would reopen. They're in that order, with ties as NOTES.md says. A pass is only left out
-  of a full page whose every entry has at least as many dependents (src/queue.stet). Each topic that
-  nobody has passed offers her a notebook, if one is waiting. That it's the oldest is only tested.
+  overturn would reopen. The highest come first, with ties as NOTES.md says. A pass is only left out
+  of a full page whose every entry has at least as many dependents. Each topic that nobody has
+  passed offers her a notebook, if one is waiting or reopened (src/queue.stet).
 
-The proofs trust the library's store and sign-in, and the machine's clock.
+The proofs trust the library's store and sign-in, and the machine's clock. They're about requests
+that finish, and don't rule out a panic or a time limit.
 
-**Only tested:** who may use each route, who may claim what, requests that arrive together, and
-that a crash, a power cut or a full disk loses no acknowledged check. Random school days, with two
-topics, open claims, a changing limit and restarts, are compared with a plain model after every step
-(src/model.tests). test/run.stet takes 150 pupils through the built server.
+**Only tested:**
+- That the routes pass on what was sent, and how their replies show the results, with names for ids.
+- Who may use each route, when a registration, a claim or a second opinion is accepted, and what
+  `/me/available` and `/me/claims` list.
+- That ids sort by age, and that an unstarted topic offers just its oldest notebook.
+- Requests that arrive together, and that a crash, a power cut or a full disk loses no acknowledged
+  check.
+
+Random school days, with two topics, open claims, a changing limit and restarts, are compared with a
+plain model after every step (src/model.tests). src/state.tests breaks each rule that's checked on a
+write, to see it refused. test/run.stet takes 150 pupils through the built server.
 
 With 150 pupils and 60 topics, the teacher's queue took half a second, the other lists and an
 overturn took under 30 ms, and the server used under 100 MB. The queue's time grows with the square
