@@ -1,5 +1,6 @@
+import tasks
 import server/scenarios { anonymous, wait }
-import ./classroom { enroll, log_in, login_body, new_pupil, refusal, with_server }
+import ./classroom { enroll, log_in, login_body, new_pupil, refusal, with_server, with_settings }
 
 fn login_status(name: Str, password: Str) -> Int {
   anonymous().post("/login", login_body(name, password)).status()
@@ -43,5 +44,32 @@ test "a pupil changes their password, and the teacher replaces a forgotten one" 
     expect teacher.put("/pupils/{id}/password", reset).status() == 204
     expect login_status("ann", "only ann knows") == 401
     expect login_status("ann", "a fresh start") == 200
+  })
+}
+
+// A login as a proxy passes it on, from the phone at this address.
+fn teacher_login_from(address: Str, password: Str) -> Int {
+  phone = anonymous().with_host("school.example").with_header("x-forwarded-for", address)
+  phone.post("/login", login_body("teacher", password)).status()
+}
+
+const readme: [u8] = embed "../README.md"
+
+test "behind a proxy, guesses on one phone don't shut the teacher out of another" with scenarios {
+  // Whoever sets the server up only knows of the settings that README.md names.
+  settings: List<Text> = ["HOSTS=school.example", "STET_BEHIND_PROXY=https"]
+  with_settings(settings.filter(setting => readme.contains(setting.cut('=').0)), () => {
+    for _ in 0..5 {
+      expect teacher_login_from("192.0.2.5", "a wrong guess") == 401
+    }
+
+    statuses = tasks.map_index(4, i => {
+      if i > 0 { return teacher_login_from("192.0.2.5", "a wrong guess") }
+      wait(100ms)  // so that the guesses are ahead of her
+      teacher_login_from("192.0.2.9", "teacher password")
+    })
+
+    expect statuses[0] == 200
+    expect statuses[1..].sorted() == [401, 401, 429]
   })
 }

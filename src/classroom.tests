@@ -4,8 +4,10 @@ import server/scenarios { Reply, TestClient, anonymous, as_user }
 import ./main
 
 // A scene starts on a Monday, just after 11:00 in Malawi.
-pub fn with_server(scene: fn()) {
-  settings: List<Text> = ["TEACHER_NAME=teacher", "TEACHER_PASSWORD=teacher password"]
+pub fn with_server(scene: fn()) { with_settings([], scene) }
+
+pub fn with_settings(more: List<Text>, scene: fn()) {
+  settings = more + ["TEACHER_NAME=teacher", "TEACHER_PASSWORD=teacher password"]
   scenarios.run(main.main, settings: settings, scene)
 }
 
