@@ -13,7 +13,8 @@ the brief left open.
 
 The first start makes the teacher's account. It listens on `HOST` and `PORT` (127.0.0.1:8080), and
 keeps its data in the folder `DATA` (data/). It speaks plain HTTP, so to serve phones, put it behind
-a proxy that has TLS, and list its names in `HOSTS`.
+a proxy that has TLS and adds `X-Forwarded-For`. List its names in `HOSTS`, and set
+`STET_BEHIND_PROXY=https`, or wrong passwords on one phone will hold up logins on all the others.
 
 In another shell, the teacher passes Ann, Ann passes Bo, and the teacher then overturns Ann:
 
