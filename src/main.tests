@@ -218,6 +218,21 @@ test "whatever fails, an overturn happens whole or not at all" with scenarios {
   })
 }
 
+// The replies that the server holds, in memory and on disk, in case their requests are sent again.
+fn kept_replies() -> Int { scenarios.stored_rows("kit_keys_used").size }
+
+test "a pupil who repeats a claim under new keys can't fill the store" with scenarios {
+  set_time_limit(2m)
+  with_server(() => {
+    class = new_class(["ann"], ["bo"])
+    for i in 0..2_100 {
+      _ = claim_as(class.pupils["ann"].with_header("idempotency-key", "{i}"), class.books["bo"])
+    }
+
+    expect kept_replies() == 2_000
+  })
+}
+
 // A topic with a chain of passes, a claim that was given back and one that's open.
 fn set_up_group(name: Str) -> Customer {
   teacher = log_in("teacher")
