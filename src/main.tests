@@ -233,6 +233,31 @@ test "a pupil who repeats a claim under new keys can't fill the store" with scen
   })
 }
 
+// Each write that a pupil can make as often as they like, under a key of its own.
+fn repeat_free_writes(class: Class, round: Int) {
+  ann = log_in("ann")
+  path = "/notebooks/{class.books["bo"]}/claim"
+  _ = ann.with_header("idempotency-key", "claim{round}").post(path, "")
+  _ = ann.with_header("idempotency-key", "again{round}").post(path, "")
+  _ = ann.with_header("idempotency-key", "back{round}").delete(path)
+  _ = log_in("ann").with_header("idempotency-key", "out{round}").post("/logout", "")
+  if round % 50 == 0 {
+    change = `{"old_password":"ann password","password":"ann password"}`
+    _ = ann.with_header("idempotency-key", "new{round}").put("/me/password", change)
+  }
+}
+
+test "whatever a pupil repeats, every table stops growing" with scenarios {
+  set_time_limit(5m)
+  with_server(() => {
+    class = new_class(["ann"], ["bo"])
+    for round in 0..700 { repeat_free_writes(class, round) }
+    rows = scenarios.stored_rows().size
+    for round in 700..750 { repeat_free_writes(class, round) }
+    expect scenarios.stored_rows().size == rows
+  })
+}
+
 // A topic with a chain of passes, a claim that was given back and one that's open.
 fn set_up_group(name: Str) -> Customer {
   teacher = log_in("teacher")
