@@ -41,7 +41,8 @@ In another shell, the teacher passes Ann, Ann passes Bo, and the teacher then ov
 ## Routes
 
 Bodies are JSON. A refusal looks like `{"error": "own_work", "message": "…"}`. A write can carry an
-`Idempotency-Key` header, so that sending it again is safe.
+`Idempotency-Key` header, so that sending it again is safe. A key lasts a day, and an account that
+has 2,000 gets 429 for a new one.
 
 | Route | Who | What it does |
 |-|-|-|

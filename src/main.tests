@@ -4,7 +4,7 @@ import random
 import tasks
 import server/access_test { Customer }
 import server/request_search
-import server/scenarios { Reply, kill, start }
+import server/scenarios { Reply, TestClient, kill, start }
 import ./classroom {
   Class, add_topic, check_as, claim_as, hand_in, log_in, new_class, new_pupil, ranking, refusal,
   review_as, status_of, with_server,
@@ -183,8 +183,12 @@ test "a few busy days agree with the model" (seed: u64) with scenarios {
   })
 }
 
+fn with_key(client: TestClient, key: Str) -> TestClient {
+  client.with_header("idempotency-key", key)
+}
+
 fn pass_with_key(class: Class, pupil: Str) -> Reply {
-  check_as(class.pupils["ann"].with_header("idempotency-key", pupil), class.books[pupil], "pass")
+  check_as(with_key(class.pupils["ann"], pupil), class.books[pupil], "pass")
 }
 
 test "whatever fails, an acknowledged check is kept, and a retry isn't counted twice"
@@ -226,10 +230,30 @@ test "a pupil who repeats a claim under new keys can't fill the store" with scen
   with_server(() => {
     class = new_class(["ann"], ["bo"])
     for i in 0..2_100 {
-      _ = claim_as(class.pupils["ann"].with_header("idempotency-key", "{i}"), class.books["bo"])
+      _ = claim_as(with_key(class.pupils["ann"], "{i}"), class.books["bo"])
     }
 
     expect kept_replies() == 2_000
+  })
+}
+
+test "the teacher has 2,000 keys a day, and using them up stops nothing else" with scenarios {
+  set_time_limit(2m)
+  with_server(() => {
+    var class = new_class(["ann"], ["bo"])
+    (anns, bos) = (class.books["ann"], class.books["bo"])
+    for i in 0..2_000 {
+      expect review_as(with_key(class.teacher, "{i}"), anns, "pass").status() == 200
+    }
+
+    expect refusal(review_as(with_key(class.teacher, "new"), anns, "fail")) == "429 too_many"
+    expect review_as(with_key(class.teacher, "0"), anns, "pass").status() == 200
+    expect review_as(class.teacher, anns, "pass").status() == 200
+    expect claim_as(with_key(class.pupils["ann"], "new"), bos).status() == 200
+    expect with_key(class.teacher, "new").post("/logout", "").status() == 204
+
+    class.come_back_after(25h)
+    expect review_as(with_key(class.teacher, "new"), bos, "pass").status() == 200
   })
 }
 
@@ -237,13 +261,13 @@ test "a pupil who repeats a claim under new keys can't fill the store" with scen
 fn repeat_free_writes(class: Class, round: Int) {
   ann = log_in("ann")
   path = "/notebooks/{class.books["bo"]}/claim"
-  _ = ann.with_header("idempotency-key", "claim{round}").post(path, "")
-  _ = ann.with_header("idempotency-key", "again{round}").post(path, "")
-  _ = ann.with_header("idempotency-key", "back{round}").delete(path)
-  _ = log_in("ann").with_header("idempotency-key", "out{round}").post("/logout", "")
+  _ = with_key(ann, "claim{round}").post(path, "")
+  _ = with_key(ann, "again{round}").post(path, "")
+  _ = with_key(ann, "back{round}").delete(path)
+  _ = with_key(log_in("ann"), "out{round}").post("/logout", "")
   if round % 50 == 0 {
     change = `{"old_password":"ann password","password":"ann password"}`
-    _ = ann.with_header("idempotency-key", "new{round}").put("/me/password", change)
+    _ = with_key(ann, "new{round}").put("/me/password", change)
   }
 }
 

@@ -116,9 +116,12 @@ pub fn State.notebooks_in(self, topic: Str) -> List<(Text, Notebook)> {
 
 pub const database = saved_state.Database<State>.new()
 
-// Phones are shared, so a session that someone forgets to end mustn't last long.
 pub const store_options: saved_state.Options = saved_state.Options {
+  // Phones are shared, so a session that someone forgets to end mustn't last long.
   members: members.Options { idle_timeout: 15m, lifetime: 8h },
+  // Each key holds a reply in memory for a day. The busiest fair day is the teacher's first, and
+  // this lets her enroll 150 pupils and review a dozen notebooks from each.
+  max_idempotency_keys_per_caller: 2_000,
 }
 
 pub State is saved_state.Stored {
