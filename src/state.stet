@@ -228,6 +228,22 @@ pub State is saved_state.Stored {
       tx.keeps_rule("a review verifies a pass, or reopens just what rests on it", is_review)
     proved require kept_review
 
+    // Every pass has a notebook, so an account that isn't on the register can't check anyone.
+    owners_are_enrolled = notebooks.all_changes(
+      before.notebooks,
+      (_, was, now) => match (was, now) {
+        (none, some(new)) => pupils.has(new.pupil)
+        else => true
+      },
+    )
+
+    stay_enrolled = pupils.all_changes(before.pupils, (_, _, now) => now is not none)
+    kept_enrolled = tx.keeps_rule(
+      "a notebook's owner is enrolled, for good",
+      owners_are_enrolled and stay_enrolled,
+    )
+    proved require kept_enrolled
+
     // This is only proved, since testing it would read every row.
     if not tx.skips_proof {
       proved require if rules.has_one_notebook_each(before) { rules.has_one_notebook_each(after) }

@@ -39,6 +39,7 @@ fn small_class() -> State {
 
   state.notebooks.insert("angles", Notebook { ..notebook_by("ann", "angles"), mark: :passed })
   for name in ["ann", "bo", "cy", "di", "ed"] {
+    state.pupils.insert(name, Pupil { name })
     state.notebooks.insert("{name}'s", notebook_by(name))
   }
 
@@ -100,6 +101,13 @@ test "only its owner registers or replaces a notebook" {
     .contains("its owner")
   expect broken_rule("ann", state => state.notebooks.put("bo's", notebook_by("ann")))
     .contains("its owner")
+}
+
+test "a notebook's owner is enrolled, and stays so" {
+  user = each("bo", "ann's twin", "teacher")
+  broken = broken_rule(user, state => state.notebooks.insert("new", notebook_by(user, "angles")))
+  expect if user == "bo" { broken == "" } else { broken.contains("is enrolled") }
+  expect broken_rule("teacher", state => state.pupils.remove("ann")).contains("is enrolled")
 }
 
 test "a check is recorded for good, by its checker and day" {
