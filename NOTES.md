@@ -24,6 +24,7 @@ SPEC.md is a short brief, so these were decided without the owner.
 7. A check that was acknowledged is never lost, and never counted twice.
 8. Every standing pass has one notebook, which is marked as passed.
 9. Only an enrolled pupil has a notebook, or a pass.
+10. A dispute is never dropped while both pupils' passes stand, until the teacher decides on it.
 
 ## Other rules
 - A session ends after 15 minutes without a request, or 8 hours after the login.

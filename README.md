@@ -81,11 +81,15 @@ and `claimed_by`. A `limit` is 1 to 200, and a topic's name or an exercise 1 to 
   removed. The request gives just the recorded verdict, on the recorded notebook, and changes no
   other pass or notebook.
 - The checker had a pass in that topic and that day's claim, and wasn't already supporting or
-  disputing that pass. It wasn't their own work, and didn't take them over the daily limit.
+  disputing that pass. It wasn't their own work, or returned or verified already, and didn't take
+  them over the daily limit.
 - A pupil has at most one notebook in a topic. It's there, marked as passed, for as long as their
-  pass stands. Only its owner registers or replaces it, and they're enrolled, and stay so.
+  pass stands. Only its owner registers it, or replaces it once it's returned. They're enrolled, and
+  stay so.
 - Nobody takes over another's claim, or makes a claim or a dispute in another's name. Neither
   outlasts its maker's pass, and a dispute doesn't outlast the pass that it's about.
+- Otherwise a dispute lasts until its notebook is returned or verified. So does a claim, unless its
+  holder ends it or the day is over.
 - No pupil's request can verify a pass, take one away, enroll a pupil, add a topic or set the limit.
 
 These are also checked on every write, apart from the chains, and from claims and disputes ending

@@ -87,6 +87,12 @@ fn drop_stale_claims_and_doubts(edit state: State, topic: Str, passes: Passes) {
     }
   }
 
+  claim every id: Text {
+    if state.notebooks.row(id) is some(notebook) and notebook.topic != topic {
+      (old state).notebooks.row(id) == notebook
+    }
+  }
+
   rows = state.notebooks_in(topic)
   prove every id: Text {
     if state.notebooks.row(id) is some(notebook) and notebook.topic == topic {
@@ -97,7 +103,7 @@ fn drop_stale_claims_and_doubts(edit state: State, topic: Str, passes: Passes) {
   for done, (id, was) in rows {
     invariant every key: Text {
       match ((old state).notebooks.row(key), state.notebooks.row(key)) {
-        (some(a), some(b)) => only_drops_claim_or_doubts(a, b)
+        (some(a), some(b)) => only_drops_stale(a, b, passes)
         (a, b) => a is none and b is none
       }
     }
@@ -113,10 +119,14 @@ fn drop_stale_claims_and_doubts(edit state: State, topic: Str, passes: Passes) {
   }
 }
 
-spec fn only_drops_claim_or_doubts(was: Notebook, now: Notebook) -> Bool {
+spec fn only_drops_stale(was: Notebook, now: Notebook, passes: Passes) -> Bool {
   was.pupil == now.pupil
     and was.topic == now.topic
     and was.mark == now.mark
     and (now.last_claim is none or now.last_claim == was.last_claim)
-    and every doubter in now.doubters { was.doubters.has(doubter) }
+    and (if was.last_claim is some(last) and passes.has(last.checker) { now.last_claim == last })
+    and (every doubter in now.doubters { was.doubters.has(doubter) })
+    and every doubter in was.doubters {
+      if passes.has(doubter) and passes.has(was.pupil) { now.doubters.has(doubter) }
+    }
 }

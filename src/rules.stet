@@ -47,10 +47,11 @@ fn adds_approval(earlier: Passes, later: Passes, checker: Str, pupil: Str) -> Bo
 }
 
 // Whether the checker has a pass in the topic, and today's claim on each notebook that changes,
-// which nobody has returned and they haven't checked before.
+// which nobody has returned or verified, and they haven't checked before.
 pub fn may_check(before: State, after: State, checker: Str, today: Int, check: Check) -> Bool {
   passes = before.topics.get(check.topic)?.passes else return false
   passes.has(checker)
+    and not passes.is_verified(check.pupil)
     and not passes.has_approved(checker, check.pupil)
     and after.notebooks.all_old_rows(before.notebooks, notebook => {
       notebook.last_claim == Claim { checker, day: today }
@@ -78,6 +79,27 @@ pub fn acts_in_own_name(
     }
 
     is_fair_claim and notebook.doubters.all(doubter => doubter == user or doubters.has(doubter))
+  })
+}
+
+// Whether every doubt, and everyone else's claim for today, lasts until its notebook is returned or
+// verified, or a pass that it needs has fallen. And a notebook itself lasts until it's returned.
+pub fn ends_nothing_early(before: State, after: State, user: Str, today: Int) -> Bool {
+  after.notebooks.all_changes(before.notebooks, (_, was, now) => {
+    earlier = was else return true
+    later = now else return earlier.mark is :failed
+    after.topics.read(earlier.topic, topic => {
+      passes = topic.passes
+      is_settled = later.mark is :failed or passes.is_verified(earlier.pupil)
+      loses_doubt = passes.has(earlier.pupil)
+        and earlier.doubters.any(doubter => passes.has(doubter) and not later.doubters.has(doubter))
+      loses_claim = earlier.last_claim is some(last)
+        and last.day == today
+        and last.checker != user
+        and passes.has(last.checker)
+        and later.last_claim != last
+      is_settled or not (loses_doubt or loses_claim)
+    }) != false
   })
 }
 

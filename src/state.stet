@@ -244,6 +244,10 @@ pub State is saved_state.Stored {
     )
     proved require kept_enrolled
 
+    all_last = rules.ends_nothing_early(before, after, user, today)
+    kept_lasting = tx.keeps_rule("a notebook, claim or doubt lasts until it's settled", all_last)
+    proved require kept_lasting
+
     // This is only proved, since testing it would read every row.
     if not tx.skips_proof {
       proved require if rules.has_one_notebook_each(before) { rules.has_one_notebook_each(after) }

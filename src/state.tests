@@ -95,7 +95,9 @@ test "only the teacher runs the class" {
 }
 
 test "only its owner registers or replaces a notebook" {
-  expect broken_rule("bo", state => state.notebooks.remove("bo's")) == ""
+  var returned = small_class()
+  set_mark(edit returned, "ed", :failed)
+  expect broken_rule("ed", state => state.notebooks.remove("ed's"), returned) == ""
   expect broken_rule("ann", state => state.notebooks.remove("bo's")).contains("its owner")
   expect broken_rule("ann", state => state.notebooks.insert("fay's", notebook_by("fay")))
     .contains("its owner")
@@ -181,7 +183,7 @@ test "a check does nothing more, and is recorded once" {
 
 test "a check takes a pass and a claim, and is made once" {
   var before = small_class()
-  (checker, pupil) = match each(0..7) {
+  (checker, pupil) = match each(0..8) {
     0 => ("ann", "ed")  // Nobody has claimed it.
     1 => ("di", "bo")   // Ann has.
     2 => {
@@ -199,6 +201,10 @@ test "a check takes a pass and a claim, and is made once" {
     5 => {
       change_notebook(edit before, "cy", notebook => notebook.doubters.push("di"))
       ("di", "cy")
+    }
+    6 => {
+      set_claim(edit before, "di", Claim { checker: "ann", day: 0 })
+      ("ann", "di")  // The teacher has verified it, so she'd never be shown the doubt.
     }
     else => {
       set_mark(edit before, "bo", :failed)
@@ -250,16 +256,36 @@ fn overturn(edit state: State, pupil: Str) {
 test "a fair review breaks no rule" {
   pupil = each("ann", "bo", "cy", "di")
   broken = broken_rule("teacher", state => {
-    for name in ["bo", "cy"] { set_claim(edit state, name, none) }
+    set_claim(edit state, pupil, none)
     if each(true, false) {
       change_passes(edit state, passes => passes.verify(pupil))
       set_mark(edit state, pupil, :passed)
     } else {
       overturn(edit state, pupil)
+      if pupil == "ann" { set_claim(edit state, "bo", none) }
+      if pupil == "di" { set_claim(edit state, "cy", none) }
     }
   })
 
   expect broken == ""
+}
+
+test "a notebook or a claim lasts until it's settled" {
+  owner = each("bo", "ed")
+  expect broken_rule(owner, state => state.notebooks.remove("{owner}'s")).contains("settled")
+  expect broken_rule("teacher", state => set_claim(edit state, "bo", none)).contains("settled")
+}
+
+test "a doubt lasts until the teacher decides on that notebook, or either pass falls" {
+  var before = small_class()
+  make_check(edit before, "di", "cy", :fail)
+  reviewed = each("ann", "bo", "cy", "di")
+  broken = broken_rule("teacher", before: before, make_edit: state => {
+    overturn(edit state, reviewed)
+    change_notebook(edit state, "cy", notebook => notebook.doubters.clear())
+  })
+
+  expect if reviewed == "bo" { broken.contains("settled") } else { broken == "" }
 }
 
 test "an overturn reopens no more and no less than what rests on it" {
