@@ -100,8 +100,8 @@ changed by these routes.
 - A review is accepted for any notebook that exists. It gives the teacher's verdict on that one, and
   lists exactly who else lost their pass (src/review.stet).
 - A check records the verdict and the notebook that were sent. It's accepted if the checker has a
-  pass, holds the claim and is under the limit, and the notebook is waiting or reopened, with no
-  dispute (src/checking.stet).
+  pass, holds the claim and is under the limit, and the notebook is a classmate's that isn't returned
+  or verified, and that they don't already support or dispute (src/checking.stet).
 - The teacher's queue has only unverified passes, each once, with the number of others that its
   overturn would reopen. The highest come first, with ties as NOTES.md says. A pass is only left out
   of a full page whose every entry has at least as many dependents. Each topic that nobody has
@@ -112,8 +112,8 @@ that finish, and don't rule out a panic or a time limit.
 
 **Only tested:**
 - That the routes pass on what was sent, and how their replies show the results, with names for ids.
-- Who may use each route, when a registration, a claim or a second opinion is accepted, and what
-  `/me/available` and `/me/claims` list.
+- Who may use each route, when a registration or a claim is accepted, and what `/me/available` and
+  `/me/claims` list.
 - That ids sort by age, and that an unstarted topic offers just its oldest notebook.
 - Requests that arrive together, and that a crash, a power cut or a full disk loses no acknowledged
   check.

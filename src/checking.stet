@@ -174,14 +174,17 @@ fn make_check(
   state.notebooks.put(id, notebook)
 }
 
-// Whether a pupil who has a pass, and is under the limit, has claimed a notebook that has none.
+// Whether a pupil who has a pass, and is under the limit, has claimed a classmate's notebook that
+// needs a first check, or could use their second opinion.
 spec fn is_due(state: State, checker: Str, today: Int, id: Str) -> Bool {
   state.notebooks.row(id) is some(notebook)
     and state.topics.row(notebook.topic) is some(topic)
     and topic.passes.has(checker)
-    and not topic.passes.has(notebook.pupil)
+    and notebook.pupil != checker
     and notebook.mark is not :failed
-    and notebook.doubters.is_empty()
+    and not topic.passes.is_verified(notebook.pupil)
+    and not topic.passes.has_approved(checker, notebook.pupil)
+    and not notebook.doubters.has(checker)
     and notebook.last_claim == Claim { checker, day: today }
     and state.checks.count_in(:under((checker, today))) < state.daily_limit
 }
