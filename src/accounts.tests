@@ -1,5 +1,5 @@
 import tasks
-import server/scenarios { anonymous, wait }
+import server/scenarios { anonymous, kill, power_loss, start, wait }
 import ./classroom { enroll, log_in, login_body, new_pupil, refusal, with_server, with_settings }
 
 fn login_status(name: Str, password: Str) -> Int {
@@ -26,6 +26,49 @@ test "a session that's left open on a shared phone ends" with scenarios {
     expect ann.get("/topics").status() == 200
     wait(16m)
     expect ann.get("/topics").status() == 401
+  })
+}
+
+test "a restart neither brings back a session nor lengthens one" with scenarios {
+  with_server(() => {
+    teacher = log_in("teacher")
+    ann = new_pupil(teacher, "ann")
+    wait(14m)
+    expect teacher.post("/logout", "").status() == 204
+    if each(true, false) { power_loss() } else { kill() }
+    start([])
+    expect teacher.get("/topics").status() == 401
+    wait(2m)
+    expect ann.get("/topics").status() == 401
+  })
+}
+
+test "a session that's kept in use still ends after 8 hours" with scenarios {
+  with_server(() => {
+    teacher = log_in("teacher")
+    for _ in 0..34 {
+      wait(14m)
+      expect teacher.get("/topics").status() == 200
+    }
+
+    wait(5m)
+    expect teacher.get("/topics").status() == 401
+  })
+}
+
+test "a new password ends the session that a classmate still has" with scenarios {
+  with_server(() => {
+    teacher = log_in("teacher")
+    id = enroll(teacher, "ann")
+    left_open = log_in("ann")
+    if each(true, false) {
+      expect teacher.put("/pupils/{id}/password", `{"password":"a fresh start"}`).status() == 204
+    } else {
+      change = `{"old_password":"ann password","password":"a fresh start"}`
+      expect log_in("ann").put("/me/password", change).status() == 200
+    }
+
+    expect left_open.get("/topics").status() == 401
   })
 }
 
