@@ -13,6 +13,24 @@ SPEC.md is a short brief, so these were decided without the owner.
   checks, and their owners can register again at once.
 - **What is a "sound" pass?** Any that stands. Those that the teacher checked herself are also
   shown as verified.
+- **May a classmate pass a pupil whom the teacher has just overturned?** Yes. The pupil can register
+  the same exercise at once, and the same friend can pass it, with nothing to tell her. The
+  alternative is that only she, or another checker, may check the next notebook.
+- **Does a pass that has two checkers depend on either?** Not if each has a chain without the other.
+  So two unverified pupils who both pass the same classmates each count 0, and sink in her queue.
+  The alternative is to count every pass that a notebook helps to support.
+- **Is the teacher offered a notebook that she has verified?** No, however much depends on it. She
+  can still find it in its topic, and overturn it.
+- **Does a dispute outlast a reopening?** No. If the same notebook is passed again, she isn't told
+  that a classmate failed it. The alternative is to keep the dispute until the notebook is replaced.
+- **Can the machine's clock be trusted after a power cut?** It's assumed so. If it's set back a day,
+  pupils get what was left of that day's limit. Counting later checks too would stop that, but then
+  a clock that once ran ahead would block them until that date.
+- **What if the teacher's password is lost or stolen?** A start with a new `TEACHER_NAME` adds a
+  second teacher, and the first account keeps all its rights. The alternative is to disable it then.
+- **May the teacher know a pupil's password?** Yes. She sets and replaces them, so she, or anyone
+  who finds her session open, could log in as any pupil or enroll a new one. The alternative is to
+  ask for her own password again on those two routes.
 
 ## What must always hold
 1. Every standing pass traces back to the teacher, through a chain with no loops.
@@ -20,7 +38,7 @@ SPEC.md is a short brief, so these were decided without the owner.
 3. No pupil checks their own work.
 4. No pupil checks more than the daily limit of notebooks.
 5. Only the teacher can verify a pass or take one away.
-6. The teacher is shown first the notebook on which the most unverified passes depend.
+6. Of the unverified passes, the teacher is shown first the one on which the most others depend.
 7. A check that was acknowledged is never lost, and never counted twice.
 8. Every standing pass has one notebook, which is marked as passed.
 9. Only an enrolled pupil has a notebook, or a pass.
@@ -28,7 +46,10 @@ SPEC.md is a short brief, so these were decided without the owner.
 
 ## Other rules
 - A session ends after 15 minutes without a request, or 8 hours after the login.
-- The teacher can replace any pupil's password, and so could log in as that pupil.
+- A new password ends all of that account's earlier sessions.
+- A logout that can't be saved, as on a full disk, is refused, and the session stays open.
+- Wrong passwords for a name slow down its logins from that address. Phones that reach the proxy
+  from one address share that.
 - No two topics, and no two accounts, have names that differ only in case.
 - A pupil can register again in a topic only once their notebook has been returned. The new one
   replaces it, under a new id.

@@ -100,20 +100,22 @@ changed by these routes.
 - A review is accepted for any notebook that exists. It gives the teacher's verdict on that one, and
   lists exactly who else lost their pass (src/review.stet).
 - A check records the verdict and the notebook that were sent. It's accepted if the checker has a
-  pass, holds the claim and is under the limit, and the notebook is a classmate's that isn't returned
-  or verified, and that they don't already support or dispute (src/checking.stet).
+  pass, holds the claim and is under the limit, and the notebook is a classmate's that isn't
+  returned or verified, and that they don't already support or dispute (src/checking.stet).
 - The teacher's queue has only unverified passes, each once, with the number of others that its
   overturn would reopen. The highest come first, with ties as NOTES.md says. A pass is only left out
   of a full page whose every entry has at least as many dependents. Each topic that nobody has
   passed offers her a notebook, if one is waiting or reopened (src/queue.stet).
 
-The proofs trust the library's store and sign-in, and the machine's clock. They're about requests
-that finish, and don't rule out a panic or a time limit.
+The proofs trust the library's store and sign-in, and the machine's clock. To them, a pupil or the
+teacher is an account, whoever holds the phone. They're about requests that finish, and don't rule
+out a panic or a time limit.
 
 **Only tested:**
 - That the routes pass on what was sent, and how their replies show the results, with names for ids.
 - Who may use each route, when a registration or a claim is accepted, and what `/me/available` and
   `/me/claims` list.
+- When sessions end, and that a pupil's repeated requests can't fill the store.
 - That ids sort by age, and that an unstarted topic offers just its oldest notebook.
 - Requests that arrive together, and that a crash, a power cut or a full disk loses no acknowledged
   check.
@@ -122,6 +124,7 @@ Random school days, with two topics, open claims, a changing limit and restarts,
 plain model after every step (src/model.tests). src/state.tests breaks each rule that's checked on a
 write, to see it refused. test/run.stet takes 150 pupils through the built server.
 
-With 150 pupils and 60 topics, the teacher's queue took half a second, the other lists and an
-overturn took under 30 ms, and the server used under 100 MB. The queue's time grows with the square
-of the class's size.
+With 150 pupils, 60 topics and a year's checks (90,000), the teacher's queue took half a second, a
+pupil's lists took under 30 ms, and the server used under 100 MB. The queue's time grows with the
+class's size times the number of checks that stand. Each pass rewrites all of its topic's passes, so
+in a topic where everyone had checked everyone, a check took 60 ms.

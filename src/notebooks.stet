@@ -20,7 +20,7 @@ pub data NotebookView is Json {
   registered_at: Moment,
   status: Status,
   chain: List<Text>,      // from the pupil back to one whom the teacher checked, if the pass stands
-  passed_by: List<Text>,  // the classmates whose checks support the pass
+  passed_by: List<Text>,  // the classmates who passed it, even if their own pass rests on it
   disputed_by: List<Text>,
   claimed_by: Text?,
 }

@@ -88,6 +88,8 @@ pub fn ends_nothing_early(before: State, after: State, user: Str, today: Int) ->
   after.notebooks.all_changes(before.notebooks, (_, was, now) => {
     earlier = was else return true
     later = now else return earlier.mark is :failed
+
+    // Unlike `get`, this doesn't copy the topic's passes for each notebook.
     after.topics.read(earlier.topic, topic => {
       passes = topic.passes
       is_settled = later.mark is :failed or passes.is_verified(earlier.pupil)
