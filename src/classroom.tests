@@ -83,6 +83,18 @@ pub fn new_class(passed: [Str], waiting: [Str]) -> Class {
   class
 }
 
+// The teacher has passed Ann, Di and Ed, Bo and Cy are waiting, and the daily limit is 10.
+pub fn class_of_five() -> Class {
+  class = new_class(["ann", "di", "ed"], ["bo", "cy"])
+  expect class.teacher.put("/daily-limit", `{"notebooks":10}`).status() == 200
+  class
+}
+
+// Replaces the pupil's returned notebook.
+pub fn Class.register_again(edit self, pupil: Str) {
+  @books[pupil] = hand_in(@pupils[pupil], @topic)
+}
+
 pub fn Class.review(self, pupil: Str, verdict: Str) -> Reply {
   review_as(@teacher, @books[pupil], verdict)
 }

@@ -1,8 +1,8 @@
 import tasks
 import server/scenarios
 import ./classroom {
-  add_topic, check_as, hand_in, log_in, new_class, new_pupil, refusal, review_as, status_of,
-  with_server,
+  add_topic, check_as, claim_as, class_of_five, hand_in, log_in, new_class, new_pupil, owners,
+  refusal, review_as, status_of, with_server,
 }
 
 test "the teacher's pass is verified, in that topic alone" with scenarios {
@@ -94,6 +94,108 @@ test "a verdict that races with its checker's overturn leaves no pass behind" wi
     } else {
       expect refusal(replies[0]) == "403 topic_not_passed"
         and status_of(class.pupils["bo"]) == "waiting"
+    }
+  })
+}
+
+test "those whose pass was overturned can't check that pupil again" with scenarios {
+  with_server(() => {
+    var class = class_of_five()
+    for checker in ["ann", "di"] { _ = class.check(checker, "bo") }
+    _ = class.review("bo", "fail")
+    class.register_again("bo")
+    scenarios.power_loss()
+    scenarios.start([])
+
+    for checker in ["ann", "di"] {
+      expect refusal(class.claim_book(checker, "bo")) == "403 check_overturned"
+      verdict = check_as(class.pupils[checker], class.books["bo"], "pass")
+      expect refusal(verdict) == "403 check_overturned"
+    }
+
+    ann = class.pupils["ann"]
+    expect owners(ann.get("/me/available")) == ["cy"]
+    expect ann.get("/me/claims").int_at("claims_left") == 9
+
+    expect class.check("ed", "bo").json_at("chain") == `["bo","ed"]`
+    expect refusal(class.claim_book("ann", "bo")) == "403 check_overturned"
+    _ = class.review("bo", "pass")
+    expect refusal(class.claim_book("ann", "bo")) == "409 needs_no_check"
+  })
+}
+
+test "a bar is for one pupil in one topic, and a classmate's failure makes none" with scenarios {
+  with_server(() => {
+    var class = class_of_five()
+    _ = class.check("ann", "bo")
+    _ = class.review("bo", "fail")
+    class.register_again("bo")
+    _ = class.check("ann", "cy")
+
+    (ann, angles) = (class.pupils["ann"], add_topic(class.teacher, "Angles"))
+    _ = review_as(class.teacher, hand_in(ann, angles), "pass")
+    other = hand_in(class.pupils["bo"], angles)
+    _ = claim_as(ann, other)
+    expect check_as(ann, other, "pass").status() == 200
+
+    _ = class.check("ed", "bo", "fail")
+    class.register_again("bo")
+    expect refusal(class.claim_book("ann", "bo")) == "403 check_overturned"
+    expect class.claim_book("ed", "bo").status() == 200
+    expect refusal(class.claim_book("ann", "bo")) == "403 check_overturned"
+  })
+}
+
+test "a pass that was only reopened bars nobody" with scenarios {
+  with_server(() => {
+    var class = class_of_five()
+    _ = class.check("ann", "bo")
+    _ = class.check("bo", "cy")
+    expect class.review("bo", "fail").json_at("reopened") == `["cy"]`
+    class.register_again("bo")
+    _ = class.check("di", "bo")
+    expect class.check("bo", "cy").json_at("chain") == `["cy","bo","di"]`
+  })
+}
+
+test "a checker who falls with the pass is barred too, whatever the teacher decides later"
+    with scenarios {
+  with_server(() => {
+    var class = class_of_five()
+    for (checker, pupil) in [("ann", "bo"), ("bo", "cy"), ("cy", "bo")] {
+      _ = class.check(checker, pupil)
+    }
+
+    for verdict in ["pass", "fail", "pass", "fail"] { _ = class.review("bo", verdict) }
+    class.register_again("bo")
+    expect refusal(class.claim_book("cy", "bo")) == "403 topic_not_passed"
+    _ = class.review("cy", "pass")
+    _ = class.teacher.put("/daily-limit", `{"notebooks":0}`)
+    for checker in ["ann", "cy"] {
+      expect refusal(class.claim_book(checker, "bo")) == "403 check_overturned"
+    }
+  })
+}
+
+test "a second opinion that races with the overturn is barred only if it counted" with scenarios {
+  with_server(() => {
+    var class = new_class(["ann", "di"], ["bo"])
+    _ = class.check("ann", "bo")
+    _ = class.claim_book("di", "bo")
+    replies = simulate(only: [], () => tasks.map_index(2, i => {
+      if i == 0 {
+        check_as(class.pupils["di"], class.books["bo"], "pass")
+      } else {
+        class.review("bo", "fail")
+      }
+    }))
+
+    class.register_again("bo")
+    if replies[0].status() == 200 {
+      expect refusal(class.claim_book("di", "bo")) == "403 check_overturned"
+    } else {
+      expect refusal(replies[0]) == "409 needs_no_check"
+      expect class.claim_book("di", "bo").status() == 200
     }
   })
 }
