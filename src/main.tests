@@ -26,7 +26,7 @@ fn new_twins() -> Twins {
 
 fn texts_at(reply: Reply, path: Str) -> List<Text> { json.decode<List<Text>>(reply.json_at(path)) }
 
-// The model lists every refusal that applies, since the spec doesn't say which one comes first.
+// The model lists every refusal that applies, where the spec doesn't say which one comes first.
 fn expect_outcome(reply: Reply, success: Int, refusals: [Text]) {
   if refusals.is_empty() {
     expect reply.status() == success

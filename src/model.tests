@@ -6,6 +6,7 @@ pub data Topic {
   supports: List<(Text, Text)> = [],  // who has passed whom
   doubts: List<(Text, Text)> = [],
   claims: List<(Text, Text)> = [],  // who has claimed whose notebook today
+  bars: List<(Text, Text)> = [],    // whose pass of whom the teacher has overturned
 }
 
 // Tries every chain from the pupil to the teacher that repeats nobody and avoids these pupils.
@@ -39,7 +40,12 @@ pub data Model {
 }
 
 // ## Requests
-// Each returns every refusal that applies, and only acts if there's none.
+// Each returns every refusal that applies, and only acts if there's none. But a bar has its place
+// in the order, so a barred checker gets none of the refusals that come after it.
+
+fn Model.is_barred(self, checker: Str, book: Book) -> Bool {
+  @topics[book.topic].bars.has((checker, book.pupil))
+}
 
 pub fn Model.register(edit self, book: Book) -> List<Text> {
   edit topic = @topics[book.topic]
@@ -63,6 +69,10 @@ fn Model.objections(self, checker: Str, book: Book) -> List<Text> {
     found.push("409 needs_no_check")
   }
 
+  if @is_barred(checker, book) {
+    return if found.is_empty() { ["403 check_overturned"] } else { found }
+  }
+
   if (topic.supports + topic.doubts).has((checker, pupil)) { found.push("409 already_checked") }
   if checkers_in(topic.claims, pupil).any(other => other != checker) { found.push("409 taken") }
   found
@@ -70,6 +80,7 @@ fn Model.objections(self, checker: Str, book: Book) -> List<Text> {
 
 pub fn Model.claim_book(edit self, checker: Str, book: Book) -> List<Text> {
   var refusals = @objections(checker, book)
+  if @is_barred(checker, book) { return refusals }
   is_new = not @claimed_by(checker).has(book)
   if is_new and @claims_left(checker) == 0 { refusals.push("409 daily_limit") }
   if is_new and refusals.is_empty() { @topics[book.topic].claims.push((checker, book.pupil)) }
@@ -84,6 +95,7 @@ pub fn Model.give_back(edit self, checker: Str, book: Book) -> List<Text> {
 
 pub fn Model.check(edit self, checker: Str, book: Book, verdict: Str) -> List<Text> {
   var refusals = @objections(checker, book)
+  if @is_barred(checker, book) { return refusals }
   if not @claimed_by(checker).has(book) { refusals.push("409 not_claimed") }
   if @checkers_today.count(it => it == checker) >= @limit { refusals.push("409 daily_limit") }
   if not refusals.is_empty() { return refusals }
@@ -114,6 +126,7 @@ pub fn Model.review(edit self, book: Book, verdict: Str) -> List<Text> {
     return []
   }
 
+  for checker in checkers_in(topic.supports, book.pupil) { topic.bars.push((checker, book.pupil)) }
   reopened = topic.falls_with(book.pupil)
   for other in reopened { topic.statuses[other] = "reopened" }
   topic.statuses[book.pupil] = "returned"

@@ -1,7 +1,7 @@
 // The longer conditions in `State.rules`. Each looks only at the rows before and after a change,
 // and calls nothing that a route uses to make one, so a slip in a route isn't repeated here.
 import ./passes { Passes }
-import ./state { Check, Claim, Mark, Notebook, State }
+import ./state { Bar, Check, Claim, Mark, Notebook, State }
 
 // ## A pupil's check
 
@@ -157,6 +157,40 @@ fn overturns(earlier: Passes, later: Passes, pupil: Str) -> Bool {
     and later.all_approvals((a, b) => earlier.has_approved(a, b))
 }
 
+// ## Bars
+
+// Whether all who had passed a notebook are barred when it's returned, and nobody else is.
+pub fn bars_overturned_checkers(before: State, after: State) -> Bool {
+  bars_all = after.notebooks.all_changes(before.notebooks, (_, was, now) => {
+    notebook = now else return true
+    if notebook.mark is not :failed or was?.mark == :failed { return true }
+    passes = before.topics.get(notebook.topic)?.passes else return false
+    passes.all_approvals((checker, pupil) => {
+      pupil != notebook.pupil or after.bars.has(Bar { topic: notebook.topic, pupil, checker })
+    })
+  })
+
+  bars_all and after.bars.all_changes(before.bars, (bar, _, _) => {
+    had_passed = before.topics.read(bar.topic, it => it.passes.has_approved(bar.checker, bar.pupil))
+    had_passed == true and finds_mark(after, bar.pupil, bar.topic, :failed)
+  })
+}
+
+// Whether no new check or claim is by someone who is barred from that pupil in that topic.
+pub fn obeys_bars(before: State, after: State) -> Bool {
+  checks_obey = after.checks.all_changes(before.checks, ((checker, _, _), _, now) => {
+    check = now else return true
+    not before.bars.has(Bar { topic: check.topic, pupil: check.pupil, checker })
+  })
+
+  checks_obey and after.notebooks.all_changes(before.notebooks, (_, was, now) => {
+    notebook = now else return true
+    last = notebook.last_claim else return true
+    bar = Bar { topic: notebook.topic, pupil: notebook.pupil, checker: last.checker }
+    was?.last_claim == last or not before.bars.has(bar)
+  })
+}
+
 // ## Passes and notebooks
 
 fn has_pass(state: State, pupil: Str, topic: Str) -> Bool {
@@ -238,4 +272,15 @@ pub spec fn is_backed_by(notebook: Notebook, passes: Passes) -> Bool {
     and every doubter in notebook.doubters { passes.has(doubter) and passes.has(notebook.pupil) }
 }
 
-pub proof fn new_state_is_consistent() { claim is_consistent(State {}) }
+// No pass rests on a classmate whose pass of that pupil the teacher has overturned.
+pub spec fn overturns_stick(state: State) -> Bool {
+  every bar: Bar {
+    if state.bars.has(bar) and state.topics.row(bar.topic) is some(topic) {
+      not topic.passes.has_approved(bar.checker, bar.pupil)
+    }
+  }
+}
+
+pub proof fn new_state_is_consistent() {
+  claim is_consistent(State {}) and overturns_stick(State {})
+}

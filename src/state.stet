@@ -82,11 +82,17 @@ pub fn Notebook.status(self, passes: Passes) -> Status {
 // The record of one verdict by a pupil. It outlasts the notebook, and the pass that it gave.
 pub data Check { topic: Text, pupil: Text, verdict: Verdict }
 
+// The teacher overturned this checker's pass of this pupil, so they never check them again in this
+// topic. It outlasts the notebook, and both pupils' passes.
+pub data Bar { topic: Text, pupil: Text, checker: Text }
+pub Bar is Ordered
+
 pub type State {
   pub pupils: store.Table<Text, Pupil> = store.Table(),  // by account id
   pub topics: store.Table<Text, Topic, store.InMemory, TopicIndexes> = store.Table(),
   pub notebooks: store.Table<Text, Notebook, store.InMemory, NotebookIndexes> = store.Table(),
   pub checks: store.Table<(Text, Int, Text), Check> = store.Table(),  // by checker, day and id
+  pub bars: store.Table<Bar, ()> = store.Table(),
   pub daily_limit: Size = 3,
 }
 
@@ -131,7 +137,7 @@ pub State is saved_state.Stored {
   // Each `proved require` also has it proved that no route can break that rule.
   fn rules(before: State, after: State, edit tx: Tx) {
     // A new table won't compile until it's listed here.
-    State { pupils, topics, notebooks, checks, daily_limit } = after
+    State { pupils, topics, notebooks, checks, bars, daily_limit } = after
     is_teacher = tx.role >= teacher_role
 
     // A pupil who could make a second account could check their own work with it.
@@ -248,11 +254,24 @@ pub State is saved_state.Stored {
     kept_lasting = tx.keeps_rule("a notebook, claim or doubt lasts until it's settled", all_last)
     proved require kept_lasting
 
+    bars_last = bars.all_changes(before.bars, (_, was, _) => is_teacher and was is none)
+    kept_bars = tx.keeps_rule("only the teacher bars a checker, and it's for good", bars_last)
+    proved require kept_bars
+
+    right_bars = rules.bars_overturned_checkers(before, after)
+    kept_right_bars = tx.keeps_rule("an overturn bars just those who gave the pass", right_bars)
+    proved require kept_right_bars
+
+    obeys_bars = rules.obeys_bars(before, after)
+    kept_out = tx.keeps_rule("a barred classmate neither claims nor checks", obeys_bars)
+    proved require kept_out
+
     // This is only proved, since testing it would read every row.
     if not tx.skips_proof {
       proved require if rules.has_one_notebook_each(before) { rules.has_one_notebook_each(after) }
       proved require if rules.is_consistent(before) { rules.every_pass_has_notebook(after) }
       proved require if rules.is_consistent(before) { rules.has_no_stale_claims_or_doubts(after) }
+      proved require if rules.overturns_stick(before) { rules.overturns_stick(after) }
     }
   }
 }

@@ -248,7 +248,13 @@ test "nobody takes or forges another's claim or doubt" {
   }).contains("forges")
 }
 
+fn bar(checker: Str, pupil: Str, topic: Str = "fractions") -> Bar { Bar { topic, pupil, checker } }
+
 fn overturn(edit state: State, pupil: Str) {
+  for checker in state.topic("fractions").passes.checkers_of(pupil) {
+    state.bars.put(bar(checker, pupil), ())
+  }
+
   change_passes(edit state, passes => passes = passes.without(pupil))
   set_mark(edit state, pupil, :failed)
 }
@@ -268,6 +274,47 @@ test "a fair review breaks no rule" {
   })
 
   expect broken == ""
+}
+
+test "only the teacher bars a checker, and nobody lifts a bar" {
+  expect broken_rule("di", state => state.bars.put(bar("ann", "ed"), ())).contains("bars a checker")
+
+  var before = small_class()
+  before.bars.put(bar("ann", "ed"), ())
+  expect broken_rule(each("teacher", "ann", "ed"), state => state.bars.clear(), before)
+    .contains("bars a checker")
+}
+
+test "an overturn bars just those who gave the pass" {
+  var before = small_class()
+  make_check(edit before, "di", "cy")
+  make_check(edit before, "ann", "bo")
+  broken = broken_rule("teacher", before: before, make_edit: state => {
+    overturn(edit state, "cy")
+    match each(0..4) {
+      0 => state.bars.remove(bar(each("ann", "di"), "cy"))
+      1 => state.bars.put(bar("bo", "cy"), ())
+      2 => state.bars.put(bar("ann", "bo"), ())
+      else => state.bars.put(bar("ann", "cy", "angles"), ())
+    }
+  })
+
+  expect broken.contains("bars just those")
+}
+
+test "a barred classmate neither claims nor checks" {
+  var before = small_class()
+  for (checker, pupil) in [("ann", "bo"), ("ann", "ed"), ("di", "cy")] {
+    before.bars.put(bar(checker, pupil), ())
+  }
+
+  own = Claim { checker: "ann", day: 0 }
+  expect broken_rule("ann", state => set_claim(edit state, "ed", own), before).contains("barred")
+
+  (checker, pupil) = each(("ann", "bo"), ("di", "cy"))
+  verdict = each(Verdict.all)
+  expect broken_rule(checker, state => make_check(edit state, checker, pupil, verdict), before)
+    .contains("barred")
 }
 
 test "a notebook or a claim lasts until it's settled" {
