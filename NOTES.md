@@ -13,9 +13,6 @@ SPEC.md is a short brief, so these were decided without the owner.
   checks, and their owners can register again at once.
 - **What is a "sound" pass?** Any that stands. Those that the teacher checked herself are also
   shown as verified.
-- **May a classmate pass a pupil whom the teacher has just overturned?** Yes. The pupil can register
-  the same exercise at once, and the same friend can pass it, with nothing to tell her. The
-  alternative is that only she, or another checker, may check the next notebook.
 - **Does a pass that has two checkers depend on either?** Not if each has a chain without the other.
   So two unverified pupils who both pass the same classmates each count 0, and sink in her queue.
   The alternative is to count every pass that a notebook helps to support.
@@ -43,6 +40,8 @@ SPEC.md is a short brief, so these were decided without the owner.
 8. Every standing pass has one notebook, which is marked as passed.
 9. Only an enrolled pupil has a notebook, or a pass.
 10. A dispute is never dropped while both pupils' passes stand, until the teacher decides on it.
+11. Once the teacher has overturned a classmate's pass of a pupil, that classmate never checks that
+    pupil in that topic again.
 
 ## Other rules
 - A session ends after 15 minutes without a request, or 8 hours after the login.
@@ -54,6 +53,12 @@ SPEC.md is a short brief, so these were decided without the owner.
 - A pupil can register again in a topic only once their notebook has been returned. The new one
   replaces it, under a new id.
 - The teacher can pass or fail any notebook at any time, even one that she decided on before.
+- When she fails a notebook, she bars just those who are in its `passed_by` at that moment. Nobody
+  is barred because a pass was reopened, or a classmate failed a notebook, or by an overturn from
+  before the service kept bars. A bar stays even if she then passes that notebook.
+- A barred classmate keeps their own pass, and may check other pupils, and that pupil in other
+  topics. `check_overturned` costs them nothing, and comes after `own_work`, `topic_not_passed` and
+  `needs_no_check`, and before the other refusals.
 - A claim lapses at midnight. It also ends when the teacher decides on that notebook, or when its
   holder loses their pass.
 - An open claim counts toward the daily limit, and one that ends without a verdict doesn't.

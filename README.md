@@ -70,6 +70,10 @@ A notebook's `status` is `waiting`, `passed`, `returned` (it failed) or `reopene
 support). It also shows its `chain` back to the teacher, and whom it's `passed_by`, `disputed_by`
 and `claimed_by`. A `limit` is 1 to 200, and a topic's name or an exercise 1 to 200 characters.
 
+When the teacher fails a notebook, those in its `passed_by` are barred for good from checking that
+pupil in that topic. `/me/available` doesn't offer them the pupil's notebooks there, and their claim
+or verdict gets 403 `check_overturned`.
+
 ## What's proved
 
 **Of every route,** including any that's added later (src/state.stet and src/rules.stet):
@@ -77,6 +81,9 @@ and `claimed_by`. A `limit` is 1 to 200, and a topic's name or an exercise 1 to 
   supported by their own check (src/passes.stet).
 - Passes are only taken away by an overturn, which returns that pupil's notebook. It leaves standing
   exactly those in the topic that have a chain without that pupil.
+- Returning a notebook bars exactly the classmates whose passes of it stood. Only the teacher bars
+  anyone, and no bar is lifted. A barred classmate never claims or checks that pupil's notebook in
+  that topic, and that pupil's pass there never has them as a checker.
 - Each verdict by a pupil has one record, under their name and that day, which is never edited or
   removed. The request gives just the recorded verdict, on the recorded notebook, and changes no
   other pass or notebook.
@@ -101,7 +108,8 @@ changed by these routes.
   lists exactly who else lost their pass (src/review.stet).
 - A check records the verdict and the notebook that were sent. It's accepted if the checker has a
   pass, holds the claim and is under the limit, and the notebook is a classmate's that isn't
-  returned or verified, and that they don't already support or dispute (src/checking.stet).
+  returned or verified, and that they don't already support or dispute, and aren't barred from
+  (src/checking.stet).
 - The teacher's queue has only unverified passes, each once, with the number of others that its
   overturn would reopen. The highest come first, with ties as NOTES.md says. A pass is only left out
   of a full page whose every entry has at least as many dependents. Each topic that nobody has

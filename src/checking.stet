@@ -5,7 +5,7 @@ import server/http { Request, Response, SignedIn, Staff }
 import server/verbs { Verbs }
 import ./notebooks { Decision, NotebookList, NotebookView, PageSize }
 import ./passes { Passes }
-import ./state { Check, Claim, database, day_of, Notebook, State, Verdict }
+import ./state { Bar, Check, Claim, database, day_of, Notebook, State, Verdict }
 
 pub fn add_routes(edit router: http.Router<Text>) {
   router.read("GET /me/available", list_available)
@@ -21,6 +21,7 @@ type Refusal =
   | own_work
   | topic_not_passed
   | needs_no_check
+  | check_overturned
   | already_checked
   | taken
   | not_claimed
@@ -31,6 +32,8 @@ fn Refusal.to_error(self) -> error.Error {
     :own_work => error.forbidden("Nobody checks their own work.", code: "{self}")
     :topic_not_passed => error.forbidden("You need a pass in this topic.", code: "{self}")
     :needs_no_check => error.conflict("This notebook needs no check.", code: "{self}")
+    :check_overturned =>
+      error.forbidden("The teacher overturned your pass of this classmate.", code: "{self}")
     :already_checked => error.conflict("You have checked this notebook.", code: "{self}")
     :taken => error.conflict("A classmate has claimed this notebook.", code: "{self}")
     :not_claimed => error.conflict("You haven't claimed this notebook today.", code: "{self}")
@@ -39,12 +42,16 @@ fn Refusal.to_error(self) -> error.Error {
 }
 
 // Why the pupil may not check this notebook today, apart from their daily limit.
-fn why_not(passes: Passes, notebook: Notebook, checker: Str, today: Int) -> Refusal? {
+fn why_not(state: State, passes: Passes, notebook: Notebook, checker: Str, today: Int) -> Refusal? {
   claim if result is none { checker != notebook.pupil and passes.has(checker) }
 
   if checker == notebook.pupil { return :own_work }
   if not passes.has(checker) { return :topic_not_passed }
   if notebook.mark is :failed or passes.is_verified(notebook.pupil) { return :needs_no_check }
+  if state.bars.has(Bar { topic: notebook.topic, pupil: notebook.pupil, checker }) {
+    return :check_overturned
+  }
+
   if passes.has_approved(checker, notebook.pupil) or notebook.doubters.has(checker) {
     return :already_checked
   }
@@ -70,7 +77,7 @@ fn list_available(caller: SignedIn<Text>, request: Request, wanted: Wanted) -> N
     for (topic_id, topic) in state.topics.all().to_list() {
       for (id, notebook) in state.notebooks_in(topic_id) {
         is_free = notebook.claimant(today) is none
-        if is_free and why_not(topic.passes, notebook, caller.id, today) is none {
+        if is_free and why_not(state, topic.passes, notebook, caller.id, today) is none {
           edit group = if topic.passes.has(notebook.pupil) { second_opinions } else { first_checks }
           group.push((id, notebook))
         }
@@ -102,7 +109,7 @@ fn claim_notebook(caller: SignedIn<Text>, request: Request, id: Str) -> Response
     (checker, today) = (tx.user_id, day_of(tx.now))
     var notebook = error.found(state.notebooks.get(id))
     topic = state.topic(notebook.topic)
-    if why_not(topic.passes, notebook, checker, today) is some(why) { fail why.to_error() }
+    if why_not(state, topic.passes, notebook, checker, today) is some(why) { fail why.to_error() }
     if notebook.claimant(today) is none {
       if claims_left(state, checker, today) == 0 { fail Refusal.daily_limit.to_error() }
       notebook.last_claim = Claim { checker, day: today }
@@ -150,7 +157,7 @@ fn make_check(
   claim if is_due(old state, checker, today, id) { succeeds }
 
   var notebook = error.found(state.notebooks.get(id)), topic = state.topic(notebook.topic)
-  if why_not(topic.passes, notebook, checker, today) is some(why) { fail why.to_error() }
+  if why_not(state, topic.passes, notebook, checker, today) is some(why) { fail why.to_error() }
   if notebook.claimant(today) is none { fail Refusal.not_claimed.to_error() }
 
   // The limit may have been lowered since the claim.
@@ -175,7 +182,7 @@ fn make_check(
 }
 
 // Whether a pupil who has a pass, and is under the limit, has claimed a classmate's notebook that
-// needs a first check, or could use their second opinion.
+// needs a first check, or could use their second opinion, and isn't barred from it.
 spec fn is_due(state: State, checker: Str, today: Int, id: Str) -> Bool {
   state.notebooks.row(id) is some(notebook)
     and state.topics.row(notebook.topic) is some(topic)
@@ -185,6 +192,7 @@ spec fn is_due(state: State, checker: Str, today: Int, id: Str) -> Bool {
     and not topic.passes.is_verified(notebook.pupil)
     and not topic.passes.has_approved(checker, notebook.pupil)
     and not notebook.doubters.has(checker)
+    and not state.bars.has(Bar { topic: notebook.topic, pupil: notebook.pupil, checker })
     and notebook.last_claim == Claim { checker, day: today }
     and state.checks.count_in(:under((checker, today))) < state.daily_limit
 }

@@ -52,6 +52,8 @@ pub fn Passes.has_approved(self, checker: Str, pupil: Str) -> Bool {
 }
 
 pub fn Passes.checkers_of(self, pupil: Str) -> List<Text> {
+  claim every checker: Text { result.has(checker) == @has_approved(checker, pupil) }
+
   @holders.filter_map((checker, pass) => if pass.approved.has(pupil) { copy checker } else { none })
 }
 

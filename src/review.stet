@@ -2,11 +2,12 @@
 import error
 import json { Json }
 import server/http { Request, Response, Staff }
+import server/store
 import server/verbs { Verbs }
 import ./notebooks { Decision, NotebookView }
 import ./passes { Passes }
 import ./rules
-import ./state { database, day_of, Mark, Notebook, State, Verdict }
+import ./state { Bar, database, day_of, Mark, Notebook, State, Verdict }
 import ./topics { TopicView }
 
 pub fn add_routes(edit router: http.Router<Text>) {
@@ -52,6 +53,24 @@ fn decide(edit state: State, id: Str, verdict: Verdict) -> List<Text> {
         result.has(pupil)
           == (was.passes.has(pupil) and not now.passes.has(pupil) and pupil != notebook.pupil)
       }
+      and every bar: Bar {
+        state.bars.has(bar)
+          == ((old state).bars.has(bar)
+            or (verdict is :fail and is_for_passing(bar, notebook, was.passes)))
+      }
+  }
+
+  // The proofs of `State.rules` need these two, which say that just this notebook is marked.
+  claim every key: Text {
+    match ((old state).notebooks.row(key), state.notebooks.row(key)) {
+      (some(a), some(b)) =>
+        a.pupil == b.pupil and a.topic == b.topic and (key == id or a.mark == b.mark)
+      (a, b) => a is none and b is none
+    }
+  }
+
+  claim if succeeds and verdict is :fail and (old state).notebooks.row(id) is some(notebook) {
+    rules.has_mark(state, notebook.pupil, notebook.topic, :failed)
   }
 
   var notebook = error.found(state.notebooks.get(id))
@@ -63,6 +82,7 @@ fn decide(edit state: State, id: Str, verdict: Verdict) -> List<Text> {
     }
     :fail => {
       if topic.passes.has(notebook.pupil) {
+        bar_checkers(edit state.bars, notebook, topic.passes)
         reopened = topic.passes.dependents(notebook.pupil)
         topic.passes = topic.passes.without(notebook.pupil)
       }
@@ -79,6 +99,23 @@ fn decide(edit state: State, id: Str, verdict: Verdict) -> List<Text> {
   reopened
 }
 
+// Bars everyone who has passed the notebook from checking its owner in that topic.
+fn bar_checkers(edit bars: store.Table<Bar, ()>, notebook: Notebook, passes: Passes) {
+  claim every bar: Bar {
+    bars.has(bar) == ((old bars).has(bar) or is_for_passing(bar, notebook, passes))
+  }
+
+  for checker in passes.checkers_of(notebook.pupil) {
+    bars.put(Bar { topic: notebook.topic, pupil: notebook.pupil, checker }, ())
+  }
+}
+
+spec fn is_for_passing(bar: Bar, notebook: Notebook, passes: Passes) -> Bool {
+  bar.topic == notebook.topic
+    and bar.pupil == notebook.pupil
+    and passes.has_approved(bar.checker, bar.pupil)
+}
+
 // A claim or a doubt needs its maker's pass, and a doubt also needs the pass that it's about.
 fn drop_stale_claims_and_doubts(edit state: State, topic: Str, passes: Passes) {
   claim every id: Text {
@@ -90,6 +127,13 @@ fn drop_stale_claims_and_doubts(edit state: State, topic: Str, passes: Passes) {
   claim every id: Text {
     if state.notebooks.row(id) is some(notebook) and notebook.topic != topic {
       (old state).notebooks.row(id) == notebook
+    }
+  }
+
+  claim every key: Text {
+    match ((old state).notebooks.row(key), state.notebooks.row(key)) {
+      (some(a), some(b)) => only_drops_stale(a, b, passes)
+      (a, b) => a is none and b is none
     }
   }
 
