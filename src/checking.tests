@@ -1,8 +1,8 @@
 import tasks
 import server/scenarios
 import ./classroom {
-  add_topic, check_as, claim_as, hand_in, new_class, owners, refusal, review_as, status_of,
-  with_server,
+  Class, add_topic, check_as, claim_as, class_of_five, hand_in, new_class, owners, ranking, refusal,
+  review_as, status_of, with_server,
 }
 
 test "a claim needs a pass in that topic, and someone else's free notebook" with scenarios {
@@ -209,5 +209,54 @@ test "a second opinion can dispute a pass, but not take it away" with scenarios 
     _ = class.review("bo", "fail")
     expect class.pupils["di"].get("/me/notebooks").json_at("notebooks.0.disputed_by") == `["cy"]`
     expect class.review("di", "pass").json_at("notebook.disputed_by") == "[]"
+  })
+}
+
+// The status of the pupil's notebook, and whom it's disputed by.
+fn standing(class: Class, pupil: Str) -> Text {
+  own = class.pupils[pupil].get("/me/notebooks")
+  "{own.text_at("notebooks.0.status")} {own.json_at("notebooks.0.disputed_by")}"
+}
+
+test "a dispute outlasts a reopening, and counts once the notebook passes again" with scenarios {
+  with_server(() => {
+    class = class_of_five()
+    _ = class.check("ann", "cy")
+    _ = class.check("di", "cy", "fail")
+    _ = class.review("ann", "fail")
+    expect standing(class, "cy") == `reopened ["di"]`
+    expect refusal(class.claim_book("di", "cy")) == "409 already_checked"
+
+    for pupil in ["bo", "cy"] { _ = class.check("ed", pupil) }
+    queue = class.teacher.get("/review")
+    expect ranking(queue) == ["cy 0", "bo 0"]
+    expect queue.json_at("unverified.0.notebook.disputed_by") == `["di"]`
+  })
+}
+
+test "a reopened notebook's dispute ends when it's returned, or its maker falls" with scenarios {
+  with_server(() => {
+    class = class_of_five()
+    for pupil in ["bo", "cy"] {
+      _ = class.check("ann", pupil)
+      _ = class.check("di", pupil, "fail")
+    }
+
+    _ = class.review("ann", "fail")
+    _ = class.check("ed", "bo", "fail")
+    expect standing(class, "bo") == "returned []"
+    expect standing(class, "cy") == `reopened ["di"]`
+    _ = class.review("di", "fail")
+    expect standing(class, "cy") == "reopened []"
+  })
+}
+
+test "the teacher's verdict ends a reopened notebook's dispute" with scenarios {
+  with_server(() => {
+    class = class_of_five()
+    _ = class.check("ann", "cy")
+    _ = class.check("di", "cy", "fail")
+    _ = class.review("ann", "fail")
+    expect class.review("cy", each("pass", "fail")).json_at("notebook.disputed_by") == "[]"
   })
 }
