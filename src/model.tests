@@ -110,6 +110,7 @@ pub fn Model.check(edit self, checker: Str, book: Book, verdict: Str) -> List<Te
     topic.doubts.push((checker, book.pupil))
   } else {
     topic.statuses[book.pupil] = "returned"
+    topic.doubts.retain(((_, pupil)) => pupil != book.pupil)
   }
 
   []
@@ -132,7 +133,7 @@ pub fn Model.review(edit self, book: Book, verdict: Str) -> List<Text> {
   topic.statuses[book.pupil] = "returned"
   fallen = reopened + [copy book.pupil]
   topic.supports.retain(((a, b)) => not fallen.has(a) and not fallen.has(b))
-  topic.doubts.retain(((a, b)) => not fallen.has(a) and not fallen.has(b))
+  topic.doubts.retain(((doubter, _)) => not fallen.has(doubter))
   topic.claims.retain(((checker, _)) => not fallen.has(checker))
   reopened
 }

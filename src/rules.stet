@@ -21,7 +21,7 @@ pub fn carries_out(before: State, after: State, checker: Str, check: Check) -> B
     if a.topic != check.topic or a.pupil != check.pupil or b.last_claim is not none { return false }
     match (check.verdict, earlier.has(a.pupil)) {
       (:pass, _) => b.mark is :passed and b.doubters == a.doubters
-      (:fail, false) => b.mark is :failed and b.doubters == a.doubters
+      (:fail, false) => b.mark is :failed and b.doubters.is_empty()
       (:fail, true) => b.mark == a.mark and b.doubters == a.doubters + [copy checker]
     }
   })
@@ -83,7 +83,7 @@ pub fn acts_in_own_name(
 }
 
 // Whether every doubt, and everyone else's claim for today, lasts until its notebook is returned or
-// verified, or a pass that it needs has fallen. And a notebook itself lasts until it's returned.
+// verified, or its maker's pass has fallen. And a notebook itself lasts until it's returned.
 pub fn ends_nothing_early(before: State, after: State, user: Str, today: Int) -> Bool {
   after.notebooks.all_changes(before.notebooks, (_, was, now) => {
     earlier = was else return true
@@ -93,8 +93,8 @@ pub fn ends_nothing_early(before: State, after: State, user: Str, today: Int) ->
     after.topics.read(earlier.topic, topic => {
       passes = topic.passes
       is_settled = later.mark is :failed or passes.is_verified(earlier.pupil)
-      loses_doubt = passes.has(earlier.pupil)
-        and earlier.doubters.any(doubter => passes.has(doubter) and not later.doubters.has(doubter))
+      loses_doubt =
+        earlier.doubters.any(doubter => passes.has(doubter) and not later.doubters.has(doubter))
       loses_claim = earlier.last_claim is some(last)
         and last.day == today
         and last.checker != user
@@ -258,18 +258,25 @@ pub spec fn every_pass_has_notebook(state: State) -> Bool {
   }
 }
 
-// A claim or a doubt needs its maker's pass, and a doubt also needs the pass that it's about.
+// A claim or a doubt needs its maker's pass, and a doubt also has to be unsettled.
 pub spec fn has_no_stale_claims_or_doubts(state: State) -> Bool {
   every id: Text {
     if state.notebooks.row(id) is some(notebook) {
-      state.topics.row(notebook.topic) is some(topic) and is_backed_by(notebook, topic.passes)
+      state.topics.row(notebook.topic) is some(topic)
+        and is_backed_by(notebook, topic.passes)
+        and (notebook.doubters.is_empty() or is_open_to_doubt(notebook, topic.passes))
     }
   }
 }
 
 pub spec fn is_backed_by(notebook: Notebook, passes: Passes) -> Bool {
   (if notebook.last_claim is some(last) { passes.has(last.checker) })
-    and every doubter in notebook.doubters { passes.has(doubter) and passes.has(notebook.pupil) }
+    and every doubter in notebook.doubters { passes.has(doubter) }
+}
+
+// Whether a classmate's pass was the last word on the notebook, even if it has been reopened since.
+spec fn is_open_to_doubt(notebook: Notebook, passes: Passes) -> Bool {
+  notebook.mark is :passed and not passes.is_verified(notebook.pupil)
 }
 
 // No pass rests on a classmate whose pass of that pupil the teacher has overturned.

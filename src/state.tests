@@ -323,7 +323,7 @@ test "a notebook or a claim lasts until it's settled" {
   expect broken_rule("teacher", state => set_claim(edit state, "bo", none)).contains("settled")
 }
 
-test "a doubt lasts until the teacher decides on that notebook, or either pass falls" {
+test "a doubt lasts until the teacher decides on that notebook, or its maker's pass falls" {
   var before = small_class()
   make_check(edit before, "di", "cy", :fail)
   reviewed = each("ann", "bo", "cy", "di")
@@ -332,7 +332,25 @@ test "a doubt lasts until the teacher decides on that notebook, or either pass f
     change_notebook(edit state, "cy", notebook => notebook.doubters.clear())
   })
 
-  expect if reviewed == "bo" { broken.contains("settled") } else { broken == "" }
+  expect if reviewed is "ann" | "bo" { broken.contains("settled") } else { broken == "" }
+}
+
+test "a check of a reopened notebook ends its doubts only by returning it" {
+  var before = small_class()
+  make_check(edit before, "di", "cy", :fail)
+  overturn(edit before, "ann")
+  change_passes(edit before, passes => passes.verify("ed"))
+  set_claim(edit before, "cy", Claim { checker: "ed", day: 0 })
+  (verdict, ends_doubts) = (each(Verdict.all), each(true, false))
+  broken = broken_rule("ed", before: before, make_edit: state => {
+    make_check(edit state, "ed", "cy", verdict)
+    if ends_doubts {
+      change_notebook(edit state, "cy", notebook => notebook.doubters.clear())
+    }
+  })
+
+  is_fair = ends_doubts == (verdict is :fail)
+  expect if is_fair { broken == "" } else { broken.contains("its one record") }
 }
 
 test "an overturn reopens no more and no less than what rests on it" {
