@@ -18,8 +18,6 @@ SPEC.md is a short brief, so these were decided without the owner.
   The alternative is to count every pass that a notebook helps to support.
 - **Is the teacher offered a notebook that she has verified?** No, however much depends on it. She
   can still find it in its topic, and overturn it.
-- **Does a dispute outlast a reopening?** No. If the same notebook is passed again, she isn't told
-  that a classmate failed it. The alternative is to keep the dispute until the notebook is replaced.
 - **Can the machine's clock be trusted after a power cut?** It's assumed so. If it's set back a day,
   pupils get what was left of that day's limit. Counting later checks too would stop that, but then
   a clock that once ran ahead would block them until that date.
@@ -39,7 +37,8 @@ SPEC.md is a short brief, so these were decided without the owner.
 7. A check that was acknowledged is never lost, and never counted twice.
 8. Every standing pass has one notebook, which is marked as passed.
 9. Only an enrolled pupil has a notebook, or a pass.
-10. A dispute is never dropped while both pupils' passes stand, until the teacher decides on it.
+10. A dispute lasts until the teacher decides on the notebook, it's returned, or the disputer loses
+    their pass.
 11. Once the teacher has overturned a classmate's pass of a pupil, that classmate never checks that
     pupil in that topic again.
 
@@ -62,8 +61,9 @@ SPEC.md is a short brief, so these were decided without the owner.
 - A claim lapses at midnight. It also ends when the teacher decides on that notebook, or when its
   holder loses their pass.
 - An open claim counts toward the daily limit, and one that ends without a verdict doesn't.
-- A second opinion that fails a pass only marks it as disputed. The dispute ends when the teacher
-  decides on that notebook, or when either pupil loses their pass.
+- A second opinion that fails a pass only marks it as disputed. The dispute still shows while the
+  notebook is reopened, and counts as before once it passes again. As long as it lasts, the disputer
+  gets `already_checked`.
 - A pupil may give a second opinion on someone in their own chain. That supports the pass only
   while the checker has a chain that avoids it.
 - A pass depends on a notebook only if overturning that notebook would reopen it. In the teacher's

@@ -94,9 +94,9 @@ or verdict gets 403 `check_overturned`.
   pass stands. Only its owner registers it, or replaces it once it's returned. They're enrolled, and
   stay so.
 - Nobody takes over another's claim, or makes a claim or a dispute in another's name. Neither
-  outlasts its maker's pass, and a dispute doesn't outlast the pass that it's about.
-- Otherwise a dispute lasts until its notebook is returned or verified. So does a claim, unless its
-  holder ends it or the day is over.
+  outlasts its maker's pass, and a returned or verified notebook has no disputes.
+- Otherwise a dispute lasts until its notebook is returned or verified, even through a reopening. So
+  does a claim, unless its holder ends it or the day is over.
 - No pupil's request can verify a pass, take one away, enroll a pupil, add a topic or set the limit.
 
 These are also checked on every write, apart from the chains, and from claims and disputes ending

@@ -174,7 +174,10 @@ fn make_check(
     }
     // Only the teacher can take a pass away, so this just tells her of the doubt.
     :fail if topic.passes.has(notebook.pupil) => notebook.doubters.push(checker)
-    :fail => notebook.mark = :failed
+    :fail => {
+      notebook.mark = :failed
+      notebook.doubters = []
+    }
   }
 
   notebook.last_claim = none

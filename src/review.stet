@@ -60,6 +60,13 @@ fn decide(edit state: State, id: Str, verdict: Verdict) -> List<Text> {
       }
   }
 
+  // Her verdict ends this notebook's doubts, and no other gains one.
+  claim every key: Text {
+    if (old state).notebooks.row(key) is some(was) and state.notebooks.row(key) is some(now) {
+      now.doubters.is_empty() or (key != id and not was.doubters.is_empty())
+    }
+  }
+
   // The proofs of `State.rules` need these two, which say that just this notebook is marked.
   claim every key: Text {
     match ((old state).notebooks.row(key), state.notebooks.row(key)) {
@@ -116,7 +123,7 @@ spec fn is_for_passing(bar: Bar, notebook: Notebook, passes: Passes) -> Bool {
     and passes.has_approved(bar.checker, bar.pupil)
 }
 
-// A claim or a doubt needs its maker's pass, and a doubt also needs the pass that it's about.
+// A claim or a doubt needs its maker's pass.
 fn drop_stale_claims_and_doubts(edit state: State, topic: Str, passes: Passes) {
   claim every id: Text {
     if state.notebooks.row(id) is some(notebook) and notebook.topic == topic {
@@ -158,7 +165,7 @@ fn drop_stale_claims_and_doubts(edit state: State, topic: Str, passes: Passes) {
 
     var notebook = copy was
     if was.last_claim is some(last) and not passes.has(last.checker) { notebook.last_claim = none }
-    notebook.doubters.retain(doubter => passes.has(doubter) and passes.has(was.pupil))
+    notebook.doubters.retain(doubter => passes.has(doubter))
     if notebook != was { state.notebooks.put(id, notebook) }
   }
 }
@@ -171,6 +178,6 @@ spec fn only_drops_stale(was: Notebook, now: Notebook, passes: Passes) -> Bool {
     and (if was.last_claim is some(last) and passes.has(last.checker) { now.last_claim == last })
     and (every doubter in now.doubters { was.doubters.has(doubter) })
     and every doubter in was.doubters {
-      if passes.has(doubter) and passes.has(was.pupil) { now.doubters.has(doubter) }
+      if passes.has(doubter) { now.doubters.has(doubter) }
     }
 }

@@ -46,7 +46,7 @@ pub data Notebook {
   registered_at: Moment,
   mark: Mark = :unmarked,
   last_claim: Claim? = none,
-  doubters: List<Text> = [],  // those whose second opinion was that the pass is wrong
+  doubters: List<Text> = [],  // those whose second opinion was that the work is wrong
 }
 
 pub fn Notebook.claimant(self, today: Int) -> Text? {
