@@ -1,6 +1,8 @@
 import tasks
-import server/scenarios { anonymous, kill, power_loss, start, wait }
-import ./classroom { enroll, log_in, login_body, new_pupil, refusal, with_server, with_settings }
+import server/scenarios { anonymous, as_user, kill, power_loss, start, wait }
+import ./classroom {
+  class_of_five, enroll, log_in, login_body, new_pupil, refusal, with_server, with_settings,
+}
 
 fn login_status(name: Str, password: Str) -> Int {
   anonymous().post("/login", login_body(name, password)).status()
@@ -114,5 +116,53 @@ test "behind a proxy, guesses on one phone don't shut the teacher out of another
 
     expect statuses[0] == 200
     expect statuses[1..].sorted() == [401, 401, 429]
+  })
+}
+
+// ## Replacing the teacher's account
+
+fn start_with(name: Str, password: Str) {
+  start(["TEACHER_NAME={name}", "TEACHER_PASSWORD={password}"])
+}
+
+test "a new teacher's account shuts out the old one, for good" with scenarios {
+  with_server(() => {
+    class = class_of_five()
+    start_with("phiri", "phiri password")
+    expect class.review("bo", "pass").status() == 401
+    expect login_status("teacher", "teacher password") == 401
+    phiri = log_in("phiri")
+    expect phiri.get("/topics").json_at("topics.0.verified") == `["ann","di","ed"]`
+    expect class.pupils["ann"].get("/topics").status() == 200
+    expect refusal(phiri.post("/pupils", login_body("teacher", "teacher password"))) == "409 taken"
+
+    start_with("teacher", "teacher password")
+    expect login_status("teacher", "teacher password") == 401
+    expect phiri.get("/review").status() == 200
+  })
+}
+
+test "a thief who changed the teacher's password is shut out too" with scenarios {
+  with_server(() => {
+    change = `{"old_password":"teacher password","password":"only the thief knows"}`
+    thief = as_user("thief").with_login(log_in("teacher").put("/me/password", change))
+    retrying = thief.with_header("idempotency-key", "1")
+    expect retrying.put("/daily-limit", `{"notebooks":9}`).status() == 200
+
+    start_with("phiri", "phiri password")
+    expect thief.get("/review").status() == 401
+    expect retrying.put("/daily-limit", `{"notebooks":9}`).status() == 401
+    expect login_status("teacher", "only the thief knows") == 401
+  })
+}
+
+test "a start that makes no account changes nothing" with scenarios {
+  with_server(() => {
+    class = class_of_five()
+    for (name, password) in [("", ""), ("ann", "a good password"), ("phiri", "short")] {
+      start_with(name, password)
+      expect class.teacher.get("/review").status() == 200
+      expect class.pupils["ann"].get("/review").status() == 403
+    }
   })
 }
