@@ -1,8 +1,13 @@
+import random
 import tasks
-import server/scenarios { anonymous, as_user, kill, power_loss, start, wait }
+import server/members
+import server/saved_state
+import server/scenarios { TestClient, anonymous, as_user, kill, power_loss, start, wait }
 import ./classroom {
   class_of_five, enroll, log_in, login_body, new_pupil, refusal, with_server, with_settings,
 }
+import ./main
+import ./state { store_options, teacher_role }
 
 fn login_status(name: Str, password: Str) -> Int {
   anonymous().post("/login", login_body(name, password)).status()
@@ -163,6 +168,89 @@ test "a start that makes no account changes nothing" with scenarios {
       start_with(name, password)
       expect class.teacher.get("/review").status() == 200
       expect class.pupils["ann"].get("/review").status() == 403
+    }
+  })
+}
+
+data Teacher { name: Text, password: Text, session: TestClient }
+
+fn log_in_teacher(name: Str, password: Str) -> Teacher {
+  session = as_user(name).with_login(anonymous().post("/login", login_body(name, password)))
+  Teacher { name, password, session }
+}
+
+// What a login gets, and what the old session gets for a read and a write that only a teacher may
+// do.
+fn Teacher.statuses(self) -> List<Int> {
+  [
+    login_status(@name, @password),
+    @session.get("/review").status(),
+    @session.put("/daily-limit", `{"notebooks":10}`).status(),
+  ]
+}
+
+// Makes a teacher's account as older releases did, which left the others alone.
+fn add_second_teacher() -> u8 {
+  {
+    with saved_state.Store = database.open(store_options) {
+      members.add_admin_from_env("SECOND_NAME", "SECOND_PASSWORD", database, role: teacher_role)
+    }
+  } catch _ {
+    return 1
+  }
+
+  0
+}
+
+test "after any starts, the teacher is whoever's account was made last" (seed: u64) with scenarios {
+  set_time_limit(2m)
+  settings: [Str] = ["TEACHER_NAME=teacher", "TEACHER_PASSWORD=teacher password"]
+  scenarios.run(main.main, settings: settings, other_programs: _ => add_second_teacher(), () => {
+    var rng = random.new(seed), used: List<Text> = ["teacher", "ann"]
+    var current: List<Teacher> = [log_in_teacher("teacher", "teacher password")]
+    var earlier = List<Teacher>()
+    ann = new_pupil(current[0].session, "ann")
+    if rng.below(2) == 0 {
+      kill()
+      _ = scenarios.run_command("SECOND_NAME=moyo SECOND_PASSWORD=moyo-password", program: "older")
+      start([])
+      current.push(log_in_teacher("moyo", "moyo-password"))
+      used.push("moyo")
+    }
+
+    names: [Str] = ["", "teacher", "ann", "moyo", "phiri", "zulu", "tembo"]
+    for round in 0..10 {
+      name = names[rng.below(names.size)]
+      typed = if rng.below(3) == 0 { name.upper_ascii() } else { copy name }
+      is_good = rng.below(3) > 0
+      password = if is_good { "password number {round}" } else { copy ["", "short"][rng.below(2)] }
+      if rng.below(2) == 0 { power_loss() }
+      start_with(typed, password)
+      if is_good and name != "" and not used.has(name) {
+        used.push(name)
+        earlier.append(current)
+        current = [log_in_teacher(typed, password)]
+      } else if is_good and name != "" {
+        expect login_status(typed, password) == 401
+      }
+
+      for teacher in earlier { expect teacher.statuses() == [401, 401, 401] }
+      for teacher in current { expect teacher.statuses() == [200, 200, 200] }
+      expect ann.get("/topics").status() == 200 and ann.get("/review").status() == 403
+    }
+  })
+}
+
+test "whatever fails during a start, the class is left with just one teacher" with scenarios {
+  with_server(() => {
+    first = log_in_teacher("teacher", "teacher password")
+    kill()
+    simulate(() => start_with("phiri", "phiri password"))
+    if login_status("phiri", "phiri password") == 200 {
+      expect log_in("phiri").get("/review").status() == 200
+      expect first.statuses() == [401, 401, 401]
+    } else {
+      expect first.statuses() == [200, 200, 200]
     }
   })
 }
