@@ -21,8 +21,6 @@ SPEC.md is a short brief, so these were decided without the owner.
 - **Can the machine's clock be trusted after a power cut?** It's assumed so. If it's set back a day,
   pupils get what was left of that day's limit. Counting later checks too would stop that, but then
   a clock that once ran ahead would block them until that date.
-- **What if the teacher's password is lost or stolen?** A start with a new `TEACHER_NAME` adds a
-  second teacher, and the first account keeps all its rights. The alternative is to disable it then.
 - **May the teacher know a pupil's password?** Yes. She sets and replaces them, so she, or anyone
   who finds her session open, could log in as any pupil or enroll a new one. The alternative is to
   ask for her own password again on those two routes.
@@ -41,6 +39,8 @@ SPEC.md is a short brief, so these were decided without the owner.
     their pass.
 11. Once the teacher has overturned a classmate's pass of a pupil, that classmate never checks that
     pupil in that topic again.
+12. Once a new teacher's account is made, no earlier one can do anything, and no start leaves the
+    class without a teacher.
 
 ## Other rules
 - A session ends after 15 minutes without a request, or 8 hours after the login.
@@ -49,6 +49,8 @@ SPEC.md is a short brief, so these were decided without the owner.
 - Wrong passwords for a name slow down its logins from that address. Phones that reach the proxy
   from one address share that.
 - No two topics, and no two accounts, have names that differ only in case.
+- A teacher who has been shut out keeps her name, so no pupil can be enrolled under it.
+- Data that already has two teachers keeps both, until the next new one.
 - A pupil can register again in a topic only once their notebook has been returned. The new one
   replaces it, under a new id.
 - The teacher can pass or fail any notebook at any time, even one that she decided on before.

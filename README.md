@@ -38,6 +38,24 @@ In another shell, the teacher passes Ann, Ann passes Bo, and the teacher then ov
     call $teacher /review
     call $teacher /notebooks/$anns/review '{"verdict": "fail"}' | field reopened  # ['bo']
 
+## If the teacher's account is lost or stolen
+
+Stop the service, and start it on the same data with a new password, and a name that no teacher or
+pupil has had:
+
+    TEACHER_NAME=phiri TEACHER_PASSWORD='another long password' tmp/main
+
+Before it serves a request, this shuts out every earlier teacher's account for good. Their tokens
+and logins get 401.
+
+**Then log in under the new name, to be sure that it worked.** A start that makes no account changes
+nothing, and the old account still works. So it is with no name, a name that was used before, a
+pupil's name, or a password that's refused, as for being too short.
+
+Pupils' sessions, and all that the old account decided, stay as they were. So after a theft, look
+over the verified passes, the pupils and the daily limit, and replace any pupil's password that the
+thief may have set.
+
 ## Routes
 
 Bodies are JSON. A refusal looks like `{"error": "own_work", "message": "…"}`. A write can carry an
@@ -121,9 +139,11 @@ out a panic or a time limit.
 
 **Only tested:**
 - That the routes pass on what was sent, and how their replies show the results, with names for ids.
-- Who may use each route, when a registration or a claim is accepted, and what `/me/available` and
-  `/me/claims` list.
+- Who may use each route, when a registration or a claim is accepted, which refusal is given, and
+  what `/me/available` and `/me/claims` list.
 - When sessions end, and that a pupil's repeated requests can't fill the store.
+- That a new teacher's account shuts out the earlier ones, and that no start, even one that crashes,
+  leaves the class without a teacher.
 - That ids sort by age, and that an unstarted topic offers just its oldest notebook.
 - Requests that arrive together, and that a crash, a power cut or a full disk loses no acknowledged
   check.

@@ -10,3 +10,5 @@ limits src/main.stet
   nobody may use saved_state.Tx.skip_proof
   // `State.rules` takes a request's role on trust, and can't see one being granted.
   nobody may use members.set_role
+  // A teacher who has been replaced stays shut out.
+  nobody may use members.enable

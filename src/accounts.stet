@@ -4,8 +4,9 @@ import json { Json }
 import server/account
 import server/http { Anyone, Created, NoLimit, Reply, Request, Response, SignedIn, Staff }
 import server/members
+import server/saved_state { Tx }
 import server/verbs { Verbs }
-import ./state { database, Pupil }
+import ./state { database, Pupil, teacher_role }
 
 pub fn add_routes(edit router: http.Router<Text>) {
   router.write("POST /logout", end_session)
@@ -18,6 +19,32 @@ pub fn add_routes(edit router: http.Router<Text>) {
     group.write("POST /pupils", add_pupil)
     group.write("PUT /pupils/:id/password", reset_password)
   })
+}
+
+// Makes the teacher's account, if the settings name a new one. The same change shuts out the
+// earlier teachers, so that a crash can't leave the class with both or neither.
+pub fn add_teacher_from_env() {
+  members.add_admin_from_env_with(
+    "TEACHER_NAME",
+    "TEACHER_PASSWORD",
+    database,
+    role: teacher_role,
+    (draft, teacher) => {
+      for member in draft.tx.members.list().items {
+        if member.role >= teacher_role and member.id != teacher.id {
+          shut_out(edit draft.tx, member.id)
+        }
+      }
+    },
+  )
+}
+
+// The account stays, so that no pupil is given its name. It loses its password because a login
+// that's only disabled gets 403, and not 401.
+fn shut_out(edit tx: Tx, id: Str) {
+  permission = members.allowed_by_app()  // Whoever starts the server decides who the teacher is.
+  members.set_password(edit tx, id, members.no_password(), permission, database)
+  members.disable(edit tx, id, permission, database)
 }
 
 // server/members slows down a guesser itself.

@@ -179,8 +179,7 @@ fn log_in_teacher(name: Str, password: Str) -> Teacher {
   Teacher { name, password, session }
 }
 
-// What a login gets, and what the old session gets for a read and a write that only a teacher may
-// do.
+// What a new login gets, and then the old session for a teacher's read and a teacher's write.
 fn Teacher.statuses(self) -> List<Int> {
   [
     login_status(@name, @password),

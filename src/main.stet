@@ -40,7 +40,7 @@ pub fn main() {
   // Check the settings first, since opening the data may upgrade it, and that can't be undone.
   http_config.validate(host)
   with saved_state.Store = database.open(store_options) {
-    members.add_admin_from_env("TEACHER_NAME", "TEACHER_PASSWORD", database, role: teacher_role)
+    accounts.add_teacher_from_env()
     cores.each(config.core_count(port), _ => {
       http.serve(
         host,
