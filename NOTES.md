@@ -1,29 +1,7 @@
 # Notes
 
 ## Open questions
-SPEC.md is a short brief, so these were decided without the owner.
-
-- **What is the daily limit?** It starts at 3, and the teacher can change it. It counts all topics
-  together, from midnight to midnight in Malawi (UTC+2).
-- **What is "other support"?** The teacher's own check, or a second opinion from a classmate whose
-  pass still stands. A pupil has one notebook in a topic at a time, which several may check.
-- **Does a reopened pass come back when its checker passes again?** No. Someone has to check the
-  notebook again, since the old check was made on the strength of a pass that fell.
-- **Are the notebooks that an overturned pupil failed reopened too?** No. No pass rests on those
-  checks, and their owners can register again at once.
-- **What is a "sound" pass?** Any that stands. Those that the teacher checked herself are also
-  shown as verified.
-- **Does a pass that has two checkers depend on either?** Not if each has a chain without the other.
-  So two unverified pupils who both pass the same classmates each count 0, and sink in her queue.
-  The alternative is to count every pass that a notebook helps to support.
-- **Is the teacher offered a notebook that she has verified?** No, however much depends on it. She
-  can still find it in its topic, and overturn it.
-- **Can the machine's clock be trusted after a power cut?** It's assumed so. If it's set back a day,
-  pupils get what was left of that day's limit. Counting later checks too would stop that, but then
-  a clock that once ran ahead would block them until that date.
-- **May the teacher know a pupil's password?** Yes. She sets and replaces them, so she, or anyone
-  who finds her session open, could log in as any pupil or enroll a new one. The alternative is to
-  ask for her own password again on those two routes.
+None.
 
 ## What must always hold
 1. Every standing pass traces back to the teacher, through a chain with no loops.
@@ -43,12 +21,22 @@ SPEC.md is a short brief, so these were decided without the owner.
     class without a teacher.
 
 ## Other rules
+- The daily limit starts at 3, and the teacher can change it. It counts all topics together, from
+  midnight to midnight in Malawi (UTC+2), by the machine's clock.
+- "Other support" is the teacher's own check, or a second opinion from a classmate whose pass still
+  stands. A pupil has one notebook in a topic at a time, which several may check.
+- A "sound" pass is any that stands. Those that the teacher checked herself are also verified.
+- A reopened pass doesn't come back when its checker passes again. Someone has to check it again.
+- The notebooks that an overturned pupil failed aren't reopened. Their owners can register again.
 - A session ends after 15 minutes without a request, or 8 hours after the login.
 - A new password ends all of that account's earlier sessions.
 - A logout that can't be saved, as on a full disk, is refused, and the session stays open.
 - Wrong passwords for a name slow down its logins from that address. Phones that reach the proxy
   from one address share that.
 - No two topics, and no two accounts, have names that differ only in case.
+- The teacher sets and replaces pupils' passwords, and isn't asked for her own again. So she, or
+  anyone who finds her session open, could log in as any pupil or enroll a new one.
+- A start on empty data with no `TEACHER_NAME` makes no account. There's no class until one does.
 - A teacher who has been shut out keeps her name, so no pupil can be enrolled under it.
 - Data that already has two teachers keeps both, until the next new one.
 - A pupil can register again in a topic only once their notebook has been returned. The new one
@@ -70,3 +58,6 @@ SPEC.md is a short brief, so these were decided without the owner.
   while the checker has a chain that avoids it.
 - A pass depends on a notebook only if overturning that notebook would reopen it. In the teacher's
   queue, a tie goes to a disputed pass, and then to the oldest notebook.
+- A pass with two checkers depends on neither, if each has a chain without the other.
+- The queue never offers a verified notebook, however much depends on it. The teacher can still find
+  it in its topic, and overturn it.

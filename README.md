@@ -16,6 +16,11 @@ keeps its data in the folder `DATA` (data/). It speaks plain HTTP, so to serve p
 a proxy that has TLS and adds `X-Forwarded-For`. List its names in `HOSTS`, and set
 `STET_BEHIND_PROXY=https`, or wrong passwords on one phone will hold up logins on all the others.
 
+**After a power cut, check the machine's date and time** before the class uses it. The service
+trusts its clock to say which day a check counts toward, and when claims and sessions end. A clock
+that's set back a day gives pupils what was left of that day's limit, so they can check more than
+they should. One that runs ahead ends their claims early, and uses up a later day's limit.
+
 In another shell, the teacher passes Ann, Ann passes Bo, and the teacher then overturns Ann:
 
     call() { curl -s "127.0.0.1:8080$2" -H "Authorization: Bearer $1" ${3:+--json "$3"}; echo; }
