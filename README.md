@@ -3,8 +3,7 @@
 An HTTP service for one teacher and her class. Pupils register finished exercises, and those who
 have passed a topic check their classmates' notebooks, so passes spread in chains. The teacher is
 given the notebooks on which the most unverified passes depend. If she overturns one, the passes
-that have no other support are reopened. [NOTES.md](NOTES.md) has the rules, and the questions that
-the brief left open.
+that have no other support are reopened. [NOTES.md](NOTES.md) has the rules.
 
 ## Running it
 
@@ -122,9 +121,9 @@ or verdict gets 403 `check_overturned`.
   does a claim, unless its holder ends it or the day is over.
 - No pupil's request can verify a pass, take one away, enroll a pupil, add a topic or set the limit.
 
-These are also checked on every write, apart from the chains, and from claims and disputes ending
-with their passes. What's said of all the rows is proved of a store that starts empty and is only
-changed by these routes.
+These are also checked on every write, apart from the chains, that claims and disputes end when they
+should, and that no pass has a barred checker. What's said of all the rows is proved of a store that
+starts empty and is only changed by these routes.
 
 **Of the functions behind three routes:**
 - A review is accepted for any notebook that exists. It gives the teacher's verdict on that one, and
