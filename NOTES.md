@@ -1,7 +1,10 @@
 # Notes
 
 ## Open questions
-None.
+- What should a pupil get who claims again a notebook that they already hold, once
+  `enough_opinions` or `depends_on_it` applies? For now they get that refusal, which warns them
+  that their verdict would get it too, and they keep the claim. Under a lowered daily limit, a
+  repeated claim gets 200.
 
 ## What must always hold
 1. Every standing pass traces back to the teacher, through a chain with no loops.
@@ -19,6 +22,11 @@ None.
     pupil in that topic again.
 12. Once a new teacher's account is made, no earlier one can do anything, and no start leaves the
     class without a teacher.
+13. No second opinion is accepted on a pass that's disputed or already has its topic's number, or
+    from a pupil whose own pass depends on it.
+14. Every standing pass that's disputed is counted in `/disputes`, and is left out only of a full
+    page whose entries all come before it.
+15. Only the teacher sets a topic's number, and setting it changes no pass, claim or dispute.
 
 ## Other rules
 - The daily limit starts at 3, and the teacher can change it. It counts all topics together, from
@@ -54,8 +62,16 @@ None.
 - A second opinion that fails a pass only marks it as disputed. The dispute still shows while the
   notebook is reopened, and counts as before once it passes again. As long as it lasts, the disputer
   gets `already_checked`.
-- A pupil may give a second opinion on someone in their own chain. That supports the pass only
-  while the checker has a chain that avoids it.
+- `enough_opinions` and then `depends_on_it` come after `already_checked` and before `taken`, and
+  cost nothing. They're judged at the claim and again at the verdict, and never refuse a first
+  check, even of a disputed notebook. A claim that's already held stays, and still counts toward
+  the daily limit.
+- A pass wants a second opinion again once it's undisputed and short of its topic's number, as when
+  a checker or a disputer loses their own pass.
+- Opinions already given stay and count, even beyond the topic's number, or where they'd now be
+  refused.
+- A pupil may give a second opinion on someone in their own chain, if they also have a chain that
+  avoids that pupil. It supports the pass only while they have one.
 - A pass depends on a notebook only if overturning that notebook would reopen it. In the teacher's
   queue, a tie goes to a disputed pass, and then to the oldest notebook.
 - A pass with two checkers depends on neither, if each has a chain without the other.
