@@ -83,6 +83,7 @@ has 2,000 gets 429 for a new one.
 | `POST /notebooks/:id/review` `{verdict}` | teacher | Verifies or overturns. Shows who is `reopened`, and who still has a pass |
 | `GET /topics/:id/notebooks` | teacher | Every notebook in a topic |
 | `POST /topics` `{name}` | teacher | Adds a topic |
+| `PUT /topics/:id/opinions` `{opinions}` | teacher | Sets how many classmates should pass each notebook, from 1 to 5 |
 | `GET`, `POST /pupils` `{name, password}` | teacher | Lists or enrolls pupils |
 | `PUT /pupils/:id/password` `{password}` | teacher | Replaces a forgotten password |
 | `PUT /daily-limit` `{notebooks}` | teacher | Sets the limit |

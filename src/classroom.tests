@@ -52,6 +52,10 @@ pub fn review_as(teacher: TestClient, notebook: Str, verdict: Str) -> Reply {
   teacher.post("/notebooks/{notebook}/review", json.object().put("verdict", verdict).finish())
 }
 
+pub fn set_opinions_as(teacher: TestClient, topic: Str, opinions: Int) -> Reply {
+  teacher.put("/topics/{topic}/opinions", json.object().put("opinions", opinions).finish())
+}
+
 // The status of the pupil's notebook in the first topic.
 pub fn status_of(pupil: TestClient) -> Text {
   pupil.get("/me/notebooks").text_at("notebooks.0.status")
@@ -88,6 +92,18 @@ pub fn class_of_five() -> Class {
   class = new_class(["ann", "di", "ed"], ["bo", "cy"])
   expect class.teacher.put("/daily-limit", `{"notebooks":10}`).status() == 200
   class
+}
+
+// The same, but Flo is waiting too, and they have registered in the order of their names.
+pub fn class_of_six() -> Class {
+  class = new_class([], ["ann", "bo", "cy", "di", "ed", "flo"])
+  for name in ["ann", "di", "ed"] { expect class.review(name, "pass").status() == 200 }
+  expect class.teacher.put("/daily-limit", `{"notebooks":10}`).status() == 200
+  class
+}
+
+pub fn Class.set_opinions(self, opinions: Int) {
+  expect set_opinions_as(@teacher, @topic, opinions).status() == 200
 }
 
 // Replaces the pupil's returned notebook.

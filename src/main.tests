@@ -7,7 +7,7 @@ import server/request_search
 import server/scenarios { Reply, TestClient, kill, start }
 import ./classroom {
   Class, add_topic, check_as, claim_as, hand_in, log_in, new_class, new_pupil, ranking, refusal,
-  review_as, status_of, with_server,
+  review_as, set_opinions_as, status_of, with_server,
 }
 import ./model { Book, checkers_in, Model, Topic }
 import ./notebooks { NotebookView }
@@ -70,6 +70,11 @@ fn Twins.set_limit(edit self, limit: Int) {
   @model.limit = limit
 }
 
+fn Twins.set_opinions(edit self, topic: Size, opinions: Int) {
+  expect set_opinions_as(@class.teacher, @topic_ids[topic], opinions).status() == 200
+  @model.topics[topic].opinions = opinions
+}
+
 fn Twins.expect_book(self, reply: Reply, path: Str, book: Book) {
   shown = json.decode<NotebookView>(reply.json_at(path))
   (topic, pupil) = (@model.topics[book.topic], book.pupil)
@@ -91,6 +96,7 @@ fn Twins.expect_books(self, reply: Reply, books: [Book], list: Str = "notebooks"
 fn Twins.expect_passes(self, reply: Reply, path: Str, topic_number: Size) {
   topic = @model.topics[topic_number]
   holders = topic.statuses.keys().sorted().filter(pupil => topic.has_pass(pupil))
+  expect reply.int_at("{path}.opinions") == topic.opinions
   expect texts_at(reply, "{path}.verified") == holders.filter(it => topic.is_verified(it))
   expect texts_at(reply, "{path}.unverified") == holders.filter(it => not topic.is_verified(it))
 }
@@ -133,7 +139,7 @@ fn Twins.pick(self, edit rng: random.Rng, likely: [Book]) -> Book {
 fn Twins.take_step(edit self, edit rng: random.Rng, name: Str) {
   verdict = if rng.below(5) == 0 { "fail" } else { "pass" }
   (available, claimed) = (@model.available_to(name), @model.claimed_by(name))
-  match rng.below(20) {
+  match rng.below(21) {
     0..=2 => @register(Book { topic: rng.below(@topic_ids.size), pupil: name })
     3..=6 => @claim_book(name, @pick(edit rng, available))
     7..=9 => @check(name, @pick(edit rng, claimed), verdict)
@@ -144,6 +150,7 @@ fn Twins.take_step(edit self, edit rng: random.Rng, name: Str) {
       @pick(edit rng, @model.queue().first_items(2)),
       if rng.below(3) == 0 { "pass" } else { "fail" },
     )
+    14 => @set_opinions(rng.below(@topic_ids.size), [1, 2, 2, 3, 3, 4, 5][rng.below(7)])
     else => if @model.unstarted().first() is some(book) and rng.below(2) == 0 {
       @review(book, "pass")
     } else {
@@ -286,6 +293,7 @@ test "whatever a pupil repeats, every table stops growing" with scenarios {
 fn set_up_group(name: Str) -> Customer {
   teacher = log_in("teacher")
   topic = add_topic(teacher, "{name}'s topic")
+  _ = set_opinions_as(teacher, topic, 3)
   pupils = List.filled_by(3, i => new_pupil(teacher, "{name}{i}"))
   books = pupils.map(pupil => hand_in(pupil, topic))
   _ = review_as(teacher, books[0], "pass")
@@ -299,6 +307,7 @@ fn set_up_group(name: Str) -> Customer {
     "POST /notebooks/:id/review",
     "GET POST PUT /pupils/*",
     "POST /topics",
+    "PUT /topics/:id/opinions",
     "GET /topics/:id/notebooks",
     "PUT /daily-limit",
   ]

@@ -7,6 +7,7 @@ pub data Topic {
   doubts: List<(Text, Text)> = [],
   claims: List<(Text, Text)> = [],  // who has claimed whose notebook today
   bars: List<(Text, Text)> = [],    // whose pass of whom the teacher has overturned
+  opinions: Int = 2,
 }
 
 // Tries every chain from the pupil to the teacher that repeats nobody and avoids these pupils.

@@ -105,6 +105,21 @@ pub fn ends_nothing_early(before: State, after: State, user: Str, today: Int) ->
   })
 }
 
+// ## Second opinions
+
+// Whether a topic's number is only changed by the teacher, and with no pass, claim or doubt.
+pub fn sets_opinions_fairly(before: State, after: State, is_teacher: Bool) -> Bool {
+  same_numbers = after.topics.all_changes(before.topics, (_, was, now) => {
+    (some(earlier), some(later)) = (was, now) else return true
+    earlier.opinions == later.opinions
+  })
+
+  if same_numbers { return true }
+  is_teacher
+    and after.topics.all_changes(before.topics, (_, was, now) => was?.passes == now?.passes)
+    and after.notebooks.all_changes(before.notebooks, (_, _, _) => false)
+}
+
 // ## The teacher's review
 
 // Whether the passes in each topic change only by the teacher's own, or by the overturn of one

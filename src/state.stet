@@ -14,7 +14,10 @@ pub type Title = Text
 
 pub data Pupil { name: Text }
 
-pub data Topic { name: Title, passes: Passes }
+// How many classmates should pass each notebook in a topic, counting the first.
+pub type Opinions = Int where 1 <= it <= 5
+
+pub data Topic { name: Title, passes: Passes, opinions: Opinions = 2 }
 pub data TopicIndexes { name: store.Index<Text> }
 
 pub TopicIndexes is store.Indexes<Text, Topic> {
@@ -149,6 +152,11 @@ pub State is saved_state.Stored {
       topics.all_changes(before.topics, (_, was, now) => is_teacher or was?.name == now?.name)
     kept_topics = tx.keeps_rule("only the teacher sets the topics", teacher_sets_topics)
     proved require kept_topics
+
+    sets_fairly = rules.sets_opinions_fairly(before, after, is_teacher)
+    kept_opinions =
+      tx.keeps_rule("only the teacher sets a topic's number, and by itself", sets_fairly)
+    proved require kept_opinions
 
     teacher_sets_limit = is_teacher or daily_limit == before.daily_limit
     kept_limit = tx.keeps_rule("only the teacher sets the daily limit", teacher_sets_limit)

@@ -94,6 +94,28 @@ test "only the teacher runs the class" {
     == is_refused
 }
 
+fn set_opinions(edit state: State, opinions: Opinions) {
+  state.topics.put("fractions", Topic { ..state.topic("fractions"), opinions })
+}
+
+test "only the teacher sets a topic's number, and it changes no pass, claim or doubt" {
+  expect broken_rule("teacher", state => set_opinions(edit state, 1)) == ""
+  expect broken_rule("ann", state => set_opinions(edit state, 1)).contains("a topic's number")
+
+  var before = small_class()
+  make_check(edit before, "di", "cy", :fail)
+  broken = broken_rule("teacher", before: before, make_edit: state => {
+    set_opinions(edit state, 1)
+    match each(0..3) {
+      0 => change_passes(edit state, passes => passes.verify("cy"), each("fractions", "angles"))
+      1 => set_claim(edit state, "bo", none)
+      else => change_notebook(edit state, "cy", notebook => notebook.doubters.clear())
+    }
+  })
+
+  expect broken.contains("a topic's number")
+}
+
 test "only its owner registers or replaces a notebook" {
   var returned = small_class()
   set_mark(edit returned, "ed", :failed)

@@ -4,17 +4,25 @@ import json { Json }
 import server/http { Created, Reply, Request, Response, SignedIn, Staff }
 import server/verbs { Verbs }
 import ./passes { Passes }
-import ./state { database, State, Title, Topic }
+import ./state { database, Opinions, State, Title, Topic }
 
 pub fn add_routes(edit router: http.Router<Text>) {
   router.read("GET /topics", list)
   router.write("POST /topics", add)
+  router.write("PUT /topics/:id/opinions", set_opinions)
 }
 
 data NewTopic is Json { name: Title }
 
 // Who has a sound pass: those whom the teacher checked, and those who trace back to them.
-pub data TopicView is Json { id: Text, name: Text, verified: List<Text>, unverified: List<Text> }
+pub data TopicView is Json {
+  id: Text,
+  name: Text,
+  opinions: Int,
+  verified: List<Text>,
+  unverified: List<Text>,
+}
+
 data TopicList is Json { topics: List<TopicView> }
 
 pub fn view(state: State, id: Str, topic: Topic) -> TopicView {
@@ -23,6 +31,7 @@ pub fn view(state: State, id: Str, topic: Topic) -> TopicView {
   TopicView {
     id,
     name: topic.name,
+    opinions: topic.opinions,
     verified: state.names_of(pupils.filter(pupil => passes.is_verified(pupil))).sorted(),
     unverified: state.names_of(pupils.filter(pupil => not passes.is_verified(pupil))).sorted(),
   }
@@ -43,5 +52,16 @@ fn add(teacher: Staff<Text>, request: Request, new: NewTopic) -> Response {
 
     state.topics.insert(id, topic)
     Created(view(state, id, topic)).respond()
+  })
+}
+
+data NewOpinions is Json { opinions: Opinions }
+
+fn set_opinions(teacher: Staff<Text>, request: Request, id: Str, new: NewOpinions) -> Response {
+  database.write(request, teacher, (state, _) => {
+    var topic = error.found(state.topics.get(id))
+    topic.opinions = new.opinions
+    state.topics.put(id, topic)
+    http.json_of(200, view(state, id, topic))
   })
 }
