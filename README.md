@@ -93,6 +93,9 @@ A notebook's `status` is `waiting`, `passed`, `returned` (it failed) or `reopene
 support). It also shows its `chain` back to the teacher, and whom it's `passed_by`, `disputed_by`
 and `claimed_by`. A `limit` is 1 to 200, and a topic's name or an exercise 1 to 200 characters.
 
+A topic also shows its number of `opinions`, and who is `confirmed`: those in `unverified` who have
+no dispute and at least two names in `passed_by`, whatever that number is.
+
 When the teacher fails a notebook, those in its `passed_by` are barred for good from checking that
 pupil in that topic. `/me/available` doesn't offer them the pupil's notebooks there, and their claim
 or verdict gets 403 `check_overturned`.

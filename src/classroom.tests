@@ -106,6 +106,9 @@ pub fn Class.set_opinions(self, opinions: Int) {
   expect set_opinions_as(@teacher, @topic, opinions).status() == 200
 }
 
+// Who is confirmed in the first topic, as JSON.
+pub fn Class.confirmed(self) -> Text { @teacher.get("/topics").json_at("topics.0.confirmed") }
+
 // Replaces the pupil's returned notebook.
 pub fn Class.register_again(edit self, pupil: Str) {
   @books[pupil] = hand_in(@pupils[pupil], @topic)

@@ -99,6 +99,7 @@ fn Twins.expect_passes(self, reply: Reply, path: Str, topic_number: Size) {
   expect reply.int_at("{path}.opinions") == topic.opinions
   expect texts_at(reply, "{path}.verified") == holders.filter(it => topic.is_verified(it))
   expect texts_at(reply, "{path}.unverified") == holders.filter(it => not topic.is_verified(it))
+  expect texts_at(reply, "{path}.confirmed") == holders.filter(it => topic.is_confirmed(it))
 }
 
 // Compares all that the teacher and this pupil can see.

@@ -31,6 +31,12 @@ pub fn checkers_in(pairs: [(Text, Text)], pupil: Str) -> List<Text> {
   pairs.filter(((a, b)) => a != "teacher" and b == pupil).map(((a, _)) => copy a).sorted()
 }
 
+pub fn Topic.is_disputed(self, pupil: Str) -> Bool { checkers_in(@doubts, pupil).size > 0 }
+
+pub fn Topic.is_confirmed(self, pupil: Str) -> Bool {
+  not @is_verified(pupil) and not @is_disputed(pupil) and checkers_in(@supports, pupil).size > 1
+}
+
 pub data Book { topic: Size, pupil: Text }
 
 pub data Model {

@@ -53,8 +53,49 @@ pub fn Passes.has_approved(self, checker: Str, pupil: Str) -> Bool {
 
 pub fn Passes.checkers_of(self, pupil: Str) -> List<Text> {
   claim every checker: Text { result.has(checker) == @has_approved(checker, pupil) }
+  claim result.size == @pupils().count(it => @has_approved(it, pupil))
 
   @holders.filter_map((checker, pass) => if pass.approved.has(pupil) { copy checker } else { none })
+}
+
+// How many classmates have passed each holder. On a large class, it's far faster than calling
+// `checkers_of` for each.
+pub fn Passes.checker_counts(self) -> Map<Text, Int> {
+  claim every pupil: Text {
+    if @has(pupil) { result.get(pupil) == @checkers_of(pupil).size }
+  }
+
+  var counts = Map<Text, Int>()
+  for pupil, _ in @holders {
+    invariant every other in @pupils() { _rest.has(other) or counts.get(other) == 0 }
+
+    counts[pupil] = 0
+  }
+
+  checkers = @pupils()
+  for done, checker in checkers {
+    invariant every other in @pupils() {
+      counts.get(other) is some(count)
+        and count == checkers[..done].count(it => @has_approved(it, other))
+    }
+
+    var counted = Set<Text>()
+    for at, pupil in @holders[checker].approved {
+      invariant every other: Text {
+        counted.has(other) == @holders[checker].approved[..at].has(other)
+      }
+
+      invariant every other in @pupils() {
+        counts.get(other) is some(count)
+          and count
+            == checkers[..done].count(it => @has_approved(it, other)) + Int(counted.has(other))
+      }
+
+      if counted.add(pupil) { counts[pupil] += 1 }
+    }
+  }
+
+  counts
 }
 
 // Whether `rule(checker, pupil)` is true wherever the one has passed the other.

@@ -21,20 +21,30 @@ pub data TopicView is Json {
   opinions: Int,
   verified: List<Text>,
   unverified: List<Text>,
+  confirmed: List<Text>,  // those in `unverified` with two or more checkers, and no dispute
 }
 
 data TopicList is Json { topics: List<TopicView> }
 
 pub fn view(state: State, id: Str, topic: Topic) -> TopicView {
   passes = topic.passes
-  pupils = passes.pupils()
+  (pupils, checker_counts) = (passes.pupils(), passes.checker_counts())
+  unverified = pupils.filter(pupil => not passes.is_verified(pupil))
+  confirmed =
+    unverified.filter(pupil => checker_counts[pupil] >= 2 and not is_disputed(state, pupil, id))
   TopicView {
     id,
     name: topic.name,
     opinions: topic.opinions,
     verified: state.names_of(pupils.filter(pupil => passes.is_verified(pupil))).sorted(),
-    unverified: state.names_of(pupils.filter(pupil => not passes.is_verified(pupil))).sorted(),
+    unverified: state.names_of(unverified).sorted(),
+    confirmed: state.names_of(confirmed).sorted(),
   }
+}
+
+fn is_disputed(state: State, holder: Str, topic: Str) -> Bool {
+  (_, notebook) = state.notebook_of(holder, topic) else panic("a standing pass has a notebook")
+  not notebook.doubters.is_empty()
 }
 
 fn list(_: SignedIn<Text>, request: Request) -> TopicList {

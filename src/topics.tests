@@ -1,6 +1,6 @@
 import server/scenarios { anonymous, kill, start }
 import ./classroom {
-  add_topic, class_of_six, log_in, new_pupil, refusal, set_opinions_as, with_server,
+  add_topic, class_of_six, log_in, new_pupil, ranking, refusal, set_opinions_as, with_server,
 }
 
 test "a topic's name is its own, even after a crash" with scenarios {
@@ -63,5 +63,24 @@ test "only the teacher sets a topic's number, and from 1 to 5" with scenarios {
     expect set_opinions_as(class.pupils["ann"], class.topic, 3).status() == 403
     expect set_opinions_as(anonymous(), class.topic, 3).status() == 401
     expect class.teacher.get("/topics").int_at("topics.0.opinions") == 2
+  })
+}
+
+test "two checkers and no dispute confirm an unverified pass, whatever the number" with scenarios {
+  with_server(() => {
+    class = class_of_six()
+    class.set_opinions(3)
+    for pupil in ["flo", "cy", "bo"] { _ = class.check("ann", pupil) }
+    expect class.confirmed() == "[]"
+    for pupil in ["flo", "cy", "bo"] { _ = class.check("di", pupil) }
+    expect class.confirmed() == `["bo","cy","flo"]`
+    expect class.teacher.get("/topics").json_at("topics.0.unverified") == `["bo","cy","flo"]`
+    expect ranking(class.teacher.get("/review")) == ["bo 0", "cy 0", "flo 0"]
+
+    _ = class.check("ed", "bo", "fail")
+    expect class.confirmed() == `["cy","flo"]`
+    expect class.review("cy", "pass").json_at("topic.confirmed") == `["flo"]`
+    expect set_opinions_as(class.teacher, class.topic, 1).json_at("confirmed") == `["flo"]`
+    expect class.review("di", "fail").json_at("topic.confirmed") == "[]"
   })
 }
