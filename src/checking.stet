@@ -4,8 +4,7 @@ import json { Json }
 import server/http { Request, Response, SignedIn, Staff }
 import server/verbs { Verbs }
 import ./notebooks { Decision, NotebookList, NotebookView, PageSize }
-import ./passes { Passes }
-import ./state { Bar, Check, Claim, database, day_of, Notebook, State, Verdict }
+import ./state { Bar, Check, Claim, database, day_of, Notebook, State, Topic, Verdict }
 
 pub fn add_routes(edit router: http.Router<Text>) {
   router.read("GET /me/available", list_available)
@@ -23,6 +22,7 @@ type Refusal =
   | needs_no_check
   | check_overturned
   | already_checked
+  | enough_opinions
   | taken
   | not_claimed
   | daily_limit
@@ -35,16 +35,32 @@ fn Refusal.to_error(self) -> error.Error {
     :check_overturned =>
       error.forbidden("The teacher overturned your pass of this classmate.", code: "{self}")
     :already_checked => error.conflict("You have checked this notebook.", code: "{self}")
+    :enough_opinions => error.conflict("This pass needs no more opinions.", code: "{self}")
     :taken => error.conflict("A classmate has claimed this notebook.", code: "{self}")
     :not_claimed => error.conflict("You haven't claimed this notebook today.", code: "{self}")
     :daily_limit => error.conflict("You have reached the daily limit.", code: "{self}")
   }
 }
 
-// Why the pupil may not check this notebook today, apart from their daily limit.
-fn why_not(state: State, passes: Passes, notebook: Notebook, checker: Str, today: Int) -> Refusal? {
-  claim if result is none { checker != notebook.pupil and passes.has(checker) }
+// How a topic's passes are supported. A list works this out once for all of the topic's notebooks.
+data Support { checker_counts: Map<Text, Int> }
 
+fn Support.new(topic: Topic) -> Support {
+  Support { checker_counts: topic.passes.checker_counts() }
+}
+
+// Why the pupil may not check this notebook today, apart from their daily limit.
+fn why_not(
+  state: State,
+  topic: Topic,
+  support: Support,
+  notebook: Notebook,
+  checker: Str,
+  today: Int,
+) -> Refusal? {
+  claim if result is none { checker != notebook.pupil and topic.passes.has(checker) }
+
+  passes = topic.passes
   if checker == notebook.pupil { return :own_work }
   if not passes.has(checker) { return :topic_not_passed }
   if notebook.mark is :failed or passes.is_verified(notebook.pupil) { return :needs_no_check }
@@ -54,6 +70,11 @@ fn why_not(state: State, passes: Passes, notebook: Notebook, checker: Str, today
 
   if passes.has_approved(checker, notebook.pupil) or notebook.doubters.has(checker) {
     return :already_checked
+  }
+
+  if passes.has(notebook.pupil) {
+    has_enough = support.checker_counts[notebook.pupil] >= topic.opinions
+    if has_enough or not notebook.doubters.is_empty() { return :enough_opinions }
   }
 
   if notebook.claimant(today) is some(claimant) and claimant != checker { return :taken }
@@ -69,24 +90,26 @@ fn claims_left(state: State, checker: Str, today: Int) -> Int {
 data Wanted is http.Query { limit: PageSize = 20 }
 
 // The unclaimed notebooks that the caller is fit to check, oldest first. Those that have a pass,
-// and so only need a second opinion, come last.
+// and so only need a second opinion, come last, with the fewest checkers first.
 fn list_available(caller: SignedIn<Text>, request: Request, wanted: Wanted) -> NotebookList {
   today = day_of(Clock.now())
   database.read(request, state => {
-    var first_checks = List<(Text, Notebook)>(), second_opinions = List<(Text, Notebook)>()
+    var found = List<(Int, Text, Notebook)>()
     for (topic_id, topic) in state.topics.all().to_list() {
+      support = Support(topic)
       for (id, notebook) in state.notebooks_in(topic_id) {
         is_free = notebook.claimant(today) is none
-        if is_free and why_not(state, topic.passes, notebook, caller.id, today) is none {
-          edit group = if topic.passes.has(notebook.pupil) { second_opinions } else { first_checks }
-          group.push((id, notebook))
+        if is_free and why_not(state, topic, support, notebook, caller.id, today) is none {
+          // A first check has none.
+          checker_count = support.checker_counts.get(notebook.pupil) else 0
+          found.push((checker_count, id, notebook))
         }
       }
     }
 
-    found =
-      first_checks.sorted_by(((id, _)) => id[..]) + second_opinions.sorted_by(((id, _)) => id[..])
-    NotebookList { notebooks: notebooks.views(state, found.first_items(wanted.limit), today) }
+    found.sort_by(((checker_count, id, _)) => (checker_count, id[..]))
+    page = found.first_items(wanted.limit).map(((_, id, notebook)) => (copy id, copy notebook))
+    NotebookList { notebooks: notebooks.views(state, page, today) }
   })
 }
 
@@ -109,7 +132,10 @@ fn claim_notebook(caller: SignedIn<Text>, request: Request, id: Str) -> Response
     (checker, today) = (tx.user_id, day_of(tx.now))
     var notebook = error.found(state.notebooks.get(id))
     topic = state.topic(notebook.topic)
-    if why_not(state, topic.passes, notebook, checker, today) is some(why) { fail why.to_error() }
+    if why_not(state, topic, Support(topic), notebook, checker, today) is some(why) {
+      fail why.to_error()
+    }
+
     if notebook.claimant(today) is none {
       if claims_left(state, checker, today) == 0 { fail Refusal.daily_limit.to_error() }
       notebook.last_claim = Claim { checker, day: today }
@@ -157,7 +183,10 @@ fn make_check(
   claim if is_due(old state, checker, today, id) { succeeds }
 
   var notebook = error.found(state.notebooks.get(id)), topic = state.topic(notebook.topic)
-  if why_not(state, topic.passes, notebook, checker, today) is some(why) { fail why.to_error() }
+  if why_not(state, topic, Support(topic), notebook, checker, today) is some(why) {
+    fail why.to_error()
+  }
+
   if notebook.claimant(today) is none { fail Refusal.not_claimed.to_error() }
 
   // The limit may have been lowered since the claim.
@@ -196,6 +225,10 @@ spec fn is_due(state: State, checker: Str, today: Int, id: Str) -> Bool {
     and not topic.passes.has_approved(checker, notebook.pupil)
     and not notebook.doubters.has(checker)
     and not state.bars.has(Bar { topic: notebook.topic, pupil: notebook.pupil, checker })
+    and (if topic.passes.has(notebook.pupil) {
+      topic.passes.checkers_of(notebook.pupil).size < topic.opinions
+        and notebook.doubters.is_empty()
+    })
     and notebook.last_claim == Claim { checker, day: today }
     and state.checks.count_in(:under((checker, today))) < state.daily_limit
 }

@@ -1,8 +1,8 @@
 import tasks
 import server/scenarios
 import ./classroom {
-  Class, add_topic, check_as, claim_as, class_of_five, hand_in, new_class, owners, ranking, refusal,
-  review_as, status_of, with_server,
+  Class, add_topic, check_as, claim_as, class_of_five, class_of_six, hand_in, new_class, owners,
+  ranking, refusal, review_as, status_of, with_server,
 }
 
 test "a claim needs a pass in that topic, and someone else's free notebook" with scenarios {
@@ -200,13 +200,13 @@ test "a second opinion can dispute a pass, but not take it away" with scenarios 
   with_server(() => {
     class = new_class(["ann", "bo", "cy"], ["di"])
     _ = class.check("ann", "di")
-    _ = class.check("bo", "di", "fail")
-    disputed = class.check("cy", "di", "fail")
-    expect disputed.text_at("status") == "passed"
-      and disputed.json_at("disputed_by") == `["bo","cy"]`
+    disputed = class.check("bo", "di", "fail")
+    expect disputed.text_at("status") == "passed" and disputed.json_at("disputed_by") == `["bo"]`
     expect refusal(class.claim_book("bo", "di")) == "409 already_checked"
+    expect refusal(class.claim_book("cy", "di")) == "409 enough_opinions"
 
     _ = class.review("bo", "fail")
+    _ = class.check("cy", "di", "fail")
     expect class.pupils["di"].get("/me/notebooks").json_at("notebooks.0.disputed_by") == `["cy"]`
     expect class.review("di", "pass").json_at("notebook.disputed_by") == "[]"
   })
@@ -258,5 +258,84 @@ test "the teacher's verdict ends a reopened notebook's dispute" with scenarios {
     _ = class.check("di", "cy", "fail")
     _ = class.review("ann", "fail")
     expect class.review("cy", each("pass", "fail")).json_at("notebook.disputed_by") == "[]"
+  })
+}
+
+// ## How many opinions
+
+test "a pass with its topic's number wants no more opinions, until a checker falls" with scenarios {
+  with_server(() => {
+    class = class_of_six()
+    for checker in ["ann", "di"] { _ = class.check(checker, "bo") }
+    topics = class.teacher.get("/topics")
+    expect topics.int_at("topics.0.opinions") == 2
+    expect topics.json_at("topics.0.unverified") == `["bo"]` and class.confirmed() == `["bo"]`
+
+    expect refusal(class.claim_book("ed", "bo")) == "409 enough_opinions"
+    expect refusal(class.send_verdict("ed", "bo")) == "409 enough_opinions"
+    expect class.claims_left("ed") == 10 and class.available_to("ed") == ["cy", "flo"]
+    expect refusal(class.claim_book("di", "bo")) == "409 already_checked"
+
+    outcome = class.review("di", "fail")
+    expect outcome.json_at("reopened") == "[]" and outcome.json_at("topic.confirmed") == "[]"
+    expect class.available_to("ed") == ["cy", "flo", "bo"]
+  })
+}
+
+test "second opinions are offered last, with the fewest checkers first" with scenarios {
+  with_server(() => {
+    class = class_of_six()
+    class.set_opinions(3)
+    for pupil in ["cy", "bo"] { _ = class.check("ann", pupil) }
+    expect class.available_to("ed") == ["flo", "bo", "cy"]
+    _ = class.check("di", "bo")
+    scenarios.start([])
+    expect class.teacher.get("/topics").int_at("topics.0.opinions") == 3
+    expect class.confirmed() == `["bo"]` and class.available_to("ed") == ["flo", "cy", "bo"]
+
+    _ = class.check("ed", "bo", "fail")
+    expect class.confirmed() == "[]"
+    angles = class.teacher.post("/topics", `{"name":"Angles"}`)
+    expect angles.int_at("opinions") == 2 and angles.json_at("confirmed") == "[]"
+  })
+}
+
+test "a lowered number refuses a verdict, but keeps its claim and earlier opinions" with scenarios {
+  with_server(() => {
+    class = class_of_six()
+    bo = class.pupils["bo"]
+    _ = class.check("ann", "bo")
+    _ = class.claim_book("di", "bo")
+    class.set_opinions(1)
+    expect refusal(class.send_verdict("di", "bo")) == "409 enough_opinions"
+    for checker in ["di", "ed"] {
+      expect refusal(class.claim_book(checker, "bo")) == "409 enough_opinions"
+    }
+
+    expect bo.get("/me/notebooks").text_at("notebooks.0.claimed_by") == "di"
+    _ = class.check("di", "cy")
+
+    class.set_opinions(2)
+    expect class.send_verdict("di", "bo").status() == 200
+    class.set_opinions(1)
+    expect bo.get("/me/notebooks").json_at("notebooks.0.passed_by") == `["ann","di"]`
+    expect class.confirmed() == `["bo"]`
+  })
+}
+
+test "of pupils who race to give the last opinion that's wanted, one does" with scenarios {
+  with_server(() => {
+    checkers: [Str] = ["cy", "di", "ed"]
+    class = new_class(["ann", "cy", "di", "ed"], ["bo"])
+    _ = class.check("ann", "bo")
+    statuses = simulate(only: [], () => tasks.map_index(3, i => {
+      _ = class.claim_book(checkers[i], "bo")
+      class.send_verdict(checkers[i], "bo", if i == 0 { "fail" } else { "pass" }).status()
+    }))
+
+    expect statuses.sorted() == [200, 409, 409]
+    own = class.pupils["bo"].get("/me/notebooks")
+    expect own.int_at("notebooks.0.passed_by.size") + own.int_at("notebooks.0.disputed_by.size")
+      == 2
   })
 }

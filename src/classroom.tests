@@ -130,6 +130,20 @@ pub fn Class.check(self, checker: Str, pupil: Str, verdict: Str = "pass") -> Rep
   reply
 }
 
+// Sends a verdict, without claiming the notebook first.
+pub fn Class.send_verdict(self, checker: Str, pupil: Str, verdict: Str = "pass") -> Reply {
+  check_as(@pupils[checker], @books[pupil], verdict)
+}
+
+// Whose notebooks the pupil is offered, in order.
+pub fn Class.available_to(self, pupil: Str) -> List<Text> {
+  owners(@pupils[pupil].get("/me/available"))
+}
+
+pub fn Class.claims_left(self, pupil: Str) -> Int {
+  @pupils[pupil].get("/me/claims").int_at("claims_left")
+}
+
 // Lets time pass, after which everyone has to log in again.
 pub fn Class.come_back_after(edit self, time: Duration) {
   scenarios.wait(time)

@@ -47,11 +47,22 @@ pub data Model {
 }
 
 // ## Requests
-// Each returns every refusal that applies, and only acts if there's none. But a bar has its place
-// in the order, so a barred checker gets none of the refusals that come after it.
+// Each returns every refusal that applies, and only acts if there's none. But some have a place
+// in the order, and a checker who gets one of those gets none that come after it.
 
 fn Model.is_barred(self, checker: Str, book: Book) -> Bool {
   @topics[book.topic].bars.has((checker, book.pupil))
+}
+
+fn Model.has_enough_opinions(self, book: Book) -> Bool {
+  (topic, pupil) = (@topics[book.topic], book.pupil)
+  wants_one =
+    checkers_in(topic.supports, pupil).size < topic.opinions and not topic.is_disputed(pupil)
+  topic.statuses[pupil] == "passed" and not wants_one
+}
+
+fn Model.has_ordered_refusal(self, checker: Str, book: Book) -> Bool {
+  @is_barred(checker, book) or @has_enough_opinions(book)
 }
 
 pub fn Model.register(edit self, book: Book) -> List<Text> {
@@ -81,13 +92,17 @@ fn Model.objections(self, checker: Str, book: Book) -> List<Text> {
   }
 
   if (topic.supports + topic.doubts).has((checker, pupil)) { found.push("409 already_checked") }
+  if @has_enough_opinions(book) {
+    return if found.is_empty() { ["409 enough_opinions"] } else { found }
+  }
+
   if checkers_in(topic.claims, pupil).any(other => other != checker) { found.push("409 taken") }
   found
 }
 
 pub fn Model.claim_book(edit self, checker: Str, book: Book) -> List<Text> {
   var refusals = @objections(checker, book)
-  if @is_barred(checker, book) { return refusals }
+  if @has_ordered_refusal(checker, book) { return refusals }
   is_new = not @claimed_by(checker).has(book)
   if is_new and @claims_left(checker) == 0 { refusals.push("409 daily_limit") }
   if is_new and refusals.is_empty() { @topics[book.topic].claims.push((checker, book.pupil)) }
@@ -102,7 +117,7 @@ pub fn Model.give_back(edit self, checker: Str, book: Book) -> List<Text> {
 
 pub fn Model.check(edit self, checker: Str, book: Book, verdict: Str) -> List<Text> {
   var refusals = @objections(checker, book)
-  if @is_barred(checker, book) { return refusals }
+  if @has_ordered_refusal(checker, book) { return refusals }
   if not @claimed_by(checker).has(book) { refusals.push("409 not_claimed") }
   if @checkers_today.count(it => it == checker) >= @limit { refusals.push("409 daily_limit") }
   if not refusals.is_empty() { return refusals }
@@ -164,6 +179,7 @@ pub fn Model.claims_left(self, checker: Str) -> Int {
 pub fn Model.available_to(self, checker: Str) -> List<Book> {
   @books
     .filter(book => @objections(checker, book).is_empty() and not @claimed_by(checker).has(book))
+    .sorted_by(book => checkers_in(@topics[book.topic].supports, book.pupil).size)
     .sorted_by(book => @topics[book.topic].has_pass(book.pupil))
 }
 

@@ -107,6 +107,15 @@ pub fn ends_nothing_early(before: State, after: State, user: Str, today: Int) ->
 
 // ## Second opinions
 
+// Whether the check, if it's a second opinion, is of an undisputed pass that's short of its topic's
+// number.
+pub fn is_wanted(before: State, after: State, check: Check) -> Bool {
+  topic = before.topics.get(check.topic) else return false
+  if not topic.passes.has(check.pupil) { return true }
+  topic.passes.checkers_of(check.pupil).size < topic.opinions
+    and after.notebooks.all_old_rows(before.notebooks, notebook => notebook.doubters.is_empty())
+}
+
 // Whether a topic's number is only changed by the teacher, and with no pass, claim or doubt.
 pub fn sets_opinions_fairly(before: State, after: State, is_teacher: Bool) -> Bool {
   same_numbers = after.topics.all_changes(before.topics, (_, was, now) => {

@@ -229,6 +229,13 @@ pub State is saved_state.Stored {
     kept_entitled = tx.keeps_rule("a check takes a pass and a claim, and is made once", is_entitled)
     proved require kept_entitled
 
+    is_wanted = checks.all_changes(before.checks, (_, _, now) => {
+      now is some(check) and rules.is_wanted(before, after, check)
+    })
+
+    kept_wanted = tx.keeps_rule("a second opinion is on a pass that wants one", is_wanted)
+    proved require kept_wanted
+
     in_own_name = rules.acts_in_own_name(before, after, user, is_teacher, today)
     kept_own_name = tx.keeps_rule("nobody takes or forges another's claim or doubt", in_own_name)
     proved require kept_own_name

@@ -238,6 +238,24 @@ test "a check takes a pass and a claim, and is made once" {
     .contains("a pass and a claim")
 }
 
+test "a second opinion is on a pass that's undisputed, and short of its number" {
+  var before = small_class()
+  change_passes(edit before, passes => passes.verify("ed"))
+  (opinions, has_two, is_disputed) = (each(1..=3), each(true, false), each(true, false))
+  set_opinions(edit before, opinions)
+  if has_two {
+    change_passes(edit before, passes => passes.approve("ed", "cy"))
+  }
+
+  if is_disputed {
+    change_notebook(edit before, "cy", notebook => notebook.doubters.push("ed"))
+  }
+
+  broken = broken_rule("di", state => make_check(edit state, "di", "cy", each(Verdict.all)), before)
+  is_wanted = not is_disputed and 1 + Int(has_two) < opinions
+  expect if is_wanted { broken == "" } else { broken.contains("wants one") }
+}
+
 test "only the teacher verifies or removes a pass" {
   verifies = each(true, false)
   broken = broken_rule("ann", state => {
