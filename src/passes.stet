@@ -1,6 +1,8 @@
 // The passes that stand in one topic, and who vouches for whom. Pupils are named by their ids.
 import server/store
 
+part reliance
+
 data Pass {
   // The next link in one chain to the teacher, or none if she checked the notebook herself.
   sponsor: Text?,

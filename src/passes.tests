@@ -49,3 +49,29 @@ test "a pupil who passes again doesn't bring back their old approvals" {
   passes.verify("bo")
   expect not passes.has("cy") and not passes.has_approved("ann", "bo")
 }
+
+test "a pass relies on the links of its chain that no other chain gets around" {
+  var passes = line_of(["ann", "bo", "cy", "di", "ed"])
+  expect passes.relied_on_by("ed").keys() == ["ann", "bo", "cy", "di"]
+  expect passes.relied_on_by("ann").is_empty() and passes.relied_on_by("nobody").is_empty()
+  passes.approve("ann", "flo")
+  passes.approve("flo", "di")
+  expect passes.relied_on_by("ed").keys() == ["ann", "di"]
+  passes.verify("flo")
+  expect passes.relied_on_by("ed").keys() == ["di"]
+}
+
+test "the answers for a whole topic agree with those for one pupil" (checks: List<(u8, u8)>) {
+  var passes = line_of(["0", "1", "2", "3"])
+  for (a, b) in checks {
+    holders = passes.pupils()
+    (checker, pupil) = (holders[Int(a) % holders.size], "{b % 12}")
+    if checker == pupil { passes.verify(pupil) } else { passes.approve(checker, pupil) }
+  }
+
+  for pupil in passes.pupils() {
+    expect passes.checker_counts()[pupil] == passes.checkers_of(pupil).size
+    expect passes.relied_on_by(pupil)
+      == Set.of(passes.pupils().filter(other => passes.dependents(other).has(pupil)))
+  }
+}
