@@ -95,9 +95,10 @@ and `claimed_by`. A `limit` is 1 to 200, and a topic's name or an exercise 1 to 
 
 A second opinion is a pupil's check of a `passed` notebook. A pass wants one only while it has no
 dispute, and fewer names in `passed_by` than its topic's number, which starts at 2. Otherwise a
-claim or a verdict gets 409 `enough_opinions`. `/me/available` leaves out what would be refused. It
-has first checks first, oldest first, and then second opinions, by the fewest names in `passed_by`
-and then the oldest.
+claim or a verdict gets 409 `enough_opinions`. A pupil whose own pass would be reopened if that
+notebook were overturned gets 403 `depends_on_it`. `/me/available` leaves out both kinds. It lists
+first checks, oldest first, and then second opinions, by the fewest names in `passed_by` and then
+the oldest.
 
 A topic also shows its number of `opinions`, and who is `confirmed`: those in `unverified` who have
 no dispute and at least two names in `passed_by`, whatever that number is.

@@ -23,6 +23,7 @@ type Refusal =
   | check_overturned
   | already_checked
   | enough_opinions
+  | depends_on_it
   | taken
   | not_claimed
   | daily_limit
@@ -36,6 +37,7 @@ fn Refusal.to_error(self) -> error.Error {
       error.forbidden("The teacher overturned your pass of this classmate.", code: "{self}")
     :already_checked => error.conflict("You have checked this notebook.", code: "{self}")
     :enough_opinions => error.conflict("This pass needs no more opinions.", code: "{self}")
+    :depends_on_it => error.forbidden("Your own pass depends on this one.", code: "{self}")
     :taken => error.conflict("A classmate has claimed this notebook.", code: "{self}")
     :not_claimed => error.conflict("You haven't claimed this notebook today.", code: "{self}")
     :daily_limit => error.conflict("You have reached the daily limit.", code: "{self}")
@@ -43,10 +45,16 @@ fn Refusal.to_error(self) -> error.Error {
 }
 
 // How a topic's passes are supported. A list works this out once for all of the topic's notebooks.
-data Support { checker_counts: Map<Text, Int> }
+data Support {
+  checker_counts: Map<Text, Int>,
+  relied_on: Set<Text>,  // those whose overturn would reopen the checker's own pass
+}
 
-fn Support.new(topic: Topic) -> Support {
-  Support { checker_counts: topic.passes.checker_counts() }
+fn Support.new(topic: Topic, checker: Str) -> Support {
+  Support {
+    checker_counts: topic.passes.checker_counts(),
+    relied_on: topic.passes.relied_on_by(checker),
+  }
 }
 
 // Why the pupil may not check this notebook today, apart from their daily limit.
@@ -75,6 +83,7 @@ fn why_not(
   if passes.has(notebook.pupil) {
     has_enough = support.checker_counts[notebook.pupil] >= topic.opinions
     if has_enough or not notebook.doubters.is_empty() { return :enough_opinions }
+    if support.relied_on.has(notebook.pupil) { return :depends_on_it }
   }
 
   if notebook.claimant(today) is some(claimant) and claimant != checker { return :taken }
@@ -96,7 +105,7 @@ fn list_available(caller: SignedIn<Text>, request: Request, wanted: Wanted) -> N
   database.read(request, state => {
     var found = List<(Int, Text, Notebook)>()
     for (topic_id, topic) in state.topics.all().to_list() {
-      support = Support(topic)
+      support = Support(topic, caller.id)
       for (id, notebook) in state.notebooks_in(topic_id) {
         is_free = notebook.claimant(today) is none
         if is_free and why_not(state, topic, support, notebook, caller.id, today) is none {
@@ -132,9 +141,8 @@ fn claim_notebook(caller: SignedIn<Text>, request: Request, id: Str) -> Response
     (checker, today) = (tx.user_id, day_of(tx.now))
     var notebook = error.found(state.notebooks.get(id))
     topic = state.topic(notebook.topic)
-    if why_not(state, topic, Support(topic), notebook, checker, today) is some(why) {
-      fail why.to_error()
-    }
+    support = Support(topic, checker)
+    if why_not(state, topic, support, notebook, checker, today) is some(why) { fail why.to_error() }
 
     if notebook.claimant(today) is none {
       if claims_left(state, checker, today) == 0 { fail Refusal.daily_limit.to_error() }
@@ -183,9 +191,8 @@ fn make_check(
   claim if is_due(old state, checker, today, id) { succeeds }
 
   var notebook = error.found(state.notebooks.get(id)), topic = state.topic(notebook.topic)
-  if why_not(state, topic, Support(topic), notebook, checker, today) is some(why) {
-    fail why.to_error()
-  }
+  support = Support(topic, checker)
+  if why_not(state, topic, support, notebook, checker, today) is some(why) { fail why.to_error() }
 
   if notebook.claimant(today) is none { fail Refusal.not_claimed.to_error() }
 
@@ -228,6 +235,7 @@ spec fn is_due(state: State, checker: Str, today: Int, id: Str) -> Bool {
     and (if topic.passes.has(notebook.pupil) {
       topic.passes.checkers_of(notebook.pupil).size < topic.opinions
         and notebook.doubters.is_empty()
+        and not topic.passes.dependents(notebook.pupil).has(checker)
     })
     and notebook.last_claim == Claim { checker, day: today }
     and state.checks.count_in(:under((checker, today))) < state.daily_limit

@@ -187,12 +187,14 @@ test "a second opinion keeps a pass standing when its first checker falls" with 
 
 test "pupils can't keep their passes by checking each other" with scenarios {
   with_server(() => {
-    class = new_class(["ann"], ["bo", "cy"])
-    for (checker, pupil) in [("ann", "bo"), ("bo", "cy"), ("cy", "bo")] {
+    class = class_of_six()
+    for (checker, pupil) in [("ann", "bo"), ("di", "cy"), ("bo", "cy"), ("cy", "bo")] {
       _ = class.check(checker, pupil)
     }
 
-    expect class.review("ann", "fail").json_at("reopened") == `["bo","cy"]`
+    outcome = class.review("ann", "fail")
+    expect outcome.json_at("reopened") == "[]" and outcome.json_at("topic.confirmed") == `["cy"]`
+    expect class.review("di", "fail").json_at("reopened") == `["bo","cy"]`
   })
 }
 
@@ -337,5 +339,33 @@ test "of pupils who race to give the last opinion that's wanted, one does" with 
     own = class.pupils["bo"].get("/me/notebooks")
     expect own.int_at("notebooks.0.passed_by.size") + own.int_at("notebooks.0.disputed_by.size")
       == 2
+  })
+}
+
+// ## No stake in it
+
+test "a pupil can't judge a pass that their own depends on" with scenarios {
+  with_server(() => {
+    class = class_of_six()
+    _ = class.check("ann", "bo")
+    _ = class.check("bo", "cy")
+    expect refusal(class.claim_book("cy", "bo")) == "403 depends_on_it"
+    expect class.available_to("cy") == ["flo"]
+
+    _ = class.check("di", "cy")
+    expect class.claim_book("cy", "bo").status() == 200
+    _ = class.review("di", "fail")
+    for verdict in ["pass", "fail"] {
+      expect refusal(class.send_verdict("cy", "bo", verdict)) == "403 depends_on_it"
+    }
+
+    expect class.claims_left("cy") == 9
+    expect class.pupils["cy"].delete("/notebooks/{class.books["bo"]}/claim").status() == 204
+    expect class.claims_left("cy") == 10
+
+    _ = class.claim_book("ed", "bo")
+    expect refusal(class.claim_book("cy", "bo")) == "403 depends_on_it"
+    _ = class.check("ed", "bo")
+    expect refusal(class.claim_book("cy", "bo")) == "409 enough_opinions"
   })
 }

@@ -61,8 +61,12 @@ fn Model.has_enough_opinions(self, book: Book) -> Bool {
   topic.statuses[pupil] == "passed" and not wants_one
 }
 
+fn Model.has_stake(self, checker: Str, book: Book) -> Bool {
+  @topics[book.topic].falls_with(book.pupil).has(checker)
+}
+
 fn Model.has_ordered_refusal(self, checker: Str, book: Book) -> Bool {
-  @is_barred(checker, book) or @has_enough_opinions(book)
+  @is_barred(checker, book) or @has_enough_opinions(book) or @has_stake(checker, book)
 }
 
 pub fn Model.register(edit self, book: Book) -> List<Text> {
@@ -94,6 +98,10 @@ fn Model.objections(self, checker: Str, book: Book) -> List<Text> {
   if (topic.supports + topic.doubts).has((checker, pupil)) { found.push("409 already_checked") }
   if @has_enough_opinions(book) {
     return if found.is_empty() { ["409 enough_opinions"] } else { found }
+  }
+
+  if @has_stake(checker, book) {
+    return if found.is_empty() { ["403 depends_on_it"] } else { found }
   }
 
   if checkers_in(topic.claims, pupil).any(other => other != checker) { found.push("409 taken") }

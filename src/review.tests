@@ -162,10 +162,11 @@ test "a checker who falls with the pass is barred too, whatever the teacher deci
     with scenarios {
   with_server(() => {
     var class = class_of_five()
-    for (checker, pupil) in [("ann", "bo"), ("bo", "cy"), ("cy", "bo")] {
+    for (checker, pupil) in [("ann", "bo"), ("di", "cy"), ("bo", "cy"), ("cy", "bo")] {
       _ = class.check(checker, pupil)
     }
 
+    _ = class.review("di", "fail")  // Cy's pass now rests on Bo's alone.
     for verdict in ["pass", "fail", "pass", "fail"] { _ = class.review("bo", verdict) }
     class.register_again("bo")
     expect refusal(class.claim_book("cy", "bo")) == "403 topic_not_passed"

@@ -1,5 +1,5 @@
 // The longer conditions in `State.rules`. Each looks only at the rows before and after a change,
-// and calls nothing that a route uses to make one, so a slip in a route isn't repeated here.
+// and calls nothing that a route uses to make that one, so a slip in a route isn't repeated here.
 import ./passes { Passes }
 import ./state { Bar, Check, Claim, Mark, Notebook, State }
 
@@ -114,6 +114,12 @@ pub fn is_wanted(before: State, after: State, check: Check) -> Bool {
   if not topic.passes.has(check.pupil) { return true }
   topic.passes.checkers_of(check.pupil).size < topic.opinions
     and after.notebooks.all_old_rows(before.notebooks, notebook => notebook.doubters.is_empty())
+}
+
+// Whether the checker's own pass would stand if the notebook that they check were overturned.
+pub fn has_no_stake(before: State, checker: Str, check: Check) -> Bool {
+  passes = before.topics.get(check.topic)?.passes else return false
+  not passes.has(check.pupil) or passes.without(check.pupil).has(checker)
 }
 
 // Whether a topic's number is only changed by the teacher, and with no pass, claim or doubt.

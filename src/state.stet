@@ -236,6 +236,13 @@ pub State is saved_state.Stored {
     kept_wanted = tx.keeps_rule("a second opinion is on a pass that wants one", is_wanted)
     proved require kept_wanted
 
+    has_no_stake = checks.all_changes(before.checks, (_, _, now) => {
+      now is some(check) and rules.has_no_stake(before, user, check)
+    })
+
+    kept_no_stake = tx.keeps_rule("nobody checks a pass that their own depends on", has_no_stake)
+    proved require kept_no_stake
+
     in_own_name = rules.acts_in_own_name(before, after, user, is_teacher, today)
     kept_own_name = tx.keeps_rule("nobody takes or forges another's claim or doubt", in_own_name)
     proved require kept_own_name

@@ -256,6 +256,18 @@ test "a second opinion is on a pass that's undisputed, and short of its number" 
   expect if is_wanted { broken == "" } else { broken.contains("wants one") }
 }
 
+test "nobody checks a pass that their own depends on" {
+  var before = small_class()
+  has_other_chain = each(true, false)
+  make_check(edit before, "cy", "bo")
+  make_check(edit before, "bo", "ed")
+  if has_other_chain { make_check(edit before, "di", "bo") }
+  set_claim(edit before, "cy", Claim { checker: "ed", day: 0 })
+  verdict = each(Verdict.all)
+  broken = broken_rule("ed", state => make_check(edit state, "ed", "cy", verdict), before)
+  expect if has_other_chain { broken == "" } else { broken.contains("their own depends on") }
+}
+
 test "only the teacher verifies or removes a pass" {
   verifies = each(true, false)
   broken = broken_rule("ann", state => {
