@@ -80,6 +80,7 @@ has 2,000 gets 429 for a new one.
 | `POST`, `DELETE /notebooks/:id/claim` | pupil | Claims a notebook until midnight, or gives it back |
 | `POST /notebooks/:id/check` `{verdict}` | pupil | Says `pass` or `fail` of a claimed notebook |
 | `GET /review?limit=10` | teacher | The `unverified` passes with the most `dependents`, and a notebook from each `unstarted` topic, which nobody has passed |
+| `GET /disputes?limit=10` | teacher | The standing passes that are disputed, by the most `dependents` and then the oldest, and their `total`. A review settles one |
 | `POST /notebooks/:id/review` `{verdict}` | teacher | Verifies or overturns. Shows who is `reopened`, and who still has a pass |
 | `GET /topics/:id/notebooks` | teacher | Every notebook in a topic |
 | `POST /topics` `{name}` | teacher | Adds a topic |

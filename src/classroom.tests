@@ -156,9 +156,9 @@ pub fn owners(reply: Reply, list: Str = "notebooks") -> List<Text> {
   List.filled_by(reply.int_at("{list}.size"), i => reply.text_at("{list}.{i}.pupil"))
 }
 
-// The teacher's queue, as each pupil's name and how many passes depend on theirs.
-pub fn ranking(queue: Reply) -> List<Text> {
-  List.filled_by(queue.int_at("unverified.size"), i => {
-    "{queue.text_at("unverified.{i}.notebook.pupil")} {queue.int_at("unverified.{i}.dependents")}"
+// One of the teacher's lists, as each pupil's name and how many passes depend on theirs.
+pub fn ranking(queue: Reply, list: Str = "unverified") -> List<Text> {
+  List.filled_by(queue.int_at("{list}.size"), i => {
+    "{queue.text_at("{list}.{i}.notebook.pupil")} {queue.int_at("{list}.{i}.dependents")}"
   })
 }

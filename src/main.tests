@@ -93,6 +93,11 @@ fn Twins.expect_books(self, reply: Reply, books: [Book], list: Str = "notebooks"
   for i, book in books { @expect_book(reply, "{list}.{i}", book) }
 }
 
+fn Twins.expect_ranking(self, reply: Reply, books: [Book], list: Str) {
+  expect ranking(reply, list) == books.map(it => "{it.pupil} {@model.dependents(it)}")
+  for i, book in books { @expect_book(reply, "{list}.{i}.notebook", book) }
+}
+
 fn Twins.expect_passes(self, reply: Reply, path: Str, topic_number: Size) {
   topic = @model.topics[topic_number]
   holders = topic.statuses.keys().sorted().filter(pupil => topic.has_pass(pupil))
@@ -112,14 +117,12 @@ fn Twins.expect_agreement(self, name: Str, page_size: Int) {
   }
 
   queue = teacher.get("/review?limit={page_size}")
-  ranked = @model.queue()
-  expect ranking(queue)
-    == ranked.first_items(page_size).map(it => "{it.pupil} {@model.dependents(it)}")
-  for i, book in ranked.first_items(page_size) {
-    @expect_book(queue, "unverified.{i}.notebook", book)
-  }
-
+  @expect_ranking(queue, @model.queue().first_items(page_size), "unverified")
   @expect_books(queue, @model.unstarted(), "unstarted")
+
+  disputes = teacher.get("/disputes?limit={page_size}")
+  @expect_ranking(disputes, @model.disputes().first_items(page_size), "disputes")
+  expect disputes.int_at("total") == @model.disputes().size
 
   claims = pupil.get("/me/claims")
   @expect_books(claims, @model.claimed_by(name))
@@ -305,6 +308,7 @@ fn set_up_group(name: Str) -> Customer {
   _ = claim_as(pupils[0], books[2])
   teacher_only: [Str] = [
     "GET /review",
+    "GET /disputes",
     "POST /notebooks/:id/review",
     "GET POST PUT /pupils/*",
     "POST /topics",

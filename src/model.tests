@@ -203,6 +203,15 @@ pub fn Model.queue(self) -> List<Book> {
   })
 }
 
+pub fn Model.disputes(self) -> List<Book> {
+  disputed = @books.filter(book => {
+    topic = @topics[book.topic]
+    topic.statuses[book.pupil] == "passed" and topic.is_disputed(book.pupil)
+  })
+
+  disputed.sorted_by(book => -@dependents(book))
+}
+
 pub fn Model.unstarted(self) -> List<Book> {
   var found = List<Book>()
   for i, topic in @topics {

@@ -6,7 +6,10 @@ import ./notebooks { NotebookView, PageSize }
 import ./rules
 import ./state { database, day_of, Notebook, State }
 
-pub fn add_routes(edit router: http.Router<Text>) { router.read("GET /review", show) }
+pub fn add_routes(edit router: http.Router<Text>) {
+  router.read("GET /review", show)
+  router.read("GET /disputes", show_disputes)
+}
 
 // An unverified pass, and the number of others that would be reopened if it were overturned.
 data Candidate { id: Text, notebook: Notebook, dependents: Size }
@@ -33,12 +36,25 @@ spec fn has_no_repeats(candidates: [Candidate]) -> Bool {
   }
 }
 
-fn unverified_passes(state: State) -> List<Candidate> {
-  claim every candidate in result { is_right(state, candidate) }
+type Selection = everything | disputed
+
+fn Selection.has(self, notebook: Notebook) -> Bool {
+  self is :everything or not notebook.doubters.is_empty()
+}
+
+spec fn is_selected(state: State, selection: Selection, notebook: Notebook) -> Bool {
+  selection.has(notebook) and is_unverified(state, notebook.pupil, notebook.topic)
+}
+
+fn unverified_passes(state: State, selection: Selection) -> List<Candidate> {
+  claim every candidate in result {
+    is_right(state, candidate) and selection.has(candidate.notebook)
+  }
+
+  claim result.size == state.notebooks.entries().count(row => is_selected(state, selection, row.1))
   claim has_no_repeats(result)
   claim every id: Text {
-    if state.notebooks.row(id) is some(notebook)
-        and is_unverified(state, notebook.pupil, notebook.topic) {
+    if state.notebooks.row(id) is some(notebook) and is_selected(state, selection, notebook) {
       any candidate in result { candidate.id == id }
     }
   }
@@ -46,16 +62,20 @@ fn unverified_passes(state: State) -> List<Candidate> {
   var found = List<Candidate>()
   rows = state.notebooks.all().to_list()
   for done, (id, notebook) in rows {
+    invariant found.size == rows[..done].count(row => is_selected(state, selection, row.1))
+
     // Each candidate is from an earlier row, so the next one can't repeat it.
     invariant every candidate in found {
       any i in 0..done { rows[i].0 == candidate.id }
     }
 
     invariant every i in 0..done {
-      if is_unverified(state, rows[i].1.pupil, rows[i].1.topic) {
+      if is_selected(state, selection, rows[i].1) {
         any candidate in found { candidate.id == rows[i].0 }
       }
     }
+
+    if not selection.has(notebook) { continue }
 
     // Unlike `get`, this doesn't copy the topic's passes.
     _ = state.topics.read(notebook.topic, topic => {
@@ -117,7 +137,46 @@ fn next_to_verify(state: State, limit: PageSize) -> List<Candidate> {
     }
   }
 
-  most_depended_on(unverified_passes(state), limit)
+  most_depended_on(unverified_passes(state, :everything), limit)
+}
+
+spec fn is_disputed_pass(state: State, notebook: Notebook) -> Bool {
+  notebook.doubters.size > 0
+    and state.topics.row(notebook.topic) is some(topic)
+    and topic.passes.has(notebook.pupil)
+}
+
+data Disputes { page: List<Candidate>, total: Size }
+
+fn next_to_settle(state: State, limit: PageSize) -> Disputes {
+  claim result.page.size == min(limit, result.total) and has_no_repeats(result.page)
+  claim every chosen in result.page {
+    is_right(state, chosen) and is_disputed_pass(state, chosen.notebook)
+  }
+
+  claim every j in 0..result.page.size {
+    every i in 0..j { may_precede(result.page[i], result.page[j]) }
+  }
+
+  // No dispute escapes her. Each is counted, and is only left out of a full page of earlier ones.
+  claim if rules.is_consistent(state) {
+    result.total == state.notebooks.entries().count(row => is_disputed_pass(state, row.1))
+  }
+
+  claim every other: Candidate {
+    if rules.is_consistent(state)
+        and state.notebooks.row(other.id) == other.notebook
+        and is_disputed_pass(state, other.notebook)
+        and state.topics.row(other.notebook.topic) is some(topic)
+        and other.dependents == topic.passes.dependents(other.notebook.pupil).size {
+      result.page.has(other)
+        or (result.page.size == limit
+          and every chosen in result.page { may_precede(chosen, other) })
+    }
+  }
+
+  disputed = unverified_passes(state, :disputed)
+  Disputes { page: most_depended_on(disputed, limit), total: disputed.size }
 }
 
 spec fn can_start_topic(state: State, notebook: Notebook) -> Bool {
@@ -170,15 +229,27 @@ fn first_unreturned(state: State, topic: Str) -> (Text, Notebook)? {
 data Wanted is http.Query { limit: PageSize = 10 }
 data Entry is Json { dependents: Int, notebook: NotebookView }
 data Queue is Json { unverified: List<Entry>, unstarted: List<NotebookView> }
+data DisputeList is Json { disputes: List<Entry>, total: Int }
+
+fn Candidate.entry(self, state: State, today: Int) -> Entry {
+  Entry {
+    dependents: @dependents,
+    notebook: notebooks.view(state, state.topic(@notebook.topic), @id, @notebook, today),
+  }
+}
 
 fn show(_: Staff<Text>, request: Request, wanted: Wanted) -> Queue {
   today = day_of(Clock.now())
   database.read(request, state => {
-    unverified = next_to_verify(state, wanted.limit).map(it => Entry {
-      dependents: it.dependents,
-      notebook: notebooks.view(state, state.topic(it.notebook.topic), it.id, it.notebook, today),
-    })
-
+    unverified = next_to_verify(state, wanted.limit).map(it => it.entry(state, today))
     Queue { unverified, unstarted: notebooks.views(state, first_in_unstarted_topics(state), today) }
+  })
+}
+
+fn show_disputes(_: Staff<Text>, request: Request, wanted: Wanted) -> DisputeList {
+  today = day_of(Clock.now())
+  database.read(request, state => {
+    Disputes { page, total } = next_to_settle(state, wanted.limit)
+    DisputeList { disputes: page.map(it => it.entry(state, today)), total }
   })
 }

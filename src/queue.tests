@@ -1,6 +1,7 @@
 import server/scenarios
 import ./classroom {
-  add_topic, check_as, claim_as, hand_in, new_class, owners, ranking, review_as, with_server,
+  add_topic, check_as, claim_as, class_of_six, hand_in, new_class, owners, ranking, refusal,
+  review_as, with_server,
 }
 
 test "the notebook on which most depends comes first, counting only sole support" with scenarios {
@@ -54,5 +55,67 @@ test "a topic that nobody has passed offers its oldest waiting notebook" with sc
     expect owners(class.teacher.get("/review"), "unstarted") == []
     _ = class.review("bo", "fail")
     expect owners(class.teacher.get("/review"), "unstarted") == ["cy"]
+  })
+}
+
+test "disputes are listed by their dependents, while the pass stands" with scenarios {
+  with_server(() => {
+    class = class_of_six()
+    for (checker, pupil) in [("ann", "bo"), ("ann", "cy"), ("cy", "flo")] {
+      _ = class.check(checker, pupil)
+    }
+
+    for pupil in ["flo", "bo", "cy"] { _ = class.check("di", pupil, "fail") }
+    expect refusal(class.claim_book("ed", "bo")) == "409 enough_opinions"
+    all = class.teacher.get("/disputes")
+    expect ranking(all, "disputes") == ["cy 1", "bo 0", "flo 0"] and all.int_at("total") == 3
+    first = class.teacher.get("/disputes?limit=1")
+    expect ranking(first, "disputes") == ["cy 1"] and first.int_at("total") == 3
+
+    _ = class.review("bo", "pass")
+    _ = class.review("cy", "fail")
+    expect class.teacher.get("/disputes").body == `{"disputes":[],"total":0}`
+
+    _ = class.check("ed", "flo")
+    again = class.teacher.get("/disputes")
+    expect ranking(again, "disputes") == ["flo 0"]
+    expect again.json_at("disputes.0.notebook.disputed_by") == `["di"]`
+  })
+}
+
+test "disputes come from all the topics, ten at a time" with scenarios {
+  with_server(() => {
+    var class = new_class([], ["ann", "bo", "di"])
+    _ = class.teacher.put("/daily-limit", `{"notebooks":11}`)
+    for i in 0..11 {
+      class.topic = add_topic(class.teacher, "Topic {i}")
+      for name in ["ann", "bo", "di"] {
+        class.books[name] = hand_in(class.pupils[name], class.topic)
+      }
+
+      for name in ["ann", "di"] { _ = class.review(name, "pass") }
+      _ = class.check("ann", "bo")
+      _ = class.check("di", "bo", "fail")
+    }
+
+    list = class.teacher.get("/disputes")
+    expect list.int_at("disputes.size") == 10 and list.int_at("total") == 11
+    for i in 0..10 {
+      expect list.text_at("disputes.{i}.notebook.topic") == "Topic {i}"
+    }
+
+    expect class.teacher.get("/disputes?limit=200").int_at("disputes.size") == 11
+  })
+}
+
+test "only the teacher lists disputes, and 1 to 200 of them" with scenarios {
+  with_server(() => {
+    class = class_of_six()
+    for limit in [0, 201] {
+      expect class.teacher.get("/disputes?limit={limit}").status() == 400
+    }
+
+    expect class.pupils["ann"].get("/disputes").status() == 403
+    expect scenarios.anonymous().get("/disputes").status() == 401
   })
 }
