@@ -1,0 +1,2 @@
+
+297568288 21107 60 2 4136
