@@ -2,6 +2,7 @@
 import exec
 import json { Json }
 import settings
+import tasks
 import web
 
 data Login is Json { name: Text, password: Text }
@@ -10,12 +11,15 @@ data Made is Json { id: Text }
 data Notebook is Json { id: Text, pupil: Text }
 data Entry is Json { dependents: Int, notebook: Notebook }
 data Queue is Json { unverified: List<Entry> }
+data Disputes is Json { disputes: List<Entry>, total: Int }
+data Available is Json { notebooks: List<Notebook> }
 data Topic is Json { verified: List<Text>, unverified: List<Text> }
 data Topics is Json { topics: List<Topic> }
 data Outcome is Json { reopened: List<Text> }
 
 const class_size = 150
-const topic_count = 10
+const topic_count = 60
+const page_size = 200
 const pass = `{"verdict":"pass"}`
 
 // Starts the server, and waits until it says that it's ready.
@@ -58,10 +62,18 @@ fn pass_in_one_chain(teacher: web.Client, pupils: [web.Client], topic_name: Str)
   }
 }
 
+// Claims and fails each notebook on a full page of the pupil's list.
+fn dispute_a_page(pupil: web.Client) {
+  for notebook in pupil.get_json<Available>("/me/available?limit={page_size}").notebooks {
+    _ = pupil.post_json<Made>("/notebooks/{notebook.id}/claim", "\{}")
+    _ = pupil.post_json<Made>("/notebooks/{notebook.id}/check", `{"verdict":"fail"}`)
+  }
+}
+
 fn main() {
   var server = start()
   teacher = log_in("teacher")
-  limit = json.object().put("notebooks", topic_count).finish()
+  limit = json.object().put("notebooks", topic_count + page_size).finish()
   _ = teacher.request("/daily-limit", web.Request { method: "PUT", body: :json(limit) })
   var pupils = List<web.Client>()
   for i in 0..class_size {
@@ -70,12 +82,24 @@ fn main() {
     pupils.push(log_in(login.name))
   }
 
-  for i in 0..topic_count { pass_in_one_chain(teacher, pupils, "Topic {i}") }
+  // The first topic has the oldest notebooks. The rest go side by side, to save time.
+  pass_in_one_chain(teacher, pupils, "First topic")
+  _ = tasks.map_index(topic_count - 1, 8, i => pass_in_one_chain(teacher, pupils, "Topic {i}"))
 
   top = teacher.get_json<Queue>("/review?limit=200").unverified[0]
   if top.notebook.pupil != "pupil1" or top.dependents != class_size - 2 {
     panic("the queue starts with the wrong notebook")
   }
+
+  // The last pupil's passes depend on all the others, so their list has to rule out every notebook.
+  if not pupils[class_size - 1].get_json<Available>("/me/available").notebooks.is_empty() {
+    panic("a pupil is offered a pass that their own depends on")
+  }
+
+  dispute_a_page(pupils[0])
+  list = teacher.get_json<Disputes>("/disputes?limit={page_size}")
+  if list.total != page_size or list.disputes.size != page_size { panic("disputes are missing") }
+  if list.disputes[0].dependents != class_size - 3 { panic("the wrong dispute comes first") }
 
   outcome = teacher.post_json<Outcome>("/notebooks/{top.notebook.id}/review", `{"verdict":"fail"}`)
   if outcome.reopened.size != class_size - 2 { panic("the wrong passes were reopened") }
