@@ -4,6 +4,7 @@ import json { Json }
 import server/http { Request, Response, SignedIn, Staff }
 import server/verbs { Verbs }
 import ./notebooks { Decision, NotebookList, NotebookView, PageSize }
+import ./rules
 import ./state { Bar, Check, Claim, database, day_of, Notebook, State, Topic, Verdict }
 
 pub fn add_routes(edit router: http.Router<Text>) {
@@ -190,6 +191,29 @@ fn make_check(
   // Refusing everything would keep those rules too.
   claim if is_due(old state, checker, today, id) { succeeds }
 
+  // The proofs of `State.rules` need these, which say what was tested and what's changed.
+  claim if succeeds and (old state).notebooks.row(id) is some(was) {
+    state.notebooks.differs_only_at((old state).notebooks, id)
+      and was.last_claim == Claim { checker, day: today }
+      and state.notebooks.row(id) is some(now)
+      and now.last_claim is none
+      and (every doubter in now.doubters { doubter == checker or was.doubters.has(doubter) })
+      and (now.mark is :failed or every doubter in was.doubters { now.doubters.has(doubter) })
+  }
+
+  claim if succeeds
+      and (old state).notebooks.row(id) is some(notebook)
+      and (old state).topics.row(notebook.topic) is some(topic)
+      and topic.passes.has(notebook.pupil) {
+    if topic.passes.without(notebook.pupil) returns left { left.has(checker) }
+  }
+
+  claim if succeeds and rules.is_consistent(old state) {
+    rules.has_no_stale_claims_or_doubts(state)
+  }
+
+  claim if succeeds and rules.overturns_stick(old state) { rules.overturns_stick(state) }
+
   var notebook = error.found(state.notebooks.get(id)), topic = state.topic(notebook.topic)
   support = Support(topic, checker)
   if why_not(state, topic, support, notebook, checker, today) is some(why) { fail why.to_error() }
@@ -235,7 +259,8 @@ spec fn is_due(state: State, checker: Str, today: Int, id: Str) -> Bool {
     and (if topic.passes.has(notebook.pupil) {
       topic.passes.checkers_of(notebook.pupil).size < topic.opinions
         and notebook.doubters.is_empty()
-        and not topic.passes.dependents(notebook.pupil).has(checker)
+        and topic.passes.without(notebook.pupil) returns _
+        and topic.passes.without(notebook.pupil).has(checker)
     })
     and notebook.last_claim == Claim { checker, day: today }
     and state.checks.count_in(:under((checker, today))) < state.daily_limit

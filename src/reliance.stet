@@ -4,11 +4,9 @@ part of passes
 
 // The other pupils whose overturn would reopen this one's pass.
 pub fn Passes.relied_on_by(self, pupil: Str) -> Set<Text> {
-  claim every left: Passes {
-    every other: Text {
-      if left.is_overturn_of(self, other) {
-        result.has(other) == (@has(pupil) and other != pupil and not left.has(pupil))
-      }
+  claim every other: Text {
+    if @without(other) returns left {
+      result.has(other) == (@has(pupil) and other != pupil and not left.has(pupil))
     }
   }
 
