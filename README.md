@@ -124,6 +124,9 @@ or verdict gets 403 `check_overturned`.
 - The checker had a pass in that topic and that day's claim, and wasn't already supporting or
   disputing that pass. It wasn't their own work, or returned or verified already, and didn't take
   them over the daily limit.
+- No second opinion is accepted on a pass that's disputed or already has its topic's number, or from
+  a pupil whose own pass would be reopened if that one were overturned.
+- Only the teacher changes a topic's number, and that request changes no pass, claim or dispute.
 - A pupil has at most one notebook in a topic. It's there, marked as passed, for as long as their
   pass stands. Only its owner registers it, or replaces it once it's returned. They're enrolled, and
   stay so.
@@ -137,17 +140,21 @@ These are also checked on every write, apart from the chains, that claims and di
 should, and that no pass has a barred checker. What's said of all the rows is proved of a store that
 starts empty and is only changed by these routes.
 
-**Of the functions behind three routes:**
+**Of the functions behind four routes:**
 - A review is accepted for any notebook that exists. It gives the teacher's verdict on that one, and
   lists exactly who else lost their pass (src/review.stet).
 - A check records the verdict and the notebook that were sent. It's accepted if the checker has a
   pass, holds the claim and is under the limit, and the notebook is a classmate's that isn't
-  returned or verified, and that they don't already support or dispute, and aren't barred from
-  (src/checking.stet).
+  returned or verified, and that they don't already support or dispute, and aren't barred from. If it
+  has passed, it also has to be undisputed and short of its topic's number, and their own pass
+  mustn't depend on it (src/checking.stet).
 - The teacher's queue has only unverified passes, each once, with the number of others that its
   overturn would reopen. The highest come first, with ties as NOTES.md says. A pass is only left out
   of a full page whose every entry has at least as many dependents. Each topic that nobody has
   passed offers her a notebook, if one is waiting or reopened (src/queue.stet).
+- Her list of disputes counts exactly the standing passes that are disputed. Its page has only
+  those, each once, with the most dependents first and then the oldest. One is only left out of a
+  full page whose entries all come before it (src/queue.stet).
 
 The proofs trust the library's store and sign-in, and the machine's clock. To them, a pupil or the
 teacher is an account, whoever holds the phone. They're about requests that finish, and don't rule
@@ -157,6 +164,7 @@ out a panic or a time limit.
 - That the routes pass on what was sent, and how their replies show the results, with names for ids.
 - Who may use each route, when a registration or a claim is accepted, which refusal is given, and
   what `/me/available` and `/me/claims` list.
+- Who is `confirmed`, and that data from before topics had a number still opens, with its opinions.
 - When sessions end, and that a pupil's repeated requests can't fill the store.
 - That a new teacher's account shuts out the earlier ones, and that no start, even one that crashes,
   leaves the class without a teacher.
@@ -164,11 +172,13 @@ out a panic or a time limit.
 - Requests that arrive together, and that a crash, a power cut or a full disk loses no acknowledged
   check.
 
-Random school days, with two topics, open claims, a changing limit and restarts, are compared with a
-plain model after every step (src/model.tests). src/state.tests breaks each rule that's checked on a
-write, to see it refused. test/run.stet takes 150 pupils through the built server.
+Random school days, with two topics, open claims, changing limits and numbers, and restarts, are
+compared with a plain model after every step (src/model.tests). src/state.tests breaks each rule
+that's checked on a write, to see it refused. test/run.stet takes 150 pupils and 60 topics through
+the built server.
 
-With 150 pupils, 60 topics and a year's checks (90,000), the teacher's queue took half a second, a
+With 150 pupils, 60 topics and a year's checks (90,000), the teacher's queue took 0.5 to 0.8 s, a
 pupil's lists took under 30 ms, and the server used under 100 MB. The queue's time grows with the
-class's size times the number of checks that stand. Each pass rewrites all of its topic's passes, so
-in a topic where everyone had checked everyone, a check took 60 ms.
+class's size times the number of checks that stand. `/disputes` took as long when every pass was
+disputed, and 2 ms when none was. Each pass rewrites all of its topic's passes, so in a topic where
+everyone had checked everyone, as older releases allowed, a check took 60 ms.
