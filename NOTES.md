@@ -1,10 +1,12 @@
 # Notes
 
 ## Open questions
-- What should a pupil get who claims again a notebook that they already hold, once
-  `enough_opinions` or `depends_on_it` applies? For now they get that refusal, which warns them
-  that their verdict would get it too, and they keep the claim. Under a lowered daily limit, a
-  repeated claim gets 200.
+- What should happen when a checker takes their name off, and every other name there is of a pupil
+  whose own pass depends on that notebook? Say Bo and Cy have passed each other, and only Di's name
+  on Cy's notebook joins them to the teacher. The ticket refuses only the last name, but without
+  Di's, both passes would rest on a loop (rule 1), or a pupil would have taken them away (rule 5).
+  For now Di gets `still_needed`, until someone with a chain of their own passes Bo or Cy. If both
+  have their topic's number, that takes the teacher, who can raise it or review either notebook.
 
 ## What must always hold
 1. Every standing pass traces back to the teacher, through a chain with no loops.
@@ -13,7 +15,8 @@
 4. No pupil checks more than the daily limit of notebooks.
 5. Only the teacher can verify a pass or take one away.
 6. Of the unverified passes, the teacher is shown first the one on which the most others depend.
-7. A check that was acknowledged is never lost, and never counted twice.
+7. A check that was acknowledged is never lost, and never counted twice. Its record stays even if
+   its checker takes their name off.
 8. Every standing pass has one notebook, which is marked as passed.
 9. Only an enrolled pupil has a notebook, or a pass.
 10. A dispute lasts until the teacher decides on the notebook, it's returned, or the disputer loses
@@ -27,6 +30,8 @@
 14. Every standing pass that's disputed is counted in `/disputes`, and is left out only of a full
     page whose entries all come before it.
 15. Only the teacher sets a topic's number, and setting it changes no pass, claim or dispute.
+16. A pupil can take off only their own name, and only from the notebook that they named.
+17. Taking a name off never gives anyone more checks for the day.
 
 ## Other rules
 - The daily limit starts at 3, and the teacher can change it. It counts all topics together, from
@@ -66,10 +71,13 @@
   cost nothing. They're judged at the claim and again at the verdict, and never refuse a first
   check, even of a disputed notebook. A claim that's already held stays, and still counts toward
   the daily limit.
+- A pupil who claims again a notebook that they hold gets `enough_opinions` or `depends_on_it` where
+  those apply, and keeps the claim. Under a lowered daily limit, they get 200.
 - A pass wants a second opinion again once it's undisputed and short of its topic's number, as when
-  a checker or a disputer loses their own pass.
-- Opinions already given stay and count, even beyond the topic's number, or where they'd now be
-  refused.
+  a checker takes their name off, or a checker or a disputer loses their own pass.
+- Taking a name off changes only the chains that went through that check.
+- Opinions already given, and not taken off, stay and count, even beyond the topic's number, or
+  where they'd now be refused.
 - A pupil may give a second opinion on someone in their own chain, if they also have a chain that
   avoids that pupil. It supports the pass only while they have one.
 - A pass depends on a notebook only if overturning that notebook would reopen it. In the teacher's
