@@ -369,3 +369,19 @@ test "a pupil can't judge a pass that their own depends on" with scenarios {
     expect refusal(class.claim_book("cy", "bo")) == "409 enough_opinions"
   })
 }
+
+test "a repeated claim gets the refusal that now applies, and is kept" with scenarios {
+  with_server(() => {
+    class = class_of_six()
+    for (checker, pupil) in [("ann", "bo"), ("bo", "cy"), ("di", "cy")] {
+      _ = class.check(checker, pupil)
+    }
+
+    expect class.claim_book("cy", "bo").status() == 200
+    _ = class.review("di", "fail")
+    expect refusal(class.claim_book("cy", "bo")) == "403 depends_on_it"
+    class.set_opinions(1)
+    expect refusal(class.claim_book("cy", "bo")) == "409 enough_opinions"
+    expect owners(class.pupils["cy"].get("/me/claims")) == ["bo"] and class.claims_left("cy") == 9
+  })
+}
