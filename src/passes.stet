@@ -209,25 +209,57 @@ pub spec fn Passes.is_overturn_of(self, earlier: Passes, overturned: Str) -> Boo
 pub fn Passes.without(self, overturned: Str) -> Passes {
   claim result.is_overturn_of(self, overturned)
 
+  cut = Cut { pupil: overturned, checker: none }
   var kept = Map<Text, Pass>()
   for pupil, pass in @holders {
-    invariant is_rebuilt(kept, self, overturned)
+    invariant is_rebuilt(kept, self, cut)
     invariant every other: Text {
       kept.has(other) == (@is_verified(other) and other != overturned and not _rest.has(other))
     }
 
     if pass.sponsor is none and pupil != overturned {
-      kept[pupil] = Pass { sponsor: none, depth: 0, approved: pass.approved_except(overturned) }
+      kept[pupil] = Pass { sponsor: none, depth: 0, approved: cut.approvals_left(pupil, pass) }
     }
   }
 
+  @rebuilt_from(kept, cut)
+}
+
+// The approvals that a rebuild leaves out: one checker's of this pupil, or with no checker, all of
+// them, along with the pupil's pass.
+data Cut { pupil: Text, checker: Text? }
+
+fn Cut.has(self, checker: Str, pupil: Str) -> Bool {
+  pupil == @pupil and (@checker is none or @checker == checker)
+}
+
+fn Cut.approvals_left(self, holder: Str, pass: Pass) -> List<Text> {
+  claim every pupil: Text {
+    result.has(pupil) == (pass.approved.has(pupil) and not @has(holder, pupil))
+  }
+
+  pass.approved.filter(pupil => not @has(holder, pupil))
+}
+
+// The passes in `start`, and all that can be reached from them by approvals that aren't cut.
+fn Passes.rebuilt_from(self, take start: Map<Text, Pass>, cut: Cut) -> Passes {
+  proved require is_rebuilt(start, self, cut)
+  proved require every pupil: Text {
+    if @is_verified(pupil) and not cut.overturns(pupil) { start.has(pupil) }
+  }
+
+  claim is_rebuilt(result.holders, self, cut)
+  claim every pupil: Text {
+    if @is_verified(pupil) and not cut.overturns(pupil) { result.has(pupil) }
+  }
+
   // A Map keeps its order, so it's also the queue of pupils whose approvals are yet to be followed.
-  var done = 0
+  var kept = start, done = 0
   while done < kept.size {
     invariant 0 <= done <= kept.size
-    invariant is_rebuilt(kept, self, overturned)
+    invariant is_rebuilt(kept, self, cut)
     invariant every other: Text {
-      if @is_verified(other) and other != overturned { kept.has(other) }
+      if @is_verified(other) and not cut.overturns(other) { kept.has(other) }
     }
 
     invariant every i in 0..done {
@@ -238,9 +270,9 @@ pub fn Passes.without(self, overturned: Str) -> Passes {
     depth = kept[checker].depth + 1
     for at, pupil in @holders[checker].approved {
       invariant done < kept.size and kept.key_at(done) == checker and kept[checker].depth < depth
-      invariant is_rebuilt(kept, self, overturned)
+      invariant is_rebuilt(kept, self, cut)
       invariant every other: Text {
-        if @is_verified(other) and other != overturned { kept.has(other) }
+        if @is_verified(other) and not cut.overturns(other) { kept.has(other) }
       }
 
       invariant every i in 0..done {
@@ -248,11 +280,11 @@ pub fn Passes.without(self, overturned: Str) -> Passes {
       }
 
       invariant every other in @holders[checker].approved[..at] {
-        other == overturned or kept.has(other)
+        cut.has(checker, other) or kept.has(other)
       }
 
-      if pupil == overturned or kept.has(pupil) { continue }
-      approved = @holders[pupil].approved_except(overturned)
+      if cut.has(checker, pupil) or kept.has(pupil) { continue }
+      approved = cut.approvals_left(pupil, @holders[pupil])
       kept[pupil] = Pass { sponsor: checker, depth, approved }
     }
 
@@ -262,22 +294,16 @@ pub fn Passes.without(self, overturned: Str) -> Passes {
   Passes { holders: kept }
 }
 
-fn Pass.approved_except(self, overturned: Str) -> List<Text> {
-  claim every pupil: Text {
-    result.has(pupil) == (@approved.has(pupil) and pupil != overturned)
-  }
+spec fn Cut.overturns(self, pupil: Str) -> Bool { pupil == @pupil and @checker is none }
 
-  @approved.filter(pupil => pupil != overturned)
-}
-
-// Whether each pass in `kept` is one of `all`, with a chain that avoids the overturned pupil.
-spec fn is_rebuilt(kept: Map<Text, Pass>, all: Passes, overturned: Str) -> Bool {
+// Whether each pass in `kept` is one of `all`, with a chain that avoids the cut.
+spec fn is_rebuilt(kept: Map<Text, Pass>, all: Passes, cut: Cut) -> Bool {
   every pupil, pass in kept {
-    pupil != overturned
+    not cut.overturns(pupil)
       and all.has(pupil)
       and (pass.sponsor is none) == all.is_verified(pupil)
       and (every other: Text {
-        pass.approved.has(other) == (all.has_approved(pupil, other) and other != overturned)
+        pass.approved.has(other) == (all.has_approved(pupil, other) and not cut.has(pupil, other))
       })
       and (if pass.sponsor is some(sponsor) {
         kept.get(sponsor) is some(nearer)
