@@ -349,3 +349,35 @@ pub proof fn unsupported_pass_falls(passes: Passes, left: Passes, overturned: St
     passes.is_chain(pupil, chain) and not chain.has(overturned)
   }
 }
+
+// ## Taking a name off
+
+// Whether these passes are `earlier`, all still standing, less the checker's approval of the pupil.
+pub spec fn Passes.is_withdrawal_of(self, earlier: Passes, checker: Str, pupil: Str) -> Bool {
+  every a: Text {
+    @has(a) == earlier.has(a) and @is_verified(a) == earlier.is_verified(a) and every b: Text {
+      @has_approved(a, b) == (earlier.has_approved(a, b) and not (a == checker and b == pupil))
+    }
+  }
+}
+
+// The same passes, less the checker's approval of the pupil. It's none if the pupil would have no
+// chain left. Another approval isn't enough, since it may be by someone who depends on this pass.
+pub fn Passes.without_approval(self, checker: Str, pupil: Str) -> Passes? {
+  claim if result is some(left) { left.is_withdrawal_of(self, checker, pupil) }
+
+  // The chains that don't use this approval stay as they are. One loop finds them all, because a
+  // pass is always added after its sponsor's.
+  cut = Cut { pupil, checker }
+  var kept = Map<Text, Pass>()
+  for holder, pass in @holders {
+    if pass.sponsor is some(sponsor) and (cut.has(sponsor, holder) or not kept.has(sponsor)) {
+      continue
+    }
+
+    kept[holder] = Pass { ..pass, approved: cut.approvals_left(holder, pass) }
+  }
+
+  left = @rebuilt_from(kept, cut)
+  if left.has(pupil) { left } else { none }
+}

@@ -61,7 +61,8 @@ test "a pass relies on the links of its chain that no other chain gets around" {
   expect passes.relied_on_by("ed").keys() == ["di"]
 }
 
-test "the answers for a whole topic agree with those for one pupil" (checks: List<(u8, u8)>) {
+// Up to twelve pupils, who have passed one another in any pattern.
+fn tangle_of(checks: [(u8, u8)]) -> Passes {
   var passes = line_of(["0", "1", "2", "3"])
   for (a, b) in checks {
     holders = passes.pupils()
@@ -69,9 +70,55 @@ test "the answers for a whole topic agree with those for one pupil" (checks: Lis
     if checker == pupil { passes.verify(pupil) } else { passes.approve(checker, pupil) }
   }
 
+  passes
+}
+
+test "the answers for a whole topic agree with those for one pupil" (checks: List<(u8, u8)>) {
+  passes = tangle_of(checks)
   for pupil in passes.pupils() {
     expect passes.checker_counts()[pupil] == passes.checkers_of(pupil).size
     expect passes.relied_on_by(pupil)
       == Set.of(passes.pupils().filter(other => passes.dependents(other).has(pupil)))
+  }
+}
+
+test "taking an approval off changes just the chains that used it" {
+  var passes = line_of(["ann", "bo", "cy", "di", "ed"])
+  passes.verify("flo")
+  for pupil in ["cy", "di"] { passes.approve("flo", pupil) }
+  left = passes.without_approval("cy", "di") else panic("Flo has passed Di too")
+  expect left.checkers_of("di") == ["flo"] and left.chain_from("ed") == ["ed", "di", "flo"]
+  expect left.chain_from("cy") == ["cy", "bo", "ann"]
+}
+
+test "an approval stays if it's the only one, or the others depend on it" {
+  var passes = line_of(["ann", "bo", "cy"])
+  expect passes.without_approval("ann", "bo") is none
+  passes.approve("cy", "bo")
+  expect passes.without_approval("ann", "bo") is none
+  expect passes.without_approval("cy", "bo") == line_of(["ann", "bo", "cy"])
+}
+
+test "approvals come off one after another, for as long as the pass has other support" (
+  checks: List<(u8, u8)>,
+) {
+  var passes = tangle_of(checks)
+  for pupil in passes.pupils() {
+    for checker in passes.checkers_of(pupil) {
+      others = passes.checkers_of(pupil).filter(it => it != checker)
+      has_support = passes.is_verified(pupil) or others.any(it => passes.without(pupil).has(it))
+      outcome = passes.without_approval(checker, pupil)
+      expect (outcome is not none) == has_support
+
+      left = outcome else continue
+      expect left.keeps_standing_of(passes) and left.checkers_of(pupil).sorted() == others.sorted()
+      for holder in passes.pupils() {
+        chain = passes.chain_from(holder)
+        used_it = chain.find(pupil) is some(at) and chain.get(at + 1) == checker
+        expect (left.chain_from(holder) != chain) == used_it
+      }
+
+      passes = left
+    }
   }
 }
