@@ -135,6 +135,33 @@ pub fn sets_opinions_fairly(before: State, after: State, is_teacher: Bool) -> Bo
     and after.notebooks.all_changes(before.notebooks, (_, _, _) => false)
 }
 
+// ## Taking a name off
+
+// Whether passes and notebooks change, if at all, only by the user's name coming off one unverified
+// pass, which still stands.
+pub fn only_withdraws(before: State, after: State, user: Str) -> Bool {
+  same_notebooks = after.notebooks.all_changes(before.notebooks, (_, _, _) => false)
+  same_notebooks and after.topics.all_changes(before.topics, (id, was, now) => {
+    (some(earlier), some(later)) = (was, now) else return false
+    drops_approval(earlier.passes, later.passes, user)
+      and after.topics.all_changes(before.topics, (other, _, _) => other == id)
+  })
+}
+
+fn drops_approval(earlier: Passes, later: Passes, checker: Str) -> Bool {
+  claim result == any pupil: Text {
+    earlier.has_approved(checker, pupil)
+      and not earlier.is_verified(pupil)
+      and later.is_withdrawal_of(earlier, checker, pupil)
+  }
+
+  later.pupils().any(pupil => {
+    not later.has_approved(checker, pupil)
+      and not later.is_verified(pupil)
+      and adds_approval(later, earlier, checker, pupil)
+  })
+}
+
 // ## The teacher's review
 
 // Whether the passes in each topic change only by the teacher's own, or by the overturn of one

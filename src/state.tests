@@ -300,6 +300,67 @@ test "nobody takes or forges another's claim or doubt" {
   }).contains("forges")
 }
 
+fn withdraw(edit state: State, checker: Str, pupil: Str, topic_id: Str = "fractions") {
+  change_passes(edit state, topic_id: topic_id, change: passes => {
+    passes = passes.without_approval(checker, pupil) else panic("the name is still needed")
+  })
+}
+
+// Ann and Di have both passed Bo and Cy in fractions, and Cy in angles. Di has claimed Ed's
+// notebook.
+fn class_with_second_opinions() -> State {
+  var state = small_class()
+  for (checker, pupil) in [("di", "cy"), ("ann", "bo"), ("di", "bo")] {
+    make_check(edit state, checker, pupil)
+  }
+
+  change_passes(edit state, topic_id: "angles", change: passes => {
+    passes.verify("di")
+    for checker in ["ann", "di"] { passes.approve(checker, "cy") }
+  })
+
+  set_claim(edit state, "ed", Claim { checker: "di", day: 0 })
+  state
+}
+
+test "a name is only taken off by its owner, and not once the pass is verified" {
+  var before = class_with_second_opinions()
+  (user, name) = (each("ann", "cy", "di", "teacher"), each("ann", "di"))
+  is_verified = each(true, false)
+  if is_verified { change_passes(edit before, passes => passes.verify("cy")) }
+
+  broken = broken_rule(user, state => withdraw(edit state, name, "cy"), before)
+  if user == name and not is_verified {
+    expect broken == ""
+  } else {
+    expect broken.contains(if user == "teacher" { "a review" } else { "recorded as a check" })
+  }
+}
+
+test "taking a name off changes no other pass, claim or doubt" {
+  broken = broken_rule("di", before: class_with_second_opinions(), make_edit: state => {
+    withdraw(edit state, "di", "cy")
+    match each(0..5) {
+      0 => withdraw(edit state, each("ann", "di"), "bo")
+      1 => withdraw(edit state, "di", "cy", "angles")
+      2 => change_passes(edit state, passes => passes.approve("bo", "cy"))
+      3 => change_notebook(edit state, "cy", notebook => notebook.doubters.push("di"))
+      else => set_claim(edit state, "ed", none)
+    }
+  })
+
+  expect broken.contains("recorded as a check")
+}
+
+test "taking a name off leaves the record of its check" {
+  broken = broken_rule("ann", before: class_with_second_opinions(), make_edit: state => {
+    withdraw(edit state, "ann", "cy")
+    state.checks.remove(("ann", 0, "0"))
+  })
+
+  expect broken.contains("for good")
+}
+
 fn bar(checker: Str, pupil: Str, topic: Str = "fractions") -> Bar { Bar { topic, pupil, checker } }
 
 fn overturn(edit state: State, pupil: Str) {
