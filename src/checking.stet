@@ -13,6 +13,7 @@ pub fn add_routes(edit router: http.Router<Text>) {
   router.write("POST /notebooks/:id/claim", claim_notebook)
   router.write("DELETE /notebooks/:id/claim", give_back)
   router.write("POST /notebooks/:id/check", give_verdict)
+  router.write("DELETE /notebooks/:id/check", withdraw)
   router.read("GET /daily-limit", show_limit)
   router.write("PUT /daily-limit", set_limit)
 }
@@ -28,6 +29,8 @@ type Refusal =
   | taken
   | not_claimed
   | daily_limit
+  | not_passed_by_you
+  | still_needed
 
 fn Refusal.to_error(self) -> error.Error {
   match self {
@@ -42,6 +45,8 @@ fn Refusal.to_error(self) -> error.Error {
     :taken => error.conflict("A classmate has claimed this notebook.", code: "{self}")
     :not_claimed => error.conflict("You haven't claimed this notebook today.", code: "{self}")
     :daily_limit => error.conflict("You have reached the daily limit.", code: "{self}")
+    :not_passed_by_you => error.conflict("Your name isn't on this pass.", code: "{self}")
+    :still_needed => error.conflict("This pass can't stand without your name.", code: "{self}")
   }
 }
 
@@ -264,6 +269,32 @@ spec fn is_due(state: State, checker: Str, today: Int, id: Str) -> Bool {
     })
     and notebook.last_claim == Claim { checker, day: today }
     and state.checks.count_in(:under((checker, today))) < state.daily_limit
+}
+
+fn withdraw(caller: SignedIn<Text>, request: Request, id: Str) -> Response {
+  database.write(request, caller, (state, tx) => {
+    take_name_off(edit state, tx.user_id, id)
+    notebook = state.notebooks.get(id) else panic("a passed notebook stays")
+    topic = state.topic(notebook.topic)
+    http.json_of(200, notebooks.view(state, topic, id, notebook, day_of(tx.now)))
+  })
+}
+
+// The check's record stays, so it still counts toward the limit of the day when it was made.
+fn take_name_off(edit state: State, checker: Str, id: Str) {
+  notebook = error.found(state.notebooks.get(id))
+  var topic = state.topic(notebook.topic)
+  if notebook.mark is :failed or topic.passes.is_verified(notebook.pupil) {
+    fail Refusal.needs_no_check.to_error()
+  }
+
+  if not topic.passes.has_approved(checker, notebook.pupil) {
+    fail Refusal.not_passed_by_you.to_error()
+  }
+
+  topic.passes =
+    topic.passes.without_approval(checker, notebook.pupil) else fail Refusal.still_needed.to_error()
+  state.topics.put(notebook.topic, topic)
 }
 
 data DailyLimit is Json { notebooks: Size }

@@ -48,6 +48,10 @@ pub fn check_as(checker: TestClient, notebook: Str, verdict: Str) -> Reply {
   checker.post("/notebooks/{notebook}/check", json.object().put("verdict", verdict).finish())
 }
 
+pub fn withdraw_as(checker: TestClient, notebook: Str) -> Reply {
+  checker.delete("/notebooks/{notebook}/check")
+}
+
 pub fn review_as(teacher: TestClient, notebook: Str, verdict: Str) -> Reply {
   teacher.post("/notebooks/{notebook}/review", json.object().put("verdict", verdict).finish())
 }
@@ -133,6 +137,16 @@ pub fn Class.check(self, checker: Str, pupil: Str, verdict: Str = "pass") -> Rep
 // Sends a verdict, without claiming the notebook first.
 pub fn Class.send_verdict(self, checker: Str, pupil: Str, verdict: Str = "pass") -> Reply {
   check_as(@pupils[checker], @books[pupil], verdict)
+}
+
+// Takes the checker's name off the pupil's notebook.
+pub fn Class.withdraw(self, checker: Str, pupil: Str) -> Reply {
+  withdraw_as(@pupils[checker], @books[pupil])
+}
+
+// One field of the pupil's notebook in the first topic, as JSON.
+pub fn Class.shown(self, pupil: Str, field: Str) -> Text {
+  @pupils[pupil].get("/me/notebooks").json_at("notebooks.0.{field}")
 }
 
 // Whose notebooks the pupil is offered, in order.
