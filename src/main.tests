@@ -7,7 +7,7 @@ import server/request_search
 import server/scenarios { Reply, TestClient, kill, start }
 import ./classroom {
   Class, add_topic, check_as, claim_as, hand_in, log_in, new_class, new_pupil, ranking, refusal,
-  review_as, set_opinions_as, status_of, with_server,
+  review_as, set_opinions_as, status_of, with_server, withdraw_as,
 }
 import ./model { Book, checkers_in, Model, Topic }
 import ./notebooks { NotebookView }
@@ -55,6 +55,11 @@ fn Twins.give_back(edit self, checker: Str, book: Book) {
 fn Twins.check(edit self, checker: Str, book: Book, verdict: Str) {
   reply = check_as(@class.pupils[checker], @book_ids[book], verdict)
   expect_outcome(reply, 200, @model.check(checker, book, verdict))
+}
+
+fn Twins.withdraw(edit self, checker: Str, book: Book) {
+  reply = withdraw_as(@class.pupils[checker], @book_ids[book])
+  expect_outcome(reply, 200, @model.withdraw(checker, book))
 }
 
 fn Twins.review(edit self, book: Book, verdict: Str) {
@@ -143,7 +148,7 @@ fn Twins.pick(self, edit rng: random.Rng, likely: [Book]) -> Book {
 fn Twins.take_step(edit self, edit rng: random.Rng, name: Str) {
   verdict = if rng.below(5) == 0 { "fail" } else { "pass" }
   (available, claimed) = (@model.available_to(name), @model.claimed_by(name))
-  match rng.below(21) {
+  match rng.below(24) {
     0..=2 => @register(Book { topic: rng.below(@topic_ids.size), pupil: name })
     3..=6 => @claim_book(name, @pick(edit rng, available))
     7..=9 => @check(name, @pick(edit rng, claimed), verdict)
@@ -155,6 +160,7 @@ fn Twins.take_step(edit self, edit rng: random.Rng, name: Str) {
       if rng.below(3) == 0 { "pass" } else { "fail" },
     )
     14 => @set_opinions(rng.below(@topic_ids.size), [1, 2, 2, 3, 3, 4, 5][rng.below(7)])
+    15..=17 => @withdraw(name, @pick(edit rng, @model.passed_by(name)))
     else => if @model.unstarted().first() is some(book) and rng.below(2) == 0 {
       @review(book, "pass")
     } else {
@@ -175,7 +181,7 @@ test "a few busy days agree with the model" (seed: u64) with scenarios {
       }
     }
 
-    for step in 1..=200 {
+    for step in 1..=230 {
       name = pupil_names[rng.below(pupil_names.size)]
       if step % 25 == 0 {
         kill()
@@ -293,16 +299,25 @@ test "whatever a pupil repeats, every table stops growing" with scenarios {
   })
 }
 
-// A topic with a chain of passes, a claim that was given back and one that's open.
+// A topic with a chain of passes, a name that was taken off, a claim that was given back and one
+// that's open.
 fn set_up_group(name: Str) -> Customer {
   teacher = log_in("teacher")
   topic = add_topic(teacher, "{name}'s topic")
   _ = set_opinions_as(teacher, topic, 3)
-  pupils = List.filled_by(3, i => new_pupil(teacher, "{name}{i}"))
+  pupils = List.filled_by(4, i => new_pupil(teacher, "{name}{i}"))
   books = pupils.map(pupil => hand_in(pupil, topic))
   _ = review_as(teacher, books[0], "pass")
   _ = claim_as(pupils[0], books[1])
   _ = check_as(pupils[0], books[1], "pass")
+  for checker in pupils[..2] {
+    _ = claim_as(checker, books[3])
+    _ = check_as(checker, books[3], "pass")
+  }
+
+  _ = withdraw_as(pupils[1], books[3])
+  _ = claim_as(pupils[1], books[3])
+  _ = check_as(pupils[1], books[3], "pass")
   _ = claim_as(pupils[1], books[2])
   _ = pupils[1].delete("/notebooks/{books[2]}/claim")
   _ = claim_as(pupils[0], books[2])

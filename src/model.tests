@@ -146,6 +146,26 @@ pub fn Model.check(edit self, checker: Str, book: Book, verdict: Str) -> List<Te
   []
 }
 
+pub fn Model.withdraw(edit self, checker: Str, book: Book) -> List<Text> {
+  var topic = copy @topics[book.topic]
+  if topic.statuses[book.pupil] == "returned" or topic.is_verified(book.pupil) {
+    return ["409 needs_no_check"]
+  }
+
+  names = checkers_in(topic.supports, book.pupil)
+  if not names.has(checker) { return ["409 not_passed_by_you"] }
+  if names.size == 1 { return ["409 still_needed"] }
+
+  // Every standing pass still has to trace back to the teacher.
+  topic.supports.retain(((a, b)) => a != checker or b != book.pupil)
+  if topic.statuses.any((pupil, status) => status == "passed" and not topic.has_pass(pupil)) {
+    return ["409 still_needed"]
+  }
+
+  @topics[book.topic] = topic
+  []
+}
+
 // This is never refused. It returns who is reopened.
 pub fn Model.review(edit self, book: Book, verdict: Str) -> List<Text> {
   edit topic = @topics[book.topic]
@@ -178,6 +198,10 @@ pub fn Model.pass_midnight(edit self) {
 
 pub fn Model.claimed_by(self, checker: Str) -> List<Book> {
   @books.filter(book => @topics[book.topic].claims.has((checker, book.pupil)))
+}
+
+pub fn Model.passed_by(self, checker: Str) -> List<Book> {
+  @books.filter(book => @topics[book.topic].supports.has((checker, book.pupil)))
 }
 
 pub fn Model.claims_left(self, checker: Str) -> Int {
