@@ -515,3 +515,42 @@ test "a name is still needed while the others there depend on that pass" with sc
     expect class.withdraw("di", "cy").json_at("chain") == `["cy","bo","ed"]`
   })
 }
+
+test "of two checkers who take their names off at once, one is still needed" with scenarios {
+  with_server(() => {
+    checkers: [Str] = ["ann", "di"]
+    class = new_class(checkers, ["bo"])
+    for checker in checkers { _ = class.check(checker, "bo") }
+    replies = simulate(only: [], () => tasks.map_index(2, i => class.withdraw(checkers[i], "bo")))
+    expect replies.filter(reply => reply.status() != 200).map(refusal) == ["409 still_needed"]
+    expect class.shown("bo", "passed_by")
+      == if replies[0].status() == 200 { `["di"]` } else { `["ann"]` }
+  })
+}
+
+test "names that come off two notebooks at once don't leave a loop" with scenarios {
+  with_server(() => {
+    checks: [(Str, Str)] = [("ann", "bo"), ("di", "cy"), ("bo", "cy"), ("cy", "bo")]
+    class = new_class(["ann", "di"], ["bo", "cy"])
+    for (checker, pupil) in checks { _ = class.check(checker, pupil) }
+    replies =
+      simulate(only: [], () => tasks.map_index(2, i => class.withdraw(checks[i].0, checks[i].1)))
+    expect replies.filter(reply => reply.status() != 200).map(refusal) == ["409 still_needed"]
+    expect class.shown("bo", "chain")
+      == if replies[0].status() == 200 { `["bo","cy","di"]` } else { `["bo","ann"]` }
+  })
+}
+
+test "a chain that didn't use the name stays, even if there's a shorter one" with scenarios {
+  with_server(() => {
+    class = class_of_six()
+    for (checker, pupil) in [("ann", "flo"), ("flo", "bo"), ("ed", "bo")] {
+      _ = class.check(checker, pupil)
+    }
+
+    for checker in ["ann", "di"] { _ = class.check(checker, "cy") }
+    scenarios.start([])
+    expect class.withdraw("ann", "cy").json_at("chain") == `["cy","di"]`
+    expect class.shown("bo", "chain") == `["bo","flo","ann"]`
+  })
+}

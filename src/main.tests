@@ -239,6 +239,23 @@ test "whatever fails, an overturn happens whole or not at all" with scenarios {
   })
 }
 
+test "whatever fails, a name that came off stays off, and its check still counts" with scenarios {
+  with_server(() => {
+    class = new_class(["ann", "di"], ["bo"])
+    _ = class.claim_book("ann", "bo")
+    _ = pass_with_key(class, "bo")
+    _ = class.check("di", "bo")
+    ann = with_key(class.pupils["ann"], "off")
+    reply = simulate(() => withdraw_as(ann, class.books["bo"]))
+    if reply.end is :status(200) { expect class.shown("bo", "passed_by") == `["di"]` }
+    expect withdraw_as(ann, class.books["bo"]).status() == 200
+
+    // A late repeat of the pass doesn't put the name back.
+    _ = pass_with_key(class, "bo")
+    expect class.shown("bo", "passed_by") == `["di"]` and class.claims_left("ann") == 2
+  })
+}
+
 // The replies that the server holds, in memory and on disk, in case their requests are sent again.
 fn kept_replies() -> Int { scenarios.stored_rows("kit_keys_used").size }
 

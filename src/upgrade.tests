@@ -4,7 +4,7 @@
 // - In Angles, Ann passed Bo, and then Di and Ed both failed Bo.
 import json
 import server/scenarios
-import ./classroom { claim_as, log_in, ranking, refusal, review_as, set_opinions_as }
+import ./classroom { claim_as, log_in, ranking, refusal, review_as, set_opinions_as, withdraw_as }
 import ./main
 
 const old_files: [(Str, [u8])] = embed "../test/old-data/"
@@ -58,5 +58,15 @@ test "an old pass with two disputes is listed once, until both have ended" with 
     }
 
     expect teacher.get("/disputes").int_at("total") == 0
+  })
+}
+
+test "a name comes off an old pass, unless the one that's left depends on it" with scenarios {
+  with_old_data(() => {
+    bos = notebook_of("bo", 0)
+    reply = withdraw_as(log_in("ann"), bos)
+    expect reply.json_at("passed_by") == `["cy","di"]` and reply.json_at("chain") == `["bo","di"]`
+    expect refusal(withdraw_as(log_in("di"), bos)) == "409 still_needed"
+    expect withdraw_as(log_in("cy"), bos).json_at("passed_by") == `["di"]`
   })
 }
