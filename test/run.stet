@@ -8,11 +8,11 @@ import web
 data Login is Json { name: Text, password: Text }
 data Session is Json { token: Text }
 data Made is Json { id: Text }
-data Notebook is Json { id: Text, pupil: Text }
+data Notebook is Json { id: Text, pupil: Text, chain: List<Text> }
 data Entry is Json { dependents: Int, notebook: Notebook }
 data Queue is Json { unverified: List<Entry> }
 data Disputes is Json { disputes: List<Entry>, total: Int }
-data Available is Json { notebooks: List<Notebook> }
+data NotebookList is Json { notebooks: List<Notebook> }
 data Topic is Json { verified: List<Text>, unverified: List<Text> }
 data Topics is Json { topics: List<Topic> }
 data Outcome is Json { reopened: List<Text> }
@@ -62,9 +62,20 @@ fn pass_in_one_chain(teacher: web.Client, pupils: [web.Client], topic_name: Str)
   }
 }
 
+// One pupil passes the notebook, and another then takes their name off it.
+fn replace_checker(id: Str, leaving: web.Client, joining: web.Client) {
+  _ = joining.post_json<Made>("/notebooks/{id}/claim", "\{}")
+  _ = joining.post_json<Made>("/notebooks/{id}/check", pass)
+  _ = leaving.request("/notebooks/{id}/check", web.Request { method: "DELETE" })
+}
+
+fn first_notebook(pupil: web.Client) -> Notebook {
+  pupil.get_json<NotebookList>("/me/notebooks").notebooks[0]
+}
+
 // Claims and fails each notebook on a full page of the pupil's list.
 fn dispute_a_page(pupil: web.Client) {
-  for notebook in pupil.get_json<Available>("/me/available?limit={page_size}").notebooks {
+  for notebook in pupil.get_json<NotebookList>("/me/available?limit={page_size}").notebooks {
     _ = pupil.post_json<Made>("/notebooks/{notebook.id}/claim", "\{}")
     _ = pupil.post_json<Made>("/notebooks/{notebook.id}/check", `{"verdict":"fail"}`)
   }
@@ -73,7 +84,7 @@ fn dispute_a_page(pupil: web.Client) {
 fn main() {
   var server = start()
   teacher = log_in("teacher")
-  limit = json.object().put("notebooks", topic_count + page_size).finish()
+  limit = json.object().put("notebooks", topic_count + page_size + 1).finish()
   _ = teacher.request("/daily-limit", web.Request { method: "PUT", body: :json(limit) })
   var pupils = List<web.Client>()
   for i in 0..class_size {
@@ -86,13 +97,22 @@ fn main() {
   pass_in_one_chain(teacher, pupils, "First topic")
   _ = tasks.map_index(topic_count - 1, 8, i => pass_in_one_chain(teacher, pupils, "Topic {i}"))
 
+  // Nearly every chain in the first topic is moved off the second pupil, and then back.
+  third = first_notebook(pupils[2]).id
+  for (leaving, joining, chain_size) in [(1, 0, class_size - 1), (0, 1, class_size)] {
+    replace_checker(third, pupils[leaving], pupils[joining])
+    if first_notebook(pupils[class_size - 1]).chain.size != chain_size {
+      panic("a chain doesn't go by the remaining name")
+    }
+  }
+
   top = teacher.get_json<Queue>("/review?limit=200").unverified[0]
   if top.notebook.pupil != "pupil1" or top.dependents != class_size - 2 {
     panic("the queue starts with the wrong notebook")
   }
 
   // The last pupil's passes depend on all the others, so their list has to rule out every notebook.
-  if not pupils[class_size - 1].get_json<Available>("/me/available").notebooks.is_empty() {
+  if not pupils[class_size - 1].get_json<NotebookList>("/me/available").notebooks.is_empty() {
     panic("a pupil is offered a pass that their own depends on")
   }
 
