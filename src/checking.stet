@@ -206,6 +206,12 @@ fn make_check(
       and (now.mark is :failed or every doubter in was.doubters { now.doubters.has(doubter) })
   }
 
+  claim if succeeds {
+    state.checks.differs_only_at((old state).checks, (checker, today, check_id))
+      and state.checks.count_in(:under((checker, today)))
+        == (old state).checks.count_in(:under((checker, today))) + 1
+  }
+
   claim if succeeds
       and (old state).notebooks.row(id) is some(notebook)
       and (old state).topics.row(notebook.topic) is some(topic)
@@ -282,6 +288,25 @@ fn withdraw(caller: SignedIn<Text>, request: Request, id: Str) -> Response {
 
 // The check's record stays, so it still counts toward the limit of the day when it was made.
 fn take_name_off(edit state: State, checker: Str, id: Str) {
+  // `State.rules` can't see the request, so this says that it's the notebook that was named.
+  claim if succeeds {
+    (old state).notebooks.row(id) is some(notebook)
+      and state.topics.differs_only_at((old state).topics, notebook.topic)
+      and (old state).topics.row(notebook.topic) is some(was)
+      and state.topics.row(notebook.topic) is some(now)
+      and was.passes.has_approved(checker, notebook.pupil)
+      and now.passes.is_withdrawal_of(was.passes, checker, notebook.pupil)
+  }
+
+  claim if may_withdraw(old state, checker, id) { succeeds }
+
+  // Nobody gains or loses a check by it, on any day.
+  claim every pupil: Text {
+    every day: Int {
+      claims_left(state, pupil, day) == claims_left(old state, pupil, day)
+    }
+  }
+
   notebook = error.found(state.notebooks.get(id))
   var topic = state.topic(notebook.topic)
   if notebook.mark is :failed or topic.passes.is_verified(notebook.pupil) {
@@ -295,6 +320,15 @@ fn take_name_off(edit state: State, checker: Str, id: Str) {
   topic.passes =
     topic.passes.without_approval(checker, notebook.pupil) else fail Refusal.still_needed.to_error()
   state.topics.put(notebook.topic, topic)
+}
+
+spec fn may_withdraw(state: State, checker: Str, id: Str) -> Bool {
+  state.notebooks.row(id) is some(notebook)
+    and state.topics.row(notebook.topic) is some(topic)
+    and notebook.mark is not :failed
+    and not topic.passes.is_verified(notebook.pupil)
+    and topic.passes.has_approved(checker, notebook.pupil)
+    and topic.passes.has_other_support(checker, notebook.pupil)
 }
 
 data DailyLimit is Json { notebooks: Size }

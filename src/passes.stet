@@ -361,16 +361,35 @@ pub spec fn Passes.is_withdrawal_of(self, earlier: Passes, checker: Str, pupil: 
   }
 }
 
+// Whether someone besides the checker has passed the pupil, and has a pass that doesn't depend on
+// it.
+pub spec fn Passes.has_other_support(self, checker: Str, pupil: Str) -> Bool {
+  @without(pupil) returns _ and any other: Text {
+    other != checker and @has_approved(other, pupil) and @without(pupil).has(other)
+  }
+}
+
 // The same passes, less the checker's approval of the pupil. It's none if the pupil would have no
 // chain left. Another approval isn't enough, since it may be by someone who depends on this pass.
 pub fn Passes.without_approval(self, checker: Str, pupil: Str) -> Passes? {
   claim if result is some(left) { left.is_withdrawal_of(self, checker, pupil) }
+  claim if @has_other_support(checker, pupil) { result is not none }
 
   // The chains that don't use this approval stay as they are. One loop finds them all, because a
   // pass is always added after its sponsor's.
   cut = Cut { pupil, checker }
   var kept = Map<Text, Pass>()
   for holder, pass in @holders {
+    invariant is_rebuilt(kept, self, cut)
+    invariant every other, copied in kept { copied.depth == @holders[other].depth }
+    invariant every other: Text {
+      if _rest.has(other) {
+        not kept.has(other)
+      } else {
+        kept.has(other) or not @is_verified(other)
+      }
+    }
+
     if pass.sponsor is some(sponsor) and (cut.has(sponsor, holder) or not kept.has(sponsor)) {
       continue
     }
@@ -379,5 +398,37 @@ pub fn Passes.without_approval(self, checker: Str, pupil: Str) -> Passes? {
   }
 
   left = @rebuilt_from(kept, cut)
-  if left.has(pupil) { left } else { none }
+  prove every independent: Passes {
+    every other: Text {
+      if independent.is_overturn_of(self, pupil) and independent.has(other) { left.has(other) }
+    }
+  } by {
+    holder_is_reached(independent, left, other)
+  }
+
+  if not left.has(pupil) { return none }
+
+  // Every chain that used the approval went through the pupil, so nobody else has lost theirs.
+  prove every other: Text {
+    if @has(other) { left.has(other) }
+  } by {
+    holder_is_reached(self, left, other)
+  }
+
+  left
+}
+
+// Following approvals outward from the teacher's own passes reaches every holder.
+proof fn holder_is_reached(passes: Passes, reached: Passes, holder: Str) {
+  require passes.has(holder)
+  require every a: Text {
+    (reached.has(a) or not passes.is_verified(a)) and every b: Text {
+      if reached.has(a) and passes.has_approved(a, b) { reached.has(b) }
+    }
+  }
+
+  claim reached.has(holder)
+  decreases passes.holders[holder].depth
+
+  if passes.holders[holder].sponsor is some(sponsor) { holder_is_reached(passes, reached, sponsor) }
 }

@@ -80,6 +80,24 @@ fn decide(edit state: State, id: Str, verdict: Verdict) -> List<Text> {
     rules.has_mark(state, notebook.pupil, notebook.topic, :failed)
   }
 
+  // And these two, which put what it does to bars and passes in the rules' own terms.
+  claim every bar: Bar {
+    if state.bars.has(bar) and not (old state).bars.has(bar) {
+      (old state).topics.row(bar.topic) is some(was)
+        and was.passes.has_approved(bar.checker, bar.pupil)
+        and rules.has_mark(state, bar.pupil, bar.topic, :failed)
+    }
+  }
+
+  claim if succeeds
+      and (old state).notebooks.row(id) is some(notebook)
+      and (old state).topics.row(notebook.topic) is some(was)
+      and state.topics.row(notebook.topic) is some(now) {
+    (verdict is :pass or rules.overturns(was.passes, now.passes, notebook.pupil))
+      and ((verdict is :fail and was.passes.has(notebook.pupil))
+        or rules.only_verifies(was.passes, now.passes))
+  }
+
   var notebook = error.found(state.notebooks.get(id))
   var topic = state.topic(notebook.topic), reopened = List<Text>()
   match verdict {

@@ -191,7 +191,7 @@ pub fn only_reviews(before: State, after: State) -> Bool {
 }
 
 // Whether the only difference, if any, is that more pupils have the teacher's own pass.
-fn only_verifies(earlier: Passes, later: Passes) -> Bool {
+pub fn only_verifies(earlier: Passes, later: Passes) -> Bool {
   claim result == every a: Text {
     later.has(a) == (earlier.has(a) or later.is_verified(a))
       and (later.is_verified(a) or not earlier.is_verified(a))
@@ -204,7 +204,7 @@ fn only_verifies(earlier: Passes, later: Passes) -> Bool {
     and later.all_approvals((a, b) => earlier.has_approved(a, b))
 }
 
-fn overturns(earlier: Passes, later: Passes, pupil: Str) -> Bool {
+pub fn overturns(earlier: Passes, later: Passes, pupil: Str) -> Bool {
   claim result == later.is_overturn_of(earlier, pupil)
 
   not later.has(pupil)

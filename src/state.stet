@@ -210,9 +210,10 @@ pub State is saved_state.Stored {
     })
 
     // Taking their own name off is all that a pupil may do to the passes without a check.
-    only_withdraws = rules.only_withdraws(before, after, user)
-    checks_are_recorded =
-      is_teacher or has_checked or only_withdraws or (same_topics and same_verdicts)
+    checks_are_recorded = is_teacher
+      or has_checked
+      or (same_topics and same_verdicts)
+      or rules.only_withdraws(before, after, user)
     kept_recorded = tx.keeps_rule("a pupil's verdict is recorded as a check", checks_are_recorded)
     proved require kept_recorded
 
@@ -254,7 +255,8 @@ pub State is saved_state.Stored {
     kept_notebooks = tx.keeps_rule("a pass has a notebook that's marked as passed", have_notebooks)
     proved require kept_notebooks
 
-    is_review = has_checked or only_withdraws or rules.only_reviews(before, after)
+    is_review =
+      has_checked or rules.only_reviews(before, after) or rules.only_withdraws(before, after, user)
     kept_review =
       tx.keeps_rule("a review verifies a pass, or reopens just what rests on it", is_review)
     proved require kept_review
