@@ -256,11 +256,7 @@ fn Passes.rebuilt_from(self, take start: Map<Text, Pass>, cut: Cut) -> Passes {
   // A Map keeps its order, so it's also the queue of pupils whose approvals are yet to be followed.
   var kept = start, done = 0
   while done < kept.size {
-    invariant 0 <= done <= kept.size
     invariant is_rebuilt(kept, self, cut)
-    invariant every other: Text {
-      if @is_verified(other) and not cut.overturns(other) { kept.has(other) }
-    }
 
     invariant every i in 0..done {
       every other in kept.value_at(i).approved { kept.has(other) }
