@@ -79,6 +79,7 @@ has 2,000 gets 429 for a new one.
 | `GET /me/claims` | pupil | What they have claimed, and their `claims_left` today |
 | `POST`, `DELETE /notebooks/:id/claim` | pupil | Claims a notebook until midnight, or gives it back |
 | `POST /notebooks/:id/check` `{verdict}` | pupil | Says `pass` or `fail` of a claimed notebook |
+| `DELETE /notebooks/:id/check` | pupil | Takes their own name out of its `passed_by` |
 | `GET /review?limit=10` | teacher | The `unverified` passes with the most `dependents`, and a notebook from each `unstarted` topic, which nobody has passed |
 | `GET /disputes?limit=10` | teacher | The standing passes that are disputed, by the most `dependents` and then the oldest, and their `total`. A review settles one |
 | `POST /notebooks/:id/review` `{verdict}` | teacher | Verifies or overturns. Shows who is `reopened`, and who still has a pass |
@@ -104,6 +105,15 @@ the oldest.
 A topic also shows its number of `opinions`, and who is `confirmed`: those in `unverified` who have
 no dispute and at least two names in `passed_by`, whatever that number is.
 
+A checker can take their name off a pass on any day, with no claim, even at the daily limit. The
+notebook stays `passed` and keeps any claim or dispute, and all else goes by the remaining names.
+The check still counts toward the day when it was made, and checking again is a new check. The
+refusals are 409, in this order:
+- `needs_no_check`, if the notebook is verified or returned.
+- `not_passed_by_you`, if the caller isn't in `passed_by`.
+- `still_needed`, if theirs is the only name, or the others are all of pupils whose own passes
+  depend on that notebook (see the open question in NOTES.md).
+
 When the teacher fails a notebook, those in its `passed_by` are barred for good from checking that
 pupil in that topic. `/me/available` doesn't offer them the pupil's notebooks there, and their claim
 or verdict gets 403 `check_overturned`.
@@ -126,6 +136,8 @@ or verdict gets 403 `check_overturned`.
   them over the daily limit.
 - No second opinion is accepted on a pass that's disputed or already has its topic's number, or from
   a pupil whose own pass would be reopened if that one were overturned.
+- Apart from a check, all that a pupil's request can do to the passes is take their own name off one
+  that's unverified. Every pass still stands, and no claim, dispute or record of a check changes.
 - Only the teacher changes a topic's number, and that request changes no pass, claim or dispute.
 - A pupil has at most one notebook in a topic. It's there, marked as passed, for as long as their
   pass stands. Only its owner registers it, or replaces it once it's returned. They're enrolled, and
@@ -140,7 +152,7 @@ These are also checked on every write, apart from the chains, that claims and di
 should, and that no pass has a barred checker. What's said of all the rows is proved of a store that
 starts empty and is only changed by these routes.
 
-**Of the functions behind four routes:**
+**Of the functions behind five routes:**
 - A review is accepted for any notebook that exists. It gives the teacher's verdict on that one, and
   lists exactly who else lost their pass (src/review.stet).
 - A check records the verdict and the notebook that were sent. It's accepted if the checker has a
@@ -148,6 +160,10 @@ starts empty and is only changed by these routes.
   returned or verified, and that they don't already support or dispute, and aren't barred from. If it
   has passed, it also has to be undisputed and short of its topic's number, and their own pass
   mustn't depend on it (src/checking.stet).
+- Taking a name off removes just the caller's, from the notebook that was named, and changes
+  nobody's `claims_left` for any day. It's accepted if the notebook isn't returned or verified, and
+  was passed by the caller and by someone else whose own pass doesn't depend on it
+  (src/checking.stet).
 - The teacher's queue has only unverified passes, each once, with the number of others that its
   overturn would reopen. The highest come first, with ties as NOTES.md says. A pass is only left out
   of a full page whose every entry has at least as many dependents. Each topic that nobody has
@@ -165,6 +181,7 @@ out a panic or a time limit.
 - Who may use each route, when a registration or a claim is accepted, which refusal is given, and
   what `/me/available` and `/me/claims` list.
 - Who is `confirmed`, and that data from before topics had a number still opens, with its opinions.
+- That taking a name off leaves alone the chains that didn't use it.
 - When sessions end, and that a pupil's repeated requests can't fill the store.
 - That a new teacher's account shuts out the earlier ones, and that no start, even one that crashes,
   leaves the class without a teacher.
@@ -172,13 +189,14 @@ out a panic or a time limit.
 - Requests that arrive together, and that a crash, a power cut or a full disk loses no acknowledged
   check.
 
-Random school days, with two topics, open claims, changing limits and numbers, and restarts, are
-compared with a plain model after every step (src/model.tests). src/state.tests breaks each rule
-that's checked on a write, to see it refused. test/run.stet takes 150 pupils and 60 topics through
-the built server.
+Random school days, with two topics, open claims, names taken off, changing limits and numbers, and
+restarts, are compared with a plain model after every step (src/model.tests). src/state.tests breaks
+each rule that's checked on a write, to see it refused. test/run.stet takes 150 pupils and 60 topics
+through the built server.
 
 With 150 pupils, 60 topics and a year's checks (90,000), the teacher's queue took 0.5 to 0.8 s, a
 pupil's lists took under 30 ms, and the server used under 100 MB. The queue's time grows with the
 class's size times the number of checks that stand. `/disputes` took as long when every pass was
 disputed, and 2 ms when none was. Each pass rewrites all of its topic's passes, so in a topic where
-everyone had checked everyone, as older releases allowed, a check took 60 ms.
+everyone had checked everyone, as older releases allowed, a check took 60 ms. With five names on
+each pass, taking one off took 2 ms.
