@@ -125,49 +125,49 @@ or verdict gets 403 `check_overturned`.
   supported by their own check (src/passes.stet).
 - Passes are only taken away by an overturn, which returns that pupil's notebook. It leaves standing
   exactly those in the topic that have a chain without that pupil.
-- Returning a notebook bars exactly the classmates whose passes of it stood. Only the teacher bars
-  anyone, and no bar is lifted. A barred classmate never claims or checks that pupil's notebook in
-  that topic, and that pupil's pass there never has them as a checker.
+- When the teacher fails a notebook, she bars exactly those whose names are on its pass at that
+  moment. Nothing else bars anyone, and no bar is lifted. A barred classmate never claims, checks or
+  supports that pupil's work in that topic.
 - Each verdict by a pupil has one record, under their name and that day, which is never edited or
   removed. The request gives just the recorded verdict, on the recorded notebook, and changes no
   other pass or notebook.
-- The checker had a pass in that topic and that day's claim, and wasn't already supporting or
-  disputing that pass. It wasn't their own work, or returned or verified already, and didn't take
-  them over the daily limit.
+- No pupil checks their own work, and no check takes them over the daily limit.
+- A check needs a pass in that topic, and that day's claim. No pupil checks a notebook that's
+  returned or verified, or that they already support or dispute.
 - No second opinion is accepted on a pass that's disputed or already has its topic's number, or from
-  a pupil whose own pass would be reopened if that one were overturned.
-- Apart from a check, all that a pupil's request can do to the passes is take their own name off one
-  that's unverified. Every pass still stands, and no claim, dispute or record of a check changes.
+  a pupil whose own pass depends on it at that moment. Theirs may come to depend on it later.
+- Apart from a check, a pupil can change a pass only by taking their own name off it, while it's
+  unverified. Doing so leaves every pass standing, and changes no claim, dispute or record of a
+  check.
 - Only the teacher changes a topic's number, and that request changes no pass, claim or dispute.
 - A pupil has at most one notebook in a topic. It's there, marked as passed, for as long as their
   pass stands. Only its owner registers it, or replaces it once it's returned. They're enrolled, and
   stay so.
 - Nobody takes over another's claim, or makes a claim or a dispute in another's name. Neither
   outlasts its maker's pass, and a returned or verified notebook has no disputes.
-- Otherwise a dispute lasts until its notebook is returned or verified, even through a reopening. So
-  does a claim, unless its holder ends it or the day is over.
+- While its maker has a pass, a dispute lasts until the notebook is returned or verified, even
+  through a reopening. So does a claim, unless its holder ends it or the day is over.
 - No pupil's request can verify a pass, take one away, enroll a pupil, add a topic or set the limit.
 
-These are also checked on every write, apart from the chains, that claims and disputes end when they
-should, and that no pass has a barred checker. What's said of all the rows is proved of a store that
-starts empty and is only changed by these routes.
+Most of these are also checked on every write. Three are only proved: that chains reach the teacher,
+that claims and disputes end when they should, and that no pass has a barred checker. The proofs
+assume that the data started empty and was only changed by these routes, so they don't vouch for what
+an older release wrote.
 
 **Of the functions behind five routes:**
 - A review is accepted for any notebook that exists. It gives the teacher's verdict on that one, and
   lists exactly who else lost their pass (src/review.stet).
-- A check records the verdict and the notebook that were sent. It's accepted if the checker has a
-  pass, holds the claim and is under the limit, and the notebook is a classmate's that isn't
-  returned or verified, and that they don't already support or dispute, and aren't barred from. If it
-  has passed, it also has to be undisputed and short of its topic's number, and their own pass
-  mustn't depend on it (src/checking.stet).
+- A check records the verdict and the notebook that were sent. It's accepted unless one of the rules
+  above forbids it (src/checking.stet).
 - Taking a name off removes just the caller's, from the notebook that was named, and changes
   nobody's `claims_left` for any day. It's accepted if the notebook isn't returned or verified, and
   was passed by the caller and by someone else whose own pass doesn't depend on it
   (src/checking.stet).
 - The teacher's queue has only unverified passes, each once, with the number of others that its
-  overturn would reopen. The highest come first, with ties as NOTES.md says. A pass is only left out
-  of a full page whose every entry has at least as many dependents. Each topic that nobody has
-  passed offers her a notebook, if one is waiting or reopened (src/queue.stet).
+  overturn would reopen. Within a page, the highest come first, and a tie goes to a disputed pass and
+  then the oldest. A pass is only left out of a full page whose every entry has at least as many
+  dependents. Each topic in which nobody has a pass offers her a notebook, if one is waiting or
+  reopened (src/queue.stet).
 - Her list of disputes counts exactly the standing passes that are disputed. Its page has only
   those, each once, with the most dependents first and then the oldest. One is only left out of a
   full page whose entries all come before it (src/queue.stet).
@@ -177,15 +177,18 @@ teacher is an account, whoever holds the phone. They're about requests that fini
 out a panic or a time limit.
 
 **Only tested:**
-- That the routes pass on what was sent, and how their replies show the results, with names for ids.
-- Who may use each route, when a registration or a claim is accepted, which refusal is given, and
-  what `/me/available` and `/me/claims` list.
-- Who is `confirmed`, and that data from before topics had a number still opens, with its opinions.
+- That each route hands the proved code what was sent, and shows its answer rightly. That includes a
+  notebook's `status`, and a topic's lists of who is `verified`, `unverified` and `confirmed`.
+- Who may use each route, and so who can replace a pupil's password.
+- When a registration or a claim is accepted, and which refusal is given.
+- What `/me/available` and `/me/claims` list, and how `claims_left` is counted.
+- That data from before topics had a number still opens, with its opinions.
 - That taking a name off leaves alone the chains that didn't use it.
 - When sessions end, and that a pupil's repeated requests can't fill the store.
 - That a new teacher's account shuts out the earlier ones, and that no start, even one that crashes,
   leaves the class without a teacher.
-- That ids sort by age, and that an unstarted topic offers just its oldest notebook.
+- That "oldest" is right, since the proofs go by notebooks' ids. Also which of several tied passes
+  get onto a full page of the queue, and that an unstarted topic offers just its oldest notebook.
 - Requests that arrive together, and that a crash, a power cut or a full disk loses no acknowledged
   check.
 
