@@ -53,3 +53,57 @@ examples, the teacher has passed Ann, Di and Ed.
    shared phone. Once there's room, whoever has it can enroll a second account for themselves.
 10. **A wrong clock lifts the daily limit.** With a limit of 3, Ann made three checks, the clock went
     back a day, and she made three more.
+
+## 2027-01-08, at bfc6a44
+
+A second review of the same code, which looked where the first didn't. **No bug was found.**
+
+### What was tried
+On the built server, over HTTP:
+- 62 upgrades of random data that four earlier releases wrote, each built from its own commit. None
+  changed a notebook, a claim or the queue. For 12,000 steps after them, the chains, overturns,
+  `confirmed`, the queue and the disputes agreed with a search written for this review.
+- 150 races of the teacher's password reset with a login or a change of password. Her reset always
+  held, and no earlier session outlived it. A write whose body came after a logout or a reset got 401.
+- Idempotency keys on logins, logouts and passwords, even with all 2,000 used. Names such as Ng'oma
+  and Ŵaŵa, with the accent typed either way. A forged `X-Forwarded-For`. No password or token was
+  in the log or the data.
+- Writes and syncs that failed with EIO or ENOSPC: once, a few times, or for good. After a kill, the
+  number of checks on record was always the number acknowledged.
+- 60 copies of the data made during checks. Each opened, with all that was acknowledged before it.
+- The data folder reached by a link, and removed, moved or replaced while in use. Writes then got
+  503, though one check could first be saved in the folder that had been moved away. An old copy
+  written over the files in use went unnoticed until the next start, which refused them as damaged.
+- 300 pupils and 60 topics, in long chains with two names on a pass. `/review` took 0.8 s, and an
+  overturn of 298 passes 5 ms. On one core with 256 MB, kept busy by six clients, nothing was refused,
+  but three `/review`s at once took 13 s.
+
+In simulation, a power cut that set the clock back brought no ended session back.
+
+### For the owner to decide
+Each was seen to happen, and the numbers go on from the list above. Unless it says otherwise, the
+teacher has passed Ann, Di and Ed.
+
+11. **Two friends can confirm each other, and keep other checkers out.** Ann passes Bo and Cy, who
+    then pass each other. Both are `confirmed`, with 0 dependents, and Di gets `enough_opinions`, so
+    she can't dispute Bo. Should two pupils be allowed to check each other?
+12. **A pupil who keeps guessing can keep the teacher from logging in.** With the proxy's settings
+    from README.md, three clients guessed her password for a minute, and 28 of her 29 right logins
+    got 429. That was so from the guessers' address, and also from another in the same IPv6 /64, as
+    phones on one Wi-Fi would be. From another IPv4 address she got in. It's the library's way of
+    holding off guessers, but NOTES.md only says that logins from that one address are slowed down.
+13. **A notebook that no pupil may check isn't brought to the teacher.** She has passed only Ann, who
+    passes Bo. She fails Bo, who registers again. Ann is barred, and `/review` is empty, since the
+    topic has been started. Bo waits until someone else passes, or she looks through the topic.
+14. **Putting back a copy of the data from before a theft lets the thief in again,** if the server is
+    then started with no `TEACHER_NAME`. The old teacher's password worked. README.md says nothing of
+    backups.
+15. **Trouble with the disk can look like health.** `/healthz` gave 200 while every write got 503 or
+    507. And if `DATA` is an empty folder, as when a card isn't mounted, the usual start makes a new,
+    empty class, which the teacher can log in to.
+16. **A claim can keep other checkers off until midnight.** Ann passes Bo, and Di claims it and does
+    nothing. Ed gets `taken`. The teacher's `DELETE` of the claim gets `not_claimed`, so she has to
+    spend a review on it.
+17. **Names that look the same can be two pupils.** `Ng'oma` and `Ng’oma` were both enrolled, and so
+    was `Mary Banda` with one space and with two. Phones differ in which apostrophe they type. No
+    route removes or renames an account, and a pupil with two could check their own work.
