@@ -188,13 +188,10 @@ test "a second opinion keeps a pass standing when its first checker falls" with 
 test "pupils can't keep their passes by checking each other" with scenarios {
   with_server(() => {
     class = class_of_six()
-    for (checker, pupil) in [("ann", "bo"), ("di", "cy"), ("bo", "cy"), ("cy", "bo")] {
-      _ = class.check(checker, pupil)
-    }
-
+    class.pass_in_a_ring()
     outcome = class.review("ann", "fail")
     expect outcome.json_at("reopened") == "[]" and outcome.json_at("topic.confirmed") == `["cy"]`
-    expect class.review("di", "fail").json_at("reopened") == `["bo","cy"]`
+    expect class.review("di", "fail").json_at("reopened") == `["bo","cy","flo"]`
   })
 }
 
@@ -352,28 +349,28 @@ test "a pupil can't judge a pass that their own depends on" with scenarios {
     expect refusal(class.claim_book("cy", "bo")) == "403 depends_on_it"
     expect class.available_to("cy") == ["flo"]
 
-    _ = class.check("di", "cy")
-    expect class.claim_book("cy", "bo").status() == 200
+    for checker in ["cy", "di"] { _ = class.check(checker, "flo") }
+    expect class.claim_book("flo", "bo").status() == 200
     _ = class.review("di", "fail")
     for verdict in ["pass", "fail"] {
-      expect refusal(class.send_verdict("cy", "bo", verdict)) == "403 depends_on_it"
+      expect refusal(class.send_verdict("flo", "bo", verdict)) == "403 depends_on_it"
     }
 
-    expect class.claims_left("cy") == 9
-    expect class.pupils["cy"].delete("/notebooks/{class.books["bo"]}/claim").status() == 204
-    expect class.claims_left("cy") == 10
+    expect class.claims_left("flo") == 9
+    expect class.pupils["flo"].delete("/notebooks/{class.books["bo"]}/claim").status() == 204
+    expect class.claims_left("flo") == 10
 
     _ = class.claim_book("ed", "bo")
-    expect refusal(class.claim_book("cy", "bo")) == "403 depends_on_it"
+    expect refusal(class.claim_book("flo", "bo")) == "403 depends_on_it"
     _ = class.check("ed", "bo")
-    expect refusal(class.claim_book("cy", "bo")) == "409 enough_opinions"
+    expect refusal(class.claim_book("flo", "bo")) == "409 enough_opinions"
   })
 }
 
 test "a repeated claim gets the refusal that now applies, and is kept" with scenarios {
   with_server(() => {
     class = class_of_six()
-    for (checker, pupil) in [("ann", "bo"), ("bo", "cy"), ("di", "cy")] {
+    for (checker, pupil) in [("ann", "bo"), ("bo", "flo"), ("flo", "cy"), ("di", "cy")] {
       _ = class.check(checker, pupil)
     }
 
@@ -503,11 +500,8 @@ test "no name comes off a notebook that's verified, waiting or unknown" with sce
 test "a name is still needed while the others there depend on that pass" with scenarios {
   with_server(() => {
     class = class_of_six()
-    for (checker, pupil) in [("ann", "bo"), ("di", "cy"), ("bo", "cy"), ("cy", "bo")] {
-      _ = class.check(checker, pupil)
-    }
-
-    expect class.withdraw("ann", "bo").json_at("chain") == `["bo","cy","di"]`
+    class.pass_in_a_ring()
+    expect class.withdraw("ann", "bo").json_at("chain") == `["bo","flo","cy","di"]`
     expect refusal(class.withdraw("di", "cy")) == "409 still_needed"
     expect class.shown("cy", "passed_by") == `["bo","di"]`
 
@@ -530,14 +524,14 @@ test "of two checkers who take their names off at once, one is still needed" wit
 
 test "names that come off two notebooks at once don't leave a loop" with scenarios {
   with_server(() => {
-    checks: [(Str, Str)] = [("ann", "bo"), ("di", "cy"), ("bo", "cy"), ("cy", "bo")]
-    class = new_class(["ann", "di"], ["bo", "cy"])
-    for (checker, pupil) in checks { _ = class.check(checker, pupil) }
+    checks: [(Str, Str)] = [("ann", "bo"), ("di", "cy")]
+    class = new_class(["ann", "di"], ["bo", "cy", "flo"])
+    class.pass_in_a_ring()
     replies =
       simulate(only: [], () => tasks.map_index(2, i => class.withdraw(checks[i].0, checks[i].1)))
     expect replies.filter(reply => reply.status() != 200).map(refusal) == ["409 still_needed"]
     expect class.shown("bo", "chain")
-      == if replies[0].status() == 200 { `["bo","cy","di"]` } else { `["bo","ann"]` }
+      == if replies[0].status() == 200 { `["bo","flo","cy","di"]` } else { `["bo","ann"]` }
   })
 }
 

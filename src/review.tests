@@ -1,8 +1,8 @@
 import tasks
 import server/scenarios
 import ./classroom {
-  add_topic, check_as, claim_as, class_of_five, hand_in, log_in, new_class, new_pupil, owners,
-  refusal, review_as, status_of, with_server,
+  add_topic, check_as, claim_as, class_of_five, class_of_six, hand_in, log_in, new_class, new_pupil,
+  owners, refusal, review_as, status_of, with_server,
 }
 
 test "the teacher's pass is verified, in that topic alone" with scenarios {
@@ -161,18 +161,15 @@ test "a pass that was only reopened bars nobody" with scenarios {
 test "a checker who falls with the pass is barred too, whatever the teacher decides later"
     with scenarios {
   with_server(() => {
-    var class = class_of_five()
-    for (checker, pupil) in [("ann", "bo"), ("di", "cy"), ("bo", "cy"), ("cy", "bo")] {
-      _ = class.check(checker, pupil)
-    }
-
-    _ = class.review("di", "fail")  // Cy's pass now rests on Bo's alone.
+    var class = class_of_six()
+    class.pass_in_a_ring()
+    _ = class.review("di", "fail")  // Flo's pass now depends on Bo's.
     for verdict in ["pass", "fail", "pass", "fail"] { _ = class.review("bo", verdict) }
     class.register_again("bo")
-    expect refusal(class.claim_book("cy", "bo")) == "403 topic_not_passed"
-    _ = class.review("cy", "pass")
+    expect refusal(class.claim_book("flo", "bo")) == "403 topic_not_passed"
+    _ = class.review("flo", "pass")
     _ = class.teacher.put("/daily-limit", `{"notebooks":0}`)
-    for checker in ["ann", "cy"] {
+    for checker in ["ann", "flo"] {
       expect refusal(class.claim_book(checker, "bo")) == "403 check_overturned"
     }
   })
