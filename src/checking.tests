@@ -383,6 +383,68 @@ test "a repeated claim gets the refusal that now applies, and is kept" with scen
   })
 }
 
+// ## Not one's own checker
+
+test "a pupil can't check a classmate whose name is on their own pass" with scenarios {
+  with_server(() => {
+    class = class_of_six()
+    for pupil in ["bo", "cy"] { _ = class.check("ann", pupil) }
+    expect class.claim_book("cy", "bo").status() == 200
+    _ = class.check("bo", "cy")
+    for verdict in ["pass", "fail"] {
+      expect refusal(class.send_verdict("cy", "bo", verdict)) == "403 passed_you"
+    }
+
+    expect refusal(class.claim_book("cy", "bo")) == "403 passed_you"
+    expect class.shown("bo", "claimed_by") == `"cy"` and class.claims_left("cy") == 9
+
+    expect class.pupils["cy"].delete("/notebooks/{class.books["bo"]}/claim").status() == 204
+    expect refusal(class.claim_book("cy", "bo")) == "403 passed_you"
+    expect class.claims_left("cy") == 10 and class.available_to("cy") == ["flo"]
+    expect class.confirmed() == `["cy"]`
+
+    expect class.withdraw("bo", "cy").status() == 200
+    _ = class.check("cy", "bo")
+    expect refusal(class.claim_book("bo", "cy")) == "403 passed_you"
+  })
+}
+
+test "a ring of three is allowed, but a verified pupil can't check their checker" with scenarios {
+  with_server(() => {
+    class = class_of_six()
+    for (checker, pupil) in [("ann", "bo"), ("bo", "cy")] { _ = class.check(checker, pupil) }
+    expect refusal(class.claim_book("cy", "bo")) == "403 depends_on_it"
+    for (checker, pupil) in [("di", "flo"), ("cy", "flo"), ("flo", "bo")] {
+      _ = class.check(checker, pupil)
+    }
+
+    expect class.withdraw("di", "flo").status() == 200
+    expect refusal(class.withdraw("ann", "bo")) == "409 still_needed"
+
+    _ = class.review("cy", "pass")
+    expect refusal(class.claim_book("cy", "bo")) == "409 enough_opinions"
+    class.set_opinions(3)
+    expect refusal(class.claim_book("cy", "bo")) == "403 passed_you"
+    expect class.claim_book("ed", "bo").status() == 200
+    expect refusal(class.claim_book("cy", "bo")) == "403 passed_you"
+  })
+}
+
+test "of two friends who pass each other at once, one is refused" with scenarios {
+  with_server(() => {
+    friends: [Str] = ["bo", "cy"]
+    class = new_class(["ann"], friends)
+    for name in friends { _ = class.check("ann", name) }
+    for i in 0..2 { _ = class.claim_book(friends[i], friends[1 - i]) }
+    replies = simulate(
+      only: [],
+      () => tasks.map_index(2, i => class.send_verdict(friends[i], friends[1 - i])),
+    )
+    expect replies.filter(reply => reply.status() != 200).map(refusal) == ["403 passed_you"]
+    expect class.confirmed() == if replies[0].status() == 200 { `["cy"]` } else { `["bo"]` }
+  })
+}
+
 // ## Taking a name off
 
 test "a checker can take their name off once, unless it's the only one" with scenarios {
