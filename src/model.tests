@@ -65,8 +65,12 @@ fn Model.has_stake(self, checker: Str, book: Book) -> Bool {
   @topics[book.topic].falls_with(book.pupil).has(checker)
 }
 
+fn Model.was_passed_by_owner(self, checker: Str, book: Book) -> Bool {
+  checkers_in(@topics[book.topic].supports, checker).has(book.pupil)
+}
+
 fn Model.has_ordered_refusal(self, checker: Str, book: Book) -> Bool {
-  @is_barred(checker, book) or @has_enough_opinions(book) or @has_stake(checker, book)
+  @is_barred(checker, book) or @has_enough_opinions(book) or @has_stake(checker, book) or @was_passed_by_owner(checker, book)
 }
 
 pub fn Model.register(edit self, book: Book) -> List<Text> {
@@ -102,6 +106,10 @@ fn Model.objections(self, checker: Str, book: Book) -> List<Text> {
 
   if @has_stake(checker, book) {
     return if found.is_empty() { ["403 depends_on_it"] } else { found }
+  }
+
+  if @was_passed_by_owner(checker, book) {
+    return if found.is_empty() { ["403 passed_you"] } else { found }
   }
 
   if checkers_in(topic.claims, pupil).any(other => other != checker) { found.push("409 taken") }

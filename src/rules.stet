@@ -122,6 +122,11 @@ pub fn has_no_stake(before: State, checker: Str, check: Check) -> Bool {
   not passes.has(check.pupil) or passes.without(check.pupil).has(checker)
 }
 
+// Whether the checker's own pass is free of the name of the pupil whom they check.
+pub fn returns_no_favor(before: State, checker: Str, check: Check) -> Bool {
+  before.topics.read(check.topic, it => it.passes.has_approved(check.pupil, checker)) == false
+}
+
 // Whether a topic's number is only changed by the teacher, and with no pass, claim or doubt.
 pub fn sets_opinions_fairly(before: State, after: State, is_teacher: Bool) -> Bool {
   same_numbers = after.topics.all_changes(before.topics, (_, was, now) => {
@@ -343,6 +348,23 @@ pub spec fn overturns_stick(state: State) -> Bool {
       not topic.passes.has_approved(bar.checker, bar.pupil)
     }
   }
+}
+
+// Two pupils have each other's names on their passes only if they already had.
+pub spec fn makes_no_pair(before: State, after: State) -> Bool {
+  every topic: Text {
+    every a: Text {
+      every b: Text {
+        if are_a_pair(after, topic, a, b) { are_a_pair(before, topic, a, b) }
+      }
+    }
+  }
+}
+
+spec fn are_a_pair(state: State, topic: Str, a: Str, b: Str) -> Bool {
+  state.topics.row(topic) is some(found)
+    and found.passes.has_approved(a, b)
+    and found.passes.has_approved(b, a)
 }
 
 pub proof fn new_state_is_consistent() {

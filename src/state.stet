@@ -247,6 +247,13 @@ pub State is saved_state.Stored {
     kept_no_stake = tx.keeps_rule("nobody checks a pass that their own depends on", has_no_stake)
     proved require kept_no_stake
 
+    returns_no_favor = checks.all_changes(before.checks, (_, _, now) => {
+      now is some(check) and rules.returns_no_favor(before, user, check)
+    })
+
+    kept_no_favor = tx.keeps_rule("nobody checks a classmate who passed them", returns_no_favor)
+    proved require kept_no_favor
+
     in_own_name = rules.acts_in_own_name(before, after, user, is_teacher, today)
     kept_own_name = tx.keeps_rule("nobody takes or forges another's claim or doubt", in_own_name)
     proved require kept_own_name
@@ -299,6 +306,7 @@ pub State is saved_state.Stored {
       proved require if rules.is_consistent(before) { rules.every_pass_has_notebook(after) }
       proved require if rules.is_consistent(before) { rules.has_no_stale_claims_or_doubts(after) }
       proved require if rules.overturns_stick(before) { rules.overturns_stick(after) }
+      proved require rules.makes_no_pair(before, after)
     }
   }
 }

@@ -268,6 +268,17 @@ test "nobody checks a pass that their own depends on" {
   expect if has_other_chain { broken == "" } else { broken.contains("their own depends on") }
 }
 
+test "nobody checks a classmate who passed them" {
+  var before = small_class()
+  (has_passed_di, verdict) = (each(true, false), each(Verdict.all))
+  if has_passed_di {
+    change_passes(edit before, passes => passes.approve("cy", "di"))
+  }
+
+  broken = broken_rule("di", state => make_check(edit state, "di", "cy", verdict), before)
+  expect if has_passed_di { broken.contains("who passed them") } else { broken == "" }
+}
+
 test "only the teacher verifies or removes a pass" {
   verifies = each(true, false)
   broken = broken_rule("ann", state => {
