@@ -1,13 +1,5 @@
 # Notes
 
-## Open questions
-- What should happen when a checker takes their name off, and every other name there is of a pupil
-  whose own pass depends on that notebook? Say Bo and Cy have passed each other, and only Di's name
-  on Cy's notebook joins them to the teacher. The ticket refuses only the last name, but without
-  Di's, both passes would rest on a loop (rule 1), or a pupil would have taken them away (rule 5).
-  For now Di gets `still_needed`, until someone with a chain of their own passes Bo or Cy. If both
-  have their topic's number, that takes the teacher, who can raise it or review either notebook.
-
 ## What must always hold
 1. Every standing pass traces back to the teacher, through a chain with no loops.
 2. Overturning a pass reopens exactly those that have no other support.
@@ -32,6 +24,7 @@
 15. Only the teacher sets a topic's number, and setting it changes no pass, claim or dispute.
 16. A pupil can take off only their own name, and only from the notebook that they named.
 17. Taking a name off never gives anyone more checks for the day.
+18. No pupil's check is accepted on a classmate whose name is on their own pass in that topic.
 
 ## Other rules
 - The daily limit starts at 3, and the teacher can change it. It counts all topics together, from
@@ -67,19 +60,22 @@
 - A second opinion that fails a pass only marks it as disputed. The dispute still shows while the
   notebook is reopened, and counts as before once it passes again. As long as it lasts, the disputer
   gets `already_checked`.
-- `enough_opinions` and then `depends_on_it` come after `already_checked` and before `taken`, and
-  cost nothing. They're judged at the claim and again at the verdict, and never refuse a first
-  check, even of a disputed notebook. A claim that's already held stays, and still counts toward
-  the daily limit.
-- A pupil who claims again a notebook that they hold gets `enough_opinions` or `depends_on_it` where
-  those apply, and keeps the claim. Under a lowered daily limit, they get 200.
+- `enough_opinions`, `depends_on_it` and `passed_you` come in that order, after `already_checked`
+  and before `taken`, and cost nothing. They're judged at the claim and again at the verdict, and
+  never refuse a first check, even of a disputed notebook. A claim that's already held stays, and
+  still counts toward the daily limit.
+- A pupil who claims again a notebook that they hold gets one of those three where it applies, and
+  keeps the claim. Under a lowered daily limit, they get 200.
 - A pass wants a second opinion again once it's undisputed and short of its topic's number, as when
   a checker takes their name off, or a checker or a disputer loses their own pass.
 - Taking a name off changes only the chains that went through that check.
+- A name that's `still_needed` stays until someone with a chain of their own passes that notebook,
+  or one in its ring. If all of those have their topic's number, that takes the teacher.
 - Opinions already given, and not taken off, stay and count, even beyond the topic's number, or
   where they'd now be refused.
-- A pupil may give a second opinion on someone in their own chain, if they also have a chain that
-  avoids that pupil. It supports the pass only while they have one.
+- A pupil may give a second opinion on someone in their own chain, if that pupil's name isn't on
+  their pass, and they also have a chain that avoids that pupil. It supports the pass only while
+  they have one.
 - A pass depends on a notebook only if overturning that notebook would reopen it. In the teacher's
   queue, a tie goes to a disputed pass, and then to the oldest notebook.
 - A pass with two checkers depends on neither, if each has a chain without the other.

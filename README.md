@@ -98,9 +98,13 @@ and `claimed_by`. A `limit` is 1 to 200, and a topic's name or an exercise 1 to 
 A second opinion is a pupil's check of a `passed` notebook. A pass wants one only while it has no
 dispute, and fewer names in `passed_by` than its topic's number, which starts at 2. Otherwise a
 claim or a verdict gets 409 `enough_opinions`. A pupil whose own pass would be reopened if that
-notebook were overturned gets 403 `depends_on_it`. `/me/available` leaves out both kinds. It lists
-first checks, oldest first, and then second opinions, by the fewest names in `passed_by` and then
-the oldest.
+notebook were overturned gets 403 `depends_on_it`. One who has the notebook's owner in the
+`passed_by` of their own, even a verified one, gets 403 `passed_you`. `/me/available` leaves out all
+three kinds. It lists first checks, oldest first, and then second opinions, by the fewest names in
+`passed_by` and then the oldest.
+
+So two pupils can't pass each other, though pairs that are already in the data stay and count.
+Longer rings are still allowed: Bo may pass Cy, Cy pass Flo, and Flo pass Bo.
 
 A topic also shows its number of `opinions`, and who is `confirmed`: those in `unverified` who have
 no dispute and at least two names in `passed_by`, whatever that number is.
@@ -112,7 +116,7 @@ refusals are 409, in this order:
 - `needs_no_check`, if the notebook is verified or returned.
 - `not_passed_by_you`, if the caller isn't in `passed_by`.
 - `still_needed`, if theirs is the only name, or the others are all of pupils whose own passes
-  depend on that notebook (see the open question in NOTES.md).
+  depend on that notebook.
 
 When the teacher fails a notebook, those in its `passed_by` are barred for good from checking that
 pupil in that topic. `/me/available` doesn't offer them the pupil's notebooks there, and their claim

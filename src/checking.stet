@@ -26,6 +26,7 @@ type Refusal =
   | already_checked
   | enough_opinions
   | depends_on_it
+  | passed_you
   | taken
   | not_claimed
   | daily_limit
@@ -42,6 +43,7 @@ fn Refusal.to_error(self) -> error.Error {
     :already_checked => error.conflict("You have checked this notebook.", code: "{self}")
     :enough_opinions => error.conflict("This pass needs no more opinions.", code: "{self}")
     :depends_on_it => error.forbidden("Your own pass depends on this one.", code: "{self}")
+    :passed_you => error.forbidden("This classmate passed your notebook.", code: "{self}")
     :taken => error.conflict("A classmate has claimed this notebook.", code: "{self}")
     :not_claimed => error.conflict("You haven't claimed this notebook today.", code: "{self}")
     :daily_limit => error.conflict("You have reached the daily limit.", code: "{self}")
@@ -90,6 +92,7 @@ fn why_not(
     has_enough = support.checker_counts[notebook.pupil] >= topic.opinions
     if has_enough or not notebook.doubters.is_empty() { return :enough_opinions }
     if support.relied_on.has(notebook.pupil) { return :depends_on_it }
+    if passes.has_approved(notebook.pupil, checker) { return :passed_you }
   }
 
   if notebook.claimant(today) is some(claimant) and claimant != checker { return :taken }
@@ -272,6 +275,7 @@ spec fn is_due(state: State, checker: Str, today: Int, id: Str) -> Bool {
         and notebook.doubters.is_empty()
         and topic.passes.without(notebook.pupil) returns _
         and topic.passes.without(notebook.pupil).has(checker)
+        and not topic.passes.has_approved(notebook.pupil, checker)
     })
     and notebook.last_claim == Claim { checker, day: today }
     and state.checks.count_in(:under((checker, today))) < state.daily_limit

@@ -136,7 +136,13 @@ pub fn Class.check(self, checker: Str, pupil: Str, verdict: Str = "pass") -> Rep
 
 // Bo passes Cy, who passes Flo, who passes Bo. Ann has passed Bo first, and Di has passed Cy.
 pub fn Class.pass_in_a_ring(self) {
-  for (checker, pupil) in [("ann", "bo"), ("di", "cy"), ("bo", "cy"), ("cy", "flo"), ("flo", "bo")] {
+  for (checker, pupil) in [
+    ("ann", "bo"),
+    ("di", "cy"),
+    ("bo", "cy"),
+    ("cy", "flo"),
+    ("flo", "bo"),
+  ] {
     _ = @check(checker, pupil)
   }
 }

@@ -70,7 +70,10 @@ fn Model.was_passed_by_owner(self, checker: Str, book: Book) -> Bool {
 }
 
 fn Model.has_ordered_refusal(self, checker: Str, book: Book) -> Bool {
-  @is_barred(checker, book) or @has_enough_opinions(book) or @has_stake(checker, book) or @was_passed_by_owner(checker, book)
+  @is_barred(checker, book)
+    or @has_enough_opinions(book)
+    or @has_stake(checker, book)
+    or @was_passed_by_owner(checker, book)
 }
 
 pub fn Model.register(edit self, book: Book) -> List<Text> {
