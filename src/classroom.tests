@@ -15,8 +15,12 @@ pub fn login_body(name: Str, password: Str) -> Text {
   json.object().put("name", name).put("password", password).finish()
 }
 
+pub fn try_login(name: Str, password: Str) -> Reply {
+  anonymous().post("/login", login_body(name, password))
+}
+
 pub fn log_in(name: Str) -> TestClient {
-  as_user(name).with_login(anonymous().post("/login", login_body(name, "{name} password")))
+  as_user(name).with_login(try_login(name, "{name} password"))
 }
 
 // Returns the pupil's id.

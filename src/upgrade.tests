@@ -1,16 +1,27 @@
-// test/old-data was written by the last release before topics had a number of opinions. It has the
-// class of `class_of_six`, in two topics, with opinions that no route would accept now:
-// - In Fractions, Ann passed Bo, Bo passed Cy, and then Cy and Di passed Bo.
-// - In Angles, Ann passed Bo, and then Di and Ed both failed Bo.
+// Data that earlier releases wrote, and that no route would accept now. Each folder has the class
+// of `class_of_six`, in Fractions and Angles.
 import json
 import server/scenarios
-import ./classroom { claim_as, log_in, ranking, refusal, review_as, set_opinions_as, withdraw_as }
+import ./classroom {
+  check_as, claim_as, hand_in, log_in, ranking, try_login, refusal, review_as, set_opinions_as,
+  withdraw_as,
+}
 import ./main
 
-const old_files: [(Str, [u8])] = embed "../test/old-data/"
+// From the last release before topics had a number of opinions:
+// - In Fractions, Ann passed Bo, Bo passed Cy, and then Cy and Di passed Bo.
+// - In Angles, Ann passed Bo, and then Di and Ed both failed Bo.
+const old_opinions: [(Str, [u8])] = embed "../test/old-data/"
+
+// From the last release in which names were the same only if they differed just in case:
+// - "Ng'oma", "Ng’oma" and "Mary  Banda" are enrolled too.
+// - The other topics are "Long division", "Long  division" and one named by U+200B.
+// - In Fractions, Ann passed Bo and Cy, who passed each other, and Di failed Flo.
+// - In Angles, Ann passed Bo, Di passed Cy, and the teacher failed Ann.
+const old_names: [(Str, [u8])] = embed "../test/old-names/"
 
 // A real password's hash matches nothing in a scene, so a new teacher sets the pupils' again.
-fn with_old_data(scene: fn()) {
+fn with_old_data(old_files: [(Str, [u8])], scene: fn()) {
   paths = old_files.map(((name, _)) => "data/{name}")
   files = List.filled_by(paths.size, i => (paths[i][..], old_files[i].1))
   settings: [Str] = ["TEACHER_NAME=phiri", "TEACHER_PASSWORD=phiri password"]
@@ -32,7 +43,7 @@ fn notebook_of(pupil: Str, topic: Int) -> Text {
 }
 
 test "an old topic's number is 2, and its opinions stay and count" with scenarios {
-  with_old_data(() => {
+  with_old_data(old_opinions, () => {
     teacher = log_in("phiri")
     topics = teacher.get("/topics")
     expect topics.int_at("topics.0.opinions") == 2
@@ -48,7 +59,7 @@ test "an old topic's number is 2, and its opinions stay and count" with scenario
 }
 
 test "an old pass with two disputes is listed once, until both have ended" with scenarios {
-  with_old_data(() => {
+  with_old_data(old_opinions, () => {
     teacher = log_in("phiri")
     for (disputed_by, disputer) in [(`["di","ed"]`, "di"), (`["ed"]`, "ed")] {
       list = teacher.get("/disputes")
@@ -62,11 +73,47 @@ test "an old pass with two disputes is listed once, until both have ended" with 
 }
 
 test "a name comes off an old pass, unless the one that's left depends on it" with scenarios {
-  with_old_data(() => {
+  with_old_data(old_opinions, () => {
     bos = notebook_of("bo", 0)
     reply = withdraw_as(log_in("ann"), bos)
     expect reply.json_at("passed_by") == `["cy","di"]` and reply.json_at("chain") == `["bo","di"]`
     expect refusal(withdraw_as(log_in("di"), bos)) == "409 still_needed"
     expect withdraw_as(log_in("cy"), bos).json_at("passed_by") == `["di"]`
+  })
+}
+
+test "an old pair of friends stays, and counts" with scenarios {
+  with_old_data(old_names, () => {
+    teacher = log_in("phiri")
+    expect teacher.get("/topics").json_at("topics.0.confirmed") == `["bo","cy"]`
+    expect log_in("bo").get("/me/notebooks").json_at("notebooks.0.passed_by") == `["ann","cy"]`
+  })
+}
+
+test "two old pupils with one name each log in by their own spelling alone" with scenarios {
+  with_old_data(old_names, () => {
+    for (name, other) in [("Ng'oma", "Ng\u{2019}oma"), ("Ng\u{2019}oma", "Ng'oma")] {
+      expect try_login(name, "{name} password").text_at("name") == name
+      expect try_login(name.upper_ascii(), "{name} password").text_at("name") == name
+      expect try_login(other, "{name} password").status() == 401
+      expect try_login("Ng\u{2bc}oma", "{name} password").status() == 401
+    }
+  })
+}
+
+test "old topics stay in use, whatever their names" with scenarios {
+  with_old_data(old_names, () => {
+    teacher = log_in("phiri")
+    topics = teacher.get("/topics")
+    expect topics.int_at("topics.size") == 5
+    for i, name in ["Long division", "Long  division", "\u{200b}"] {
+      expect topics.text_at("topics.{i + 2}.name") == name
+      id = topics.text_at("topics.{i + 2}.id")
+      (anns, bos) = (hand_in(log_in("ann"), id), hand_in(log_in("bo"), id))
+      expect review_as(teacher, anns, "pass").json_at("topic.verified") == `["ann"]`
+      expect claim_as(log_in("ann"), bos).status() == 200
+      expect check_as(log_in("ann"), bos, "pass").text_at("status") == "passed"
+      expect set_opinions_as(teacher, id, 3).status() == 200
+    }
   })
 }
