@@ -34,10 +34,12 @@ pub fn new_pupil(teacher: TestClient, name: Str) -> TestClient {
   log_in(name)
 }
 
-// Returns the topic's id.
-pub fn add_topic(teacher: TestClient, name: Str) -> Text {
-  teacher.post("/topics", json.object().put("name", name).finish()).text_at("id")
+pub fn try_topic(teacher: TestClient, name: Str) -> Reply {
+  teacher.post("/topics", json.object().put("name", name).finish())
 }
+
+// Returns the topic's id.
+pub fn add_topic(teacher: TestClient, name: Str) -> Text { try_topic(teacher, name).text_at("id") }
 
 // Returns the notebook's id.
 pub fn hand_in(pupil: TestClient, topic: Str) -> Text {

@@ -3,8 +3,8 @@
 import json
 import server/scenarios
 import ./classroom {
-  check_as, claim_as, hand_in, log_in, ranking, try_login, refusal, review_as, set_opinions_as,
-  withdraw_as,
+  check_as, claim_as, hand_in, log_in, login_body, try_topic, ranking, try_login, refusal,
+  review_as, set_opinions_as, withdraw_as,
 }
 import ./main
 
@@ -98,6 +98,19 @@ test "two old pupils with one name each log in by their own spelling alone" with
       expect try_login(other, "{name} password").status() == 401
       expect try_login("Ng\u{2bc}oma", "{name} password").status() == 401
     }
+  })
+}
+
+test "an old name is taken in every spelling, and logs in by any unless it's shared"
+    with scenarios {
+  with_old_data(old_names, () => {
+    teacher = log_in("phiri")
+    for name in ["Ng\u{2bc}oma", "Mary Banda"] {
+      expect refusal(teacher.post("/pupils", login_body(name, "other password"))) == "409 taken"
+    }
+
+    expect refusal(try_topic(teacher, "Long   division")) == "409 taken"
+    expect try_login("Mary Banda", "Mary  Banda password").text_at("name") == "Mary  Banda"
   })
 }
 
