@@ -1,7 +1,31 @@
 // The longer conditions in `State.rules`. Each looks only at the rows before and after a change,
 // and calls nothing that a route uses to make that one, so a slip in a route isn't repeated here.
+import ./names
 import ./passes { Passes }
 import ./state { Bar, Check, Claim, Mark, Notebook, State }
+
+// ## Names
+
+// Whether each name that's new is no other pupil's. Older data may have two with one name.
+pub fn enrolls_no_namesake(before: State, after: State) -> Bool {
+  after.pupils.all_changes(before.pupils, (id, was, now) => {
+    pupil = now else return true
+    was?.name == pupil.name or after.pupils.all().to_list().all(((other_id, other)) => {
+      other_id == id or names.key(other.name) != names.key(pupil.name)
+    })
+  })
+}
+
+// The same for topics, whose new names also have to be visible.
+pub fn names_topics_clearly(before: State, after: State) -> Bool {
+  after.topics.all_changes(before.topics, (id, was, now) => {
+    topic = now else return true
+    if was?.name == topic.name { return true }
+    names.is_visible(topic.name) and after.topics.all().to_list().all(((other_id, other)) => {
+      other_id == id or names.key(other.name) != names.key(topic.name)
+    })
+  })
+}
 
 // ## A pupil's check
 

@@ -148,6 +148,14 @@ pub State is saved_state.Stored {
     kept_enrolling = tx.keeps_rule("only the teacher enrolls pupils", teacher_enrolls)
     proved require kept_enrolling
 
+    no_namesake = rules.enrolls_no_namesake(before, after)
+    kept_names = tx.keeps_rule("no pupil is enrolled under another's name", no_namesake)
+    proved require kept_names
+
+    clear_names = rules.names_topics_clearly(before, after)
+    kept_clear = tx.keeps_rule("a topic's name is visible, and is its own", clear_names)
+    proved require kept_clear
+
     teacher_sets_topics =
       topics.all_changes(before.topics, (_, was, now) => is_teacher or was?.name == now?.name)
     kept_topics = tx.keeps_rule("only the teacher sets the topics", teacher_sets_topics)

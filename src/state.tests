@@ -94,6 +94,24 @@ test "only the teacher runs the class" {
     == is_refused
 }
 
+test "a new name is no other pupil's or topic's" {
+  var before = small_class()
+  before.pupils.insert("first", Pupil { name: "Ng'oma Phiri" })
+  before.topics.insert("first", Topic { name: "Ng'oma Phiri", passes: Passes.new() })
+  (name, is_free) = each(("Ngoma Phiri", true), ("NG\u{2019}OMA  Phiri", false))
+
+  enrolling = broken_rule("teacher", state => state.pupils.insert("new", Pupil { name }), before)
+  expect if is_free { enrolling == "" } else { enrolling.contains("another's name") }
+  topic = Topic { name, passes: Passes.new() }
+  adding = broken_rule("teacher", state => state.topics.insert("new", topic), before)
+  expect if is_free { adding == "" } else { adding.contains("is its own") }
+}
+
+test "a new topic's name is visible" {
+  topic = Topic { name: "Rat\u{200b}ios", passes: Passes.new() }
+  expect broken_rule("teacher", state => state.topics.insert("new", topic)).contains("is visible")
+}
+
 fn set_opinions(edit state: State, opinions: Opinions) {
   state.topics.put("fractions", Topic { ..state.topic("fractions"), opinions })
 }
