@@ -25,6 +25,7 @@
 16. A pupil can take off only their own name, and only from the notebook that they named.
 17. Taking a name off never gives anyone more checks for the day.
 18. No pupil's check is accepted on a classmate whose name is on their own pass in that topic.
+19. No pupil is enrolled under another pupil's name, however it's typed.
 
 ## Other rules
 - The daily limit starts at 3, and the teacher can change it. It counts all topics together, from
@@ -39,7 +40,13 @@
 - A logout that can't be saved, as on a full disk, is refused, and the session stays open.
 - Wrong passwords for a name slow down its logins from that address. Phones that reach the proxy
   from one address share that.
-- No two topics, and no two accounts, have names that differ only in case.
+- Names are also the same if they differ only in spaces at the ends, in joiners (U+200C and U+200D),
+  or in how an accent was typed. "ß" is "ss" in another case. Words that are run together, or a
+  missing apostrophe, make another name.
+- The teacher's name matches in any case, but only with her own spaces and apostrophe. A pupil may
+  have another spelling of it, and hers always logs in to her account.
+- A topic's name may have just the characters that an account's may. So it can't have a no-break
+  space or an emoji's variation selector, and has a joiner only inside a Persian or Indic word.
 - The teacher sets and replaces pupils' passwords, and isn't asked for her own again. So she, or
   anyone who finds her session open, could log in as any pupil or enroll a new one.
 - A start on empty data with no `TEACHER_NAME` makes no account. There's no class until one does.

@@ -95,6 +95,13 @@ A notebook's `status` is `waiting`, `passed`, `returned` (it failed) or `reopene
 support). It also shows its `chain` back to the teacher, and whom it's `passed_by`, `disputed_by`
 and `claimed_by`. A `limit` is 1 to 200, and a topic's name or an exercise 1 to 200 characters.
 
+Two pupils' names are the same if they differ only in case, in the number of spaces between words,
+or in the apostrophe (U+0027, U+0060, U+02BC, U+2018 or U+2019). Enrolling the second gets 409
+`taken`. Any such spelling logs in, wrong guesses under them count together, and the name is shown
+as it was enrolled. Where old data has two such pupils, each logs in only by their own spelling, in
+any case. Topics' names clash in the same way, and a new one with a control character or an
+invisible one gets 400.
+
 A second opinion is a pupil's check of a `passed` notebook. A pass wants one only while it has no
 dispute, and fewer names in `passed_by` than its topic's number, which starts at 2. Otherwise a
 claim or a verdict gets 409 `enough_opinions`. A pupil whose own pass would be reopened if that

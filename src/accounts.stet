@@ -47,9 +47,19 @@ fn shut_out(edit tx: Tx, id: Str) {
   members.disable(edit tx, id, permission, database)
 }
 
-// server/members slows down a guesser itself.
+// server/members slows down a guesser itself. It counts by the name that it's given, so all of a
+// pupil's spellings share one count.
 fn start_session(_: Anyone<NoLimit>, request: Request) -> Response {
-  members.log_in_by_name(request, database)
+  var login = members.login_in(request, "name")
+  login.name = account_name(login.name)
+  members.log_in(request, login, database, (_, member) => member.to_response())
+}
+
+// The name of the account that a typed name stands for. An account's own spelling always means that
+// account, so a pupil can't take over the teacher's login, or a namesake's in old data.
+fn account_name(typed: Str) -> Text {
+  if database.members().by_name(typed) is some(member) { return member.name }
+  if database.state().pupils_named(typed) is [(_, only)] { only.name } else { typed }
 }
 
 fn end_session(caller: SignedIn<Text>, request: Request) -> Response {
@@ -86,6 +96,10 @@ fn add_pupil(teacher: Staff<Text>, request: Request, new: NewPupil) -> Response 
   password = members.hash_password(new.password, database)
   database.write(request, teacher, (state, tx) => {
     member = members.add_account(edit tx, new.name, password, database)
+    if not state.pupils_named(member.name).is_empty() {
+      fail error.conflict("There's already a pupil with that name.", code: "taken")
+    }
+
     state.pupils.insert(member.id, Pupil { name: member.name })
     Created(PupilView { id: member.id, name: member.name }).respond()
   })

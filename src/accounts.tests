@@ -68,6 +68,21 @@ test "of several spellings that are enrolled at once, one is" with scenarios {
   })
 }
 
+test "a pupil with a name like the teacher's doesn't take over her login" with scenarios {
+  with_server(() => {
+    _ = enroll(log_in("teacher"), "Ng\u{2019}oma")
+    start_with("Ng'oma", "her own password")
+    for typed in ["Ng'oma", " NG'OMA "] {
+      expect try_login(typed, "her own password").int_at("role") == teacher_role
+    }
+
+    for typed in ["Ng\u{2019}oma", "Ng`oma"] {
+      expect try_login(typed, "Ng\u{2019}oma password").int_at("role") == 0
+      expect login_status(typed, "her own password") == 401
+    }
+  })
+}
+
 test "a session that's left open on a shared phone ends" with scenarios {
   with_server(() => {
     teacher = log_in("teacher")

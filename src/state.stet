@@ -3,6 +3,7 @@ import unicode
 import server/members
 import server/saved_state { Tx }
 import server/store
+import ./names
 import ./passes { Passes }
 import ./rules
 
@@ -14,6 +15,13 @@ pub type Title = Text
 
 pub data Pupil { name: Text }
 
+// Neither this index of names nor the topics' is unique, since old data may have a name twice.
+pub data PupilIndexes { name: store.Index<Text> }
+
+pub PupilIndexes is store.Indexes<Text, Pupil> {
+  fn add_keys(edit self, _id: Text, pupil: Pupil) { @name.add(names.key(pupil.name)) }
+}
+
 // How many classmates should pass each notebook in a topic, counting the first.
 pub type Opinions = Int where 1 <= it <= 5
 
@@ -21,7 +29,7 @@ pub data Topic { name: Title, passes: Passes, opinions: Opinions = 2 }
 pub data TopicIndexes { name: store.Index<Text> }
 
 pub TopicIndexes is store.Indexes<Text, Topic> {
-  fn add_keys(edit self, _id: Text, topic: Topic) { @name.add_unique(unicode.name_key(topic.name)) }
+  fn add_keys(edit self, _id: Text, topic: Topic) { @name.add(names.key(topic.name)) }
 }
 
 pub type Verdict = pass | fail
@@ -91,7 +99,8 @@ pub data Bar { topic: Text, pupil: Text, checker: Text }
 pub Bar is Ordered
 
 pub type State {
-  pub pupils: store.Table<Text, Pupil> = store.Table(),  // by account id
+  // by account id
+  pub pupils: store.Table<Text, Pupil, store.InMemory, PupilIndexes> = store.Table(),
   pub topics: store.Table<Text, Topic, store.InMemory, TopicIndexes> = store.Table(),
   pub notebooks: store.Table<Text, Notebook, store.InMemory, NotebookIndexes> = store.Table(),
   pub checks: store.Table<(Text, Int, Text), Check> = store.Table(),  // by checker, day and id
@@ -107,6 +116,10 @@ pub fn State.name_of(self, pupil: Str) -> Text {
 }
 
 pub fn State.names_of(self, pupils: [Text]) -> List<Text> { pupils.map(id => @name_of(id)) }
+
+pub fn State.pupils_named(self, name: Str) -> List<(Text, Pupil)> {
+  @pupils.all_with_key(it => it.name, names.key(name)).to_list()
+}
 
 pub fn State.topic(self, id: Str) -> Topic { @topics.get(id) else panic("a stored topic exists") }
 

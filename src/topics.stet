@@ -3,6 +3,7 @@ import error
 import json { Json }
 import server/http { Created, Reply, Request, Response, SignedIn, Staff }
 import server/verbs { Verbs }
+import ./names
 import ./passes { Passes }
 import ./state { database, Opinions, State, Title, Topic }
 
@@ -12,7 +13,8 @@ pub fn add_routes(edit router: http.Router<Text>) {
   router.write("PUT /topics/:id/opinions", set_opinions)
 }
 
-data NewTopic is Json { name: Title }
+type TopicName = Title where names.is_visible(it), "can't have control or invisible characters"
+data NewTopic is Json { name: TopicName }
 
 // Who has a sound pass: those whom the teacher checked, and those who trace back to them.
 pub data TopicView is Json {
@@ -55,11 +57,11 @@ fn list(_: SignedIn<Text>, request: Request) -> TopicList {
 
 fn add(teacher: Staff<Text>, request: Request, new: NewTopic) -> Response {
   database.write(request, teacher, (state, tx) => {
-    (id, topic) = (tx.new_id(), Topic { name: new.name, passes: Passes.new() })
-    if state.topics.has_conflict(id, topic) {
+    if state.topics.count_by(it => it.name, names.key(new.name)) > 0 {
       fail error.conflict("There's already a topic with that name.", code: "taken")
     }
 
+    (id, topic) = (tx.new_id(), Topic { name: new.name, passes: Passes.new() })
     state.topics.insert(id, topic)
     Created(view(state, id, topic)).respond()
   })
