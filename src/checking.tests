@@ -91,6 +91,30 @@ test "passes spread in a chain, and a failed notebook is returned" with scenario
   })
 }
 
+test "a returned notebook names the classmate who failed it, until the teacher decides"
+    with scenarios {
+  with_server(() => {
+    var class = class_of_six()
+    expect class.check("ann", "bo", "fail").text_at("returned_by") == "ann"
+    list = class.teacher.get("/topics/{class.topic}/notebooks")
+    expect list.text_at("notebooks.1.returned_by") == "ann"
+    expect class.shown("bo", "returned_by") == `"ann"`
+    expect not class.review("ann", "fail").contains("returned_by")
+    scenarios.start([])
+    expect class.shown("bo", "returned_by") == `"ann"`
+
+    class.register_again("bo")
+    expect not class.pupils["bo"].get("/me/notebooks").contains("returned_by")
+    expect class.check("di", "bo", "fail").text_at("returned_by") == "di"
+    expect not class.review("bo", each("fail", "pass")).contains("returned_by")
+    expect not class.pupils["bo"].get("/me/notebooks").contains("returned_by")
+
+    _ = class.check("di", "cy")
+    disputed = class.check("ed", "cy", "fail")
+    expect disputed.json_at("disputed_by") == `["ed"]` and not disputed.contains("returned_by")
+  })
+}
+
 test "the limit counts passes and failures in every topic, until midnight" with scenarios {
   with_server(() => {
     var class = new_class(["ann"], ["bo", "cy", "di", "ed"])

@@ -90,6 +90,13 @@ test "an old pair of friends stays, and counts" with scenarios {
   })
 }
 
+test "a notebook that was returned before doesn't say by whom" with scenarios {
+  with_old_data(old_names, () => {
+    own = log_in("flo").get("/me/notebooks")
+    expect own.text_at("notebooks.0.status") == "returned" and not own.contains("returned_by")
+  })
+}
+
 test "two old pupils with one name each log in by their own spelling alone" with scenarios {
   with_old_data(old_names, () => {
     for (name, other) in [("Ng'oma", "Ng\u{2019}oma"), ("Ng\u{2019}oma", "Ng'oma")] {
