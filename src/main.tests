@@ -88,6 +88,7 @@ fn Twins.expect_book(self, reply: Reply, path: Str, book: Book) {
   expect shown.passed_by == checkers_in(topic.supports, pupil)
   expect shown.disputed_by == checkers_in(topic.doubts, pupil)
   expect shown.claimed_by == checkers_in(topic.claims, pupil).first()
+  expect shown.returned_by == checkers_in(topic.returns, pupil).first()
   chain = shown.chain + ["teacher"]
   expect (chain[0] == pupil) == topic.has_pass(pupil) and Set.of(chain).size == chain.size
   for i in 1..chain.size { expect topic.supports.has((chain[i], chain[i - 1])) }

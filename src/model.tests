@@ -7,6 +7,7 @@ pub data Topic {
   doubts: List<(Text, Text)> = [],
   claims: List<(Text, Text)> = [],  // who has claimed whose notebook today
   bars: List<(Text, Text)> = [],    // whose pass of whom the teacher has overturned
+  returns: List<(Text, Text)> = [], // whose verdict returned whose notebook
   opinions: Int = 2,
 }
 
@@ -26,7 +27,7 @@ pub fn Topic.falls_with(self, overturned: Str) -> List<Text> {
   })
 }
 
-// The classmates who are paired with this pupil in a topic's supports, doubts or claims.
+// The classmates who are paired with this pupil in a topic's supports, doubts, claims or returns.
 pub fn checkers_in(pairs: [(Text, Text)], pupil: Str) -> List<Text> {
   pairs.filter(((a, b)) => a != "teacher" and b == pupil).map(((a, _)) => copy a).sorted()
 }
@@ -84,6 +85,7 @@ pub fn Model.register(edit self, book: Book) -> List<Text> {
     else => topic.statuses[book.pupil] = "waiting"
   }
 
+  topic.returns.retain(((_, pupil)) => pupil != book.pupil)
   @books.retain(other => other != book)
   @books.push(book)
   []
@@ -151,6 +153,7 @@ pub fn Model.check(edit self, checker: Str, book: Book, verdict: Str) -> List<Te
     topic.doubts.push((checker, book.pupil))
   } else {
     topic.statuses[book.pupil] = "returned"
+    topic.returns.push((checker, book.pupil))
     topic.doubts.retain(((_, pupil)) => pupil != book.pupil)
   }
 
@@ -182,6 +185,7 @@ pub fn Model.review(edit self, book: Book, verdict: Str) -> List<Text> {
   edit topic = @topics[book.topic]
   topic.doubts.retain(((_, pupil)) => pupil != book.pupil)
   topic.claims.retain(((_, pupil)) => pupil != book.pupil)
+  topic.returns.retain(((_, pupil)) => pupil != book.pupil)
   if verdict == "pass" {
     topic.supports.push(("teacher", book.pupil))
     topic.statuses[book.pupil] = "passed"

@@ -23,6 +23,7 @@ pub data NotebookView is Json {
   passed_by: List<Text>,  // the classmates who passed it, even if their own pass rests on it
   disputed_by: List<Text>,
   claimed_by: Text?,
+  returned_by: Text?,
 }
 
 pub data NotebookList is Json { notebooks: List<NotebookView> }
@@ -44,6 +45,7 @@ pub fn view(state: State, topic: Topic, id: Str, notebook: Notebook, today: Int)
     passed_by: state.names_of(passes.checkers_of(notebook.pupil)).sorted(),
     disputed_by: state.names_of(notebook.doubters).sorted(),
     claimed_by: notebook.claimant(today).map(checker => state.name_of(checker)),
+    returned_by: notebook.returned_by.map(checker => state.name_of(checker)),
   }
 }
 

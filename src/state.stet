@@ -58,6 +58,7 @@ pub data Notebook {
   mark: Mark = :unmarked,
   last_claim: Claim? = none,
   doubters: List<Text> = [],  // those whose second opinion was that the work is wrong
+  returned_by: Text? = none,  // the classmate who returned it, until the teacher decides on it
 }
 
 pub fn Notebook.claimant(self, today: Int) -> Text? {
@@ -278,6 +279,10 @@ pub State is saved_state.Stored {
     in_own_name = rules.acts_in_own_name(before, after, user, is_teacher, today)
     kept_own_name = tx.keeps_rule("nobody takes or forges another's claim or doubt", in_own_name)
     proved require kept_own_name
+
+    right_returner = rules.names_who_returned(before, after, user, is_teacher, has_checked)
+    kept_returner = tx.keeps_rule("a notebook names the classmate who returned it", right_returner)
+    proved require kept_returner
 
     have_notebooks = rules.passes_keep_their_notebooks(before, after)
     kept_notebooks = tx.keeps_rule("a pass has a notebook that's marked as passed", have_notebooks)

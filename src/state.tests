@@ -73,7 +73,10 @@ fn apply_verdict(edit state: State, checker: Str, pupil: Str, verdict: Verdict) 
     match verdict {
       :pass => notebook.mark = :passed
       :fail if has_pass => notebook.doubters.push(checker)
-      :fail => notebook.mark = :failed
+      :fail => {
+        notebook.mark = :failed
+        notebook.returned_by = checker
+      }
     }
   })
 }
@@ -327,6 +330,35 @@ test "nobody takes or forges another's claim or doubt" {
   expect broken_rule("teacher", state => {
     change_notebook(edit state, "cy", notebook => notebook.doubters.push("di"))
   }).contains("forges")
+}
+
+fn set_returner(edit state: State, pupil: Str, returned_by: Text?) {
+  change_notebook(edit state, pupil, notebook => notebook.returned_by = returned_by)
+}
+
+test "a notebook gets the name of the classmate who returns it, and no other" {
+  (name, verdict) = (each<Text?>(none, "ann", "di"), each(Verdict.all))
+  broken = broken_rule("ann", state => {
+    make_check(edit state, "ann", "bo", verdict)
+    set_returner(edit state, "bo", name)
+  })
+
+  is_right = if verdict is :fail { name == "ann" } else { name is none }
+  expect if is_right { broken == "" } else { broken.contains("who returned it") }
+  expect broken_rule(each("teacher", "ann"), state => set_returner(edit state, "ed", "ann"))
+    .contains("who returned it")
+}
+
+test "only the teacher clears a returner's name, and it doesn't stay on a pass" {
+  var before = small_class()
+  make_check(edit before, "ann", "bo", :fail)
+  expect broken_rule("teacher", state => set_returner(edit state, "bo", none), before) == ""
+  expect broken_rule(each("ann", "bo"), state => set_returner(edit state, "bo", none), before)
+    .contains("who returned it")
+  expect broken_rule("teacher", before: before, make_edit: state => {
+    change_passes(edit state, passes => passes.verify("bo"))
+    set_mark(edit state, "bo", :passed)
+  }).contains("who returned it")
 }
 
 fn withdraw(edit state: State, checker: Str, pupil: Str, topic_id: Str = "fractions") {
