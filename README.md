@@ -95,6 +95,10 @@ A notebook's `status` is `waiting`, `passed`, `returned` (it failed) or `reopene
 support). It also shows its `chain` back to the teacher, and whom it's `passed_by`, `disputed_by`
 and `claimed_by`. A `limit` is 1 to 200, and a topic's name or an exercise 1 to 200 characters.
 
+A notebook that a classmate's verdict returned has their name in `returned_by`. It stays if they
+lose their pass, and goes when the teacher decides on that notebook. Every other notebook leaves the
+field out, including those returned before the service kept the name.
+
 Two pupils' names are the same if they differ only in case, in the number of spaces between words,
 or in the apostrophe (U+0027, U+0060, U+02BC, U+2018 or U+2019). Enrolling the second gets 409
 `taken`. Any such spelling logs in, wrong guesses under them count together, and the name is shown

@@ -250,6 +250,7 @@ fn make_check(
     :fail if topic.passes.has(notebook.pupil) => notebook.doubters.push(checker)
     :fail => {
       notebook.mark = :failed
+      notebook.returned_by = checker
       notebook.doubters = []
     }
   }

@@ -5,9 +5,9 @@ pub data Topic {
   statuses: Map<Text, Text> = Map(),  // for each pupil who has registered a notebook
   supports: List<(Text, Text)> = [],  // who has passed whom
   doubts: List<(Text, Text)> = [],
-  claims: List<(Text, Text)> = [],  // who has claimed whose notebook today
-  bars: List<(Text, Text)> = [],    // whose pass of whom the teacher has overturned
-  returns: List<(Text, Text)> = [], // whose verdict returned whose notebook
+  claims: List<(Text, Text)> = [],   // who has claimed whose notebook today
+  bars: List<(Text, Text)> = [],     // whose pass of whom the teacher has overturned
+  returns: List<(Text, Text)> = [],  // whose verdict returned whose notebook
   opinions: Int = 2,
 }
 

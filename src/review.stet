@@ -119,6 +119,7 @@ fn decide(edit state: State, id: Str, verdict: Verdict) -> List<Text> {
   state.topics.put(notebook.topic, topic)
   notebook.last_claim = none
   notebook.doubters = []
+  notebook.returned_by = none
   state.notebooks.put(id, notebook)
   drop_stale_claims_and_doubts(edit state, notebook.topic, topic.passes)
   reopened

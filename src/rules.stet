@@ -108,13 +108,20 @@ pub fn acts_in_own_name(
 
 // Whether a notebook gets a returner's name just when that pupil's check returns it, and loses it
 // only to the teacher. It can't keep the name once it has another mark.
-pub fn names_who_returned(before: State, after: State, user: Str, is_teacher: Bool, has_checked: Bool) -> Bool {
+pub fn names_who_returned(
+  before: State,
+  after: State,
+  user: Str,
+  is_teacher: Bool,
+  has_checked: Bool,
+) -> Bool {
   after.notebooks.all_changes(before.notebooks, (_, was, now) => {
     notebook = now else return true
     match (was?.mark == :failed, notebook.mark is :failed) {
       (false, true) if has_checked => notebook.returned_by == user
       (false, true) | (true, false) => notebook.returned_by is none
-      else => notebook.returned_by == was?.returned_by or (is_teacher and notebook.returned_by is none)
+      else =>
+        notebook.returned_by == was?.returned_by or (is_teacher and notebook.returned_by is none)
     }
   })
 }
