@@ -175,6 +175,95 @@ test "a checker who falls with the pass is barred too, whatever the teacher deci
   })
 }
 
+test "a checker who fell first is barred when the teacher fails that same notebook" with scenarios {
+  with_server(() => {
+    var class = class_of_six()
+    for (checker, pupil) in [("ann", "bo"), ("ann", "flo"), ("bo", "cy")] {
+      _ = class.check(checker, pupil)
+    }
+
+    expect class.review("ann", "fail").json_at("reopened") == `["bo","cy","flo"]`
+    scenarios.start([])
+    _ = class.review("bo", "fail")
+    _ = class.check("di", "flo", "fail")
+    class.register_again("flo")
+    _ = class.review("flo", "fail")
+
+    for pupil in ["ann", "bo", "flo"] { class.register_again(pupil) }
+    for pupil in ["ann", "bo"] { _ = class.check("di", pupil) }
+    expect refusal(class.claim_book("ann", "bo")) == "403 check_overturned"
+    expect class.claim_book("ann", "flo").status() == 200
+    _ = class.check("bo", "cy")
+  })
+}
+
+test "a name that went with a lost pass is barred, and one that was taken off isn't"
+    with scenarios {
+  with_server(() => {
+    var class = class_of_six()
+    class.set_opinions(3)
+    for checker in ["ann", "di", "ed"] { _ = class.check(checker, "bo") }
+    _ = class.withdraw("di", "bo")
+    expect class.review("ann", "fail").json_at("reopened") == "[]"
+    expect class.shown("bo", "passed_by") == `["ed"]`
+    _ = class.review("bo", "fail")
+
+    for pupil in ["ann", "bo"] { class.register_again(pupil) }
+    _ = class.review("ann", "pass")
+    for checker in ["ann", "ed"] {
+      expect refusal(class.claim_book(checker, "bo")) == "403 check_overturned"
+    }
+
+    expect class.claim_book("di", "bo").status() == 200
+  })
+}
+
+test "a checker who fell is barred whoever has passed or returned the notebook since"
+    with scenarios {
+  with_server(() => {
+    var class = class_of_five()
+    _ = class.check("ann", "bo")
+    for verdict in ["fail", "pass"] { _ = class.review("ann", verdict) }
+    _ = match each(0..3) {
+      0 => class.review("bo", "pass")
+      1 => class.check(each("ann", "di"), "bo", "pass")
+      else => class.check(each("ann", "di"), "bo", "fail")
+    }
+
+    _ = class.review("bo", "fail")
+    class.register_again("bo")
+    expect refusal(class.claim_book("ann", "bo")) == "403 check_overturned"
+  })
+}
+
+test "a checker who fell, passed the notebook again and took their name off isn't barred"
+    with scenarios {
+  with_server(() => {
+    var class = class_of_five()
+    for checker in ["ann", "di"] { _ = class.check(checker, "bo") }
+    for verdict in ["fail", "pass"] { _ = class.review("ann", verdict) }
+    expect refusal(class.withdraw("ann", "bo")) == "409 not_passed_by_you"
+    _ = class.check("ann", "bo")
+    expect class.withdraw("ann", "bo").status() == 200
+
+    _ = class.review("bo", "fail")
+    class.register_again("bo")
+    expect class.claim_book("ann", "bo").status() == 200
+  })
+}
+
+test "a checker is barred in whichever order two overturns arrive" with scenarios {
+  with_server(() => {
+    names: [Str] = ["ann", "bo"]
+    var class = new_class(["ann"], ["bo"])
+    _ = class.check("ann", "bo")
+    _ = simulate(only: [], () => tasks.map_index(2, i => class.review(names[i], "fail")))
+    _ = class.review("ann", "pass")
+    class.register_again("bo")
+    expect refusal(class.claim_book("ann", "bo")) == "403 check_overturned"
+  })
+}
+
 test "a second opinion that races with the overturn is barred only if it counted" with scenarios {
   with_server(() => {
     var class = new_class(["ann", "di"], ["bo"])

@@ -82,11 +82,29 @@ test "a name comes off an old pass, unless the one that's left depends on it" wi
   })
 }
 
-test "an old pair of friends stays, and counts" with scenarios {
+test "an old pair of friends stays and counts, and its names can be barred" with scenarios {
   with_old_data(old_names, () => {
     teacher = log_in("phiri")
     expect teacher.get("/topics").json_at("topics.0.confirmed") == `["bo","cy"]`
     expect log_in("bo").get("/me/notebooks").json_at("notebooks.0.passed_by") == `["ann","cy"]`
+
+    _ = review_as(teacher, notebook_of("bo", 0), "fail")
+    bos = hand_in(log_in("bo"), teacher.get("/topics").text_at("topics.0.id"))
+    for checker in ["ann", "cy"] {
+      expect refusal(claim_as(log_in(checker), bos)) == "403 check_overturned"
+    }
+  })
+}
+
+test "an old name is barred if it goes after the upgrade, but not if it went before"
+    with scenarios {
+  with_old_data(old_names, () => {
+    teacher = log_in("phiri")
+    angles = teacher.get("/topics").text_at("topics.1.id")
+    for pupil in ["di", "bo", "cy"] { _ = review_as(teacher, notebook_of(pupil, 1), "fail") }
+    for pupil in ["ann", "di"] { _ = review_as(teacher, notebook_of(pupil, 1), "pass") }
+    expect claim_as(log_in("ann"), hand_in(log_in("bo"), angles)).status() == 200
+    expect refusal(claim_as(log_in("di"), hand_in(log_in("cy"), angles))) == "403 check_overturned"
   })
 }
 
