@@ -4,6 +4,7 @@
 pub data Topic {
   statuses: Map<Text, Text> = Map(),  // for each pupil who has registered a notebook
   supports: List<(Text, Text)> = [],  // who has passed whom
+  passers: List<(Text, Text)> = [],   // who has passed whose notebook, and not taken their name off
   doubts: List<(Text, Text)> = [],
   claims: List<(Text, Text)> = [],   // who has claimed whose notebook today
   bars: List<(Text, Text)> = [],     // whose pass of whom the teacher has overturned
@@ -27,7 +28,7 @@ pub fn Topic.falls_with(self, overturned: Str) -> List<Text> {
   })
 }
 
-// The classmates who are paired with this pupil in a topic's supports, doubts, claims or returns.
+// The classmates who are paired with this pupil in one of a topic's lists.
 pub fn checkers_in(pairs: [(Text, Text)], pupil: Str) -> List<Text> {
   pairs.filter(((a, b)) => a != "teacher" and b == pupil).map(((a, _)) => copy a).sorted()
 }
@@ -86,6 +87,7 @@ pub fn Model.register(edit self, book: Book) -> List<Text> {
   }
 
   topic.returns.retain(((_, pupil)) => pupil != book.pupil)
+  topic.passers.retain(((_, pupil)) => pupil != book.pupil)
   @books.retain(other => other != book)
   @books.push(book)
   []
@@ -148,6 +150,7 @@ pub fn Model.check(edit self, checker: Str, book: Book, verdict: Str) -> List<Te
   topic.claims.retain(((_, pupil)) => pupil != book.pupil)
   if verdict == "pass" {
     topic.supports.push((checker, book.pupil))
+    topic.passers.push((checker, book.pupil))
     topic.statuses[book.pupil] = "passed"
   } else if topic.has_pass(book.pupil) {
     topic.doubts.push((checker, book.pupil))
@@ -176,6 +179,7 @@ pub fn Model.withdraw(edit self, checker: Str, book: Book) -> List<Text> {
     return ["409 still_needed"]
   }
 
+  topic.passers.retain(((a, b)) => a != checker or b != book.pupil)
   @topics[book.topic] = topic
   []
 }
@@ -192,7 +196,7 @@ pub fn Model.review(edit self, book: Book, verdict: Str) -> List<Text> {
     return []
   }
 
-  for checker in checkers_in(topic.supports, book.pupil) { topic.bars.push((checker, book.pupil)) }
+  for checker in checkers_in(topic.passers, book.pupil) { topic.bars.push((checker, book.pupil)) }
   reopened = topic.falls_with(book.pupil)
   for other in reopened { topic.statuses[other] = "reopened" }
   topic.statuses[book.pupil] = "returned"

@@ -44,7 +44,8 @@ pub fn carries_out(before: State, after: State, checker: Str, check: Check) -> B
     (some(a), some(b)) = (was, now) else return false
     if a.topic != check.topic or a.pupil != check.pupil or b.last_claim is not none { return false }
     match (check.verdict, earlier.has(a.pupil)) {
-      (:pass, _) => b.mark is :passed and b.doubters == a.doubters
+      (:pass, _) =>
+        b.mark is :passed and b.doubters == a.doubters and not b.fallen_checkers.has(checker)
       (:fail, false) => b.mark is :failed and b.doubters.is_empty()
       (:fail, true) => b.mark == a.mark and b.doubters == a.doubters + [copy checker]
     }
@@ -168,7 +169,7 @@ pub fn has_no_stake(before: State, checker: Str, check: Check) -> Bool {
 
 // Whether the checker's own pass is free of the name of the pupil whom they check.
 pub fn returns_no_favor(before: State, checker: Str, check: Check) -> Bool {
-  before.topics.read(check.topic, it => it.passes.has_approved(check.pupil, checker)) == false
+  not has_approved(before, check.topic, check.pupil, checker)
 }
 
 // Whether a topic's number is only changed by the teacher, and with no pass, claim or doubt.
@@ -265,20 +266,59 @@ pub fn overturns(earlier: Passes, later: Passes, pupil: Str) -> Bool {
 
 // ## Bars
 
-// Whether all who had passed a notebook are barred when it's returned, and nobody else is.
+fn is_failed_by_teacher(notebook: Notebook) -> Bool {
+  notebook.mark is :failed and notebook.returned_by is none
+}
+
+fn has_approved(state: State, topic: Str, checker: Str, pupil: Str) -> Bool {
+  state.topics.read(topic, it => it.passes.has_approved(checker, pupil)) == true
+}
+
+// Whether all who have passed a notebook are barred when the teacher fails it, even those who fell
+// first, and nobody else is.
 pub fn bars_overturned_checkers(before: State, after: State) -> Bool {
   bars_all = after.notebooks.all_changes(before.notebooks, (_, was, now) => {
     notebook = now else return true
-    if notebook.mark is not :failed or was?.mark == :failed { return true }
+    if not is_failed_by_teacher(notebook) { return true }
+    if was is some(earlier) and is_failed_by_teacher(earlier) { return true }
     passes = before.topics.get(notebook.topic)?.passes else return false
-    passes.all_approvals((checker, pupil) => {
-      pupil != notebook.pupil or after.bars.has(Bar { topic: notebook.topic, pupil, checker })
+    (passes.checkers_of(notebook.pupil) + notebook.fallen_checkers).all(checker => {
+      after.bars.has(Bar { topic: notebook.topic, pupil: notebook.pupil, checker })
     })
   })
 
-  bars_all and after.bars.all_changes(before.bars, (bar, _, _) => {
-    had_passed = before.topics.read(bar.topic, it => it.passes.has_approved(bar.checker, bar.pupil))
-    had_passed == true and finds_mark(after, bar.pupil, bar.topic, :failed)
+  bars_all and after.bars.all_changes(before.bars, (bar, _, _) => is_called_for(before, after, bar))
+}
+
+// Whether the teacher has failed a notebook of that pupil's that this checker had passed.
+pub fn is_called_for(before: State, after: State, bar: Bar) -> Bool {
+  rows = after.notebooks.all_with_key(it => it.pupil_and_topic, (bar.pupil, bar.topic)).to_list()
+  rows.any(((_, notebook)) => {
+    is_failed_by_teacher(notebook)
+      and (notebook.fallen_checkers.has(bar.checker)
+        or has_approved(before, bar.topic, bar.checker, bar.pupil))
+  })
+}
+
+// Whether a notebook's fallen checkers gain just those who had passed it and now lose their own
+// pass, and lose only one who has passed it again.
+pub fn remembers_fallen_checkers(before: State, after: State) -> Bool {
+  gains_all = after.topics.all_changes(before.topics, (id, was, now) => {
+    (some(earlier), some(later)) = (was?.passes, now?.passes) else return true
+    fallen = earlier.pupils().filter(pupil => not later.has(pupil))
+    fallen.is_empty() or after.notebooks_in(id).all(((_, notebook)) => fallen.all(checker => {
+      notebook.fallen_checkers.has(checker) or not earlier.has_approved(checker, notebook.pupil)
+    }))
+  })
+
+  gains_all and after.notebooks.all_changes(before.notebooks, (_, was, now) => {
+    Notebook { topic, pupil, fallen_checkers, .. } = now else return true
+    earlier = was?.fallen_checkers else []
+    earlier.all(it => fallen_checkers.has(it) or has_approved(after, topic, it, pupil))
+      and fallen_checkers.all(it => {
+        earlier.has(it)
+          or (has_approved(before, topic, it, pupil) and not has_approved(after, topic, it, pupil))
+      })
   })
 }
 
@@ -392,6 +432,27 @@ pub spec fn overturns_stick(state: State) -> Bool {
       not topic.passes.has_approved(bar.checker, bar.pupil)
     }
   }
+}
+
+// Whoever has passed a notebook goes on answering for it, unless they're barred or take their own
+// name off.
+pub spec fn lets_no_checker_escape(before: State, after: State, user: Str) -> Bool {
+  every id: Text {
+    every checker: Text {
+      if answers_for(before, id, checker) and after.notebooks.row(id) is some(notebook) {
+        answers_for(after, id, checker)
+          or after.bars.has(Bar { topic: notebook.topic, pupil: notebook.pupil, checker })
+          or checker == user
+      }
+    }
+  }
+}
+
+spec fn answers_for(state: State, id: Str, checker: Str) -> Bool {
+  state.notebooks.row(id) is some(notebook)
+    and state.topics.row(notebook.topic) is some(topic)
+    and (topic.passes.has_approved(checker, notebook.pupil)
+      or notebook.fallen_checkers.has(checker))
 }
 
 // Two pupils have each other's names on their passes only if they already had.

@@ -59,6 +59,9 @@ pub data Notebook {
   last_claim: Claim? = none,
   doubters: List<Text> = [],  // those whose second opinion was that the work is wrong
   returned_by: Text? = none,  // the classmate who returned it, until the teacher decides on it
+  // Those who had passed it when they lost their own pass, and haven't passed it again. Their names
+  // are no longer shown, but they're barred if the teacher fails it.
+  fallen_checkers: List<Text> = [],
 }
 
 pub fn Notebook.claimant(self, today: Int) -> Text? {
@@ -326,6 +329,10 @@ pub State is saved_state.Stored {
     kept_out = tx.keeps_rule("a barred classmate neither claims nor checks", obeys_bars)
     proved require kept_out
 
+    notes_fallen = rules.remembers_fallen_checkers(before, after)
+    kept_fallen = tx.keeps_rule("a notebook remembers its checkers who fell", notes_fallen)
+    proved require kept_fallen
+
     // This is only proved, since testing it would read every row.
     if not tx.skips_proof {
       proved require if rules.has_one_notebook_each(before) { rules.has_one_notebook_each(after) }
@@ -333,6 +340,7 @@ pub State is saved_state.Stored {
       proved require if rules.is_consistent(before) { rules.has_no_stale_claims_or_doubts(after) }
       proved require if rules.overturns_stick(before) { rules.overturns_stick(after) }
       proved require rules.makes_no_pair(before, after)
+      proved require rules.lets_no_checker_escape(before, after, user)
     }
   }
 }

@@ -71,7 +71,10 @@ fn apply_verdict(edit state: State, checker: Str, pupil: Str, verdict: Verdict) 
   change_notebook(edit state, pupil, notebook => {
     notebook.last_claim = none
     match verdict {
-      :pass => notebook.mark = :passed
+      :pass => {
+        notebook.mark = :passed
+        notebook.fallen_checkers.retain(it => it != checker)
+      }
       :fail if has_pass => notebook.doubters.push(checker)
       :fail => {
         notebook.mark = :failed
@@ -425,12 +428,21 @@ test "taking a name off leaves the record of its check" {
 fn bar(checker: Str, pupil: Str, topic: Str = "fractions") -> Bar { Bar { topic, pupil, checker } }
 
 fn overturn(edit state: State, pupil: Str) {
-  for checker in state.topic("fractions").passes.checkers_of(pupil) {
-    state.bars.put(bar(checker, pupil), ())
-  }
-
+  earlier = state.topic("fractions").passes
+  for checker in earlier.checkers_of(pupil) { state.bars.put(bar(checker, pupil), ()) }
   change_passes(edit state, passes => passes = passes.without(pupil))
   set_mark(edit state, pupil, :failed)
+  for other in earlier.pupils() {
+    set_fallen(
+      edit state,
+      other,
+      earlier.checkers_of(other).filter(it => not earlier.without(pupil).has(it)),
+    )
+  }
+}
+
+fn set_fallen(edit state: State, pupil: Str, checkers: List<Text>) {
+  change_notebook(edit state, pupil, notebook => notebook.fallen_checkers = checkers)
 }
 
 test "a fair review breaks no rule" {
@@ -474,6 +486,58 @@ test "an overturn bars just those who gave the pass" {
   })
 
   expect broken.contains("bars just those")
+}
+
+test "a notebook remembers just its checkers who fell" {
+  var before = small_class()
+  make_check(edit before, "di", "cy")
+  (pupil, fallen) = each<(Str, List<Text>)>(("cy", []), ("cy", ["ann", "di"]), ("ed", ["ann"]))
+  broken = broken_rule("teacher", before: before, make_edit: state => {
+    overturn(edit state, "ann")
+    set_fallen(edit state, pupil, fallen)
+  })
+
+  expect broken.contains("who fell")
+}
+
+// Ann passed Cy and then fell, and Di has claimed Cy's reopened notebook.
+fn class_with_fallen_checker() -> State {
+  var state = small_class()
+  overturn(edit state, "ann")
+  state
+}
+
+test "a checker who fell is forgotten when they pass that notebook again, and only then" {
+  var before = class_with_fallen_checker()
+  expect broken_rule(each("teacher", "ann"), state => set_fallen(edit state, "cy", []), before)
+    .contains("who fell")
+
+  change_passes(edit before, passes => passes.verify("ann"))
+  set_claim(edit before, "cy", Claim { checker: "ann", day: 0 })
+  is_forgotten = each(true, false)
+  broken = broken_rule("ann", before: before, make_edit: state => {
+    make_check(edit state, "ann", "cy")
+    if not is_forgotten { set_fallen(edit state, "cy", ["ann"]) }
+  })
+
+  expect if is_forgotten { broken == "" } else { broken.contains("its one record") }
+}
+
+test "the teacher's failure bars a checker who fell, even after a classmate's, which doesn't" {
+  var before = class_with_fallen_checker()
+  expect broken_rule("di", state => make_check(edit state, "di", "cy", :fail), before) == ""
+  if each(true, false) { make_check(edit before, "di", "cy", :fail) }
+  expect broken_rule("teacher", state => state.bars.put(bar("ann", "cy"), ()), before)
+    .contains("bars just those")
+
+  is_barred = each(true, false)
+  broken = broken_rule("teacher", before: before, make_edit: state => {
+    set_mark(edit state, "cy", :failed)
+    set_returner(edit state, "cy", none)
+    if is_barred { state.bars.put(bar("ann", "cy"), ()) }
+  })
+
+  expect if is_barred { broken == "" } else { broken.contains("bars just those") }
 }
 
 test "a barred classmate neither claims nor checks" {
@@ -535,6 +599,7 @@ test "an overturn reopens no more and no less than what rests on it" {
   if has_other_support { make_check(edit before, "di", "cy") }
   broken = broken_rule("teacher", before: before, make_edit: state => {
     set_mark(edit state, "ann", :failed)
+    set_fallen(edit state, "cy", ["ann"])
     change_passes(edit state, passes => {
       passes = Passes.new()
       passes.verify("di")
