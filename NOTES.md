@@ -13,8 +13,8 @@
 9. Only an enrolled pupil has a notebook, or a pass.
 10. A dispute lasts until the teacher decides on the notebook, it's returned, or the disputer loses
     their pass.
-11. Once the teacher has overturned a classmate's pass of a pupil, that classmate never checks that
-    pupil in that topic again.
+11. Whoever passed a notebook that the teacher then fails, and hadn't taken their name off, never
+    checks that pupil in that topic again.
 12. Once a new teacher's account is made, no earlier one can do anything, and no start leaves the
     class without a teacher.
 13. No second opinion is accepted on a pass that's disputed or already has its topic's number, or
@@ -55,9 +55,11 @@
 - A pupil can register again in a topic only once their notebook has been returned. The new one
   replaces it, under a new id.
 - The teacher can pass or fail any notebook at any time, even one that she decided on before.
-- When she fails a notebook, she bars just those who are in its `passed_by` at that moment. Nobody
-  is barred because a pass was reopened, or a classmate failed a notebook, or by an overturn from
-  before the service kept bars. A bar stays even if she then passes that notebook.
+- Her failure bars a notebook's checkers even if she had verified it, or a classmate has already
+  returned it. Nobody is barred because a classmate failed a notebook, or by an overturn from before
+  the service kept bars. A bar stays even if she then passes that notebook.
+- A checker whose name went with their own pass can take it off only by passing that notebook again.
+  Failing or disputing it doesn't spare them a bar.
 - A barred classmate keeps their own pass, and may check other pupils, and that pupil in other
   topics. `check_overturned` costs them nothing, and comes after `own_work`, `topic_not_passed` and
   `needs_no_check`, and before the other refusals.

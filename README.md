@@ -129,9 +129,11 @@ refusals are 409, in this order:
 - `still_needed`, if theirs is the only name, or the others are all of pupils whose own passes
   depend on that notebook.
 
-When the teacher fails a notebook, those in its `passed_by` are barred for good from checking that
-pupil in that topic. `/me/available` doesn't offer them the pupil's notebooks there, and their claim
-or verdict gets 403 `check_overturned`.
+When the teacher fails a notebook, everyone who has passed it, and hasn't since taken their name
+off, is barred for good from checking that pupil in that topic. `/me/available` doesn't offer them
+the pupil's notebooks there, and their claim or verdict gets 403 `check_overturned`. That includes a
+checker whose name left `passed_by` when they lost their own pass, unless it left before the service
+kept such names. A reopening alone bars nobody, and nor does a pass of the pupil's earlier notebook.
 
 ## What's proved
 

@@ -245,6 +245,7 @@ fn make_check(
       topic.passes.approve(checker, notebook.pupil)
       state.topics.put(notebook.topic, topic)
       notebook.mark = :passed
+      notebook.fallen_checkers.retain(other => other != checker)  // so that it can be taken off
     }
     // Only the teacher can take a pass away, so this just tells her of the doubt.
     :fail if topic.passes.has(notebook.pupil) => notebook.doubters.push(checker)

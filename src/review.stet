@@ -83,9 +83,7 @@ fn decide(edit state: State, id: Str, verdict: Verdict) -> List<Text> {
   // And these two, which put what it does to bars and passes in the rules' own terms.
   claim every bar: Bar {
     if state.bars.has(bar) and not (old state).bars.has(bar) {
-      (old state).topics.row(bar.topic) is some(was)
-        and was.passes.has_approved(bar.checker, bar.pupil)
-        and rules.has_mark(state, bar.pupil, bar.topic, :failed)
+      rules.is_called_for(old state, state, bar)
     }
   }
 
@@ -100,14 +98,15 @@ fn decide(edit state: State, id: Str, verdict: Verdict) -> List<Text> {
 
   var notebook = error.found(state.notebooks.get(id))
   var topic = state.topic(notebook.topic), reopened = List<Text>()
+  earlier = copy topic.passes
   match verdict {
     :pass => {
       topic.passes.verify(notebook.pupil)
       notebook.mark = :passed
     }
     :fail => {
+      bar_checkers(edit state.bars, notebook, earlier)
       if topic.passes.has(notebook.pupil) {
-        bar_checkers(edit state.bars, notebook, topic.passes)
         reopened = topic.passes.dependents(notebook.pupil)
         topic.passes = topic.passes.without(notebook.pupil)
       }
@@ -121,17 +120,18 @@ fn decide(edit state: State, id: Str, verdict: Verdict) -> List<Text> {
   notebook.doubters = []
   notebook.returned_by = none
   state.notebooks.put(id, notebook)
-  drop_stale_claims_and_doubts(edit state, notebook.topic, topic.passes)
+  follow_lost_passes(edit state, notebook.topic, earlier, topic.passes)
   reopened
 }
 
-// Bars everyone who has passed the notebook from checking its owner in that topic.
+// Bars everyone who has passed the notebook, and not taken their name off, from checking its owner
+// in that topic.
 fn bar_checkers(edit bars: store.Table<Bar, ()>, notebook: Notebook, passes: Passes) {
   claim every bar: Bar {
     bars.has(bar) == ((old bars).has(bar) or is_for_passing(bar, notebook, passes))
   }
 
-  for checker in passes.checkers_of(notebook.pupil) {
+  for checker in passes.checkers_of(notebook.pupil) + notebook.fallen_checkers {
     bars.put(Bar { topic: notebook.topic, pupil: notebook.pupil, checker }, ())
   }
 }
@@ -139,11 +139,12 @@ fn bar_checkers(edit bars: store.Table<Bar, ()>, notebook: Notebook, passes: Pas
 spec fn is_for_passing(bar: Bar, notebook: Notebook, passes: Passes) -> Bool {
   bar.topic == notebook.topic
     and bar.pupil == notebook.pupil
-    and passes.has_approved(bar.checker, bar.pupil)
+    and (passes.has_approved(bar.checker, bar.pupil) or notebook.fallen_checkers.has(bar.checker))
 }
 
-// A claim or a doubt needs its maker's pass.
-fn drop_stale_claims_and_doubts(edit state: State, topic: Str, passes: Passes) {
+// Those who have lost their pass lose their claims and doubts too, and the notebooks that they had
+// passed remember them.
+fn follow_lost_passes(edit state: State, topic: Str, earlier: Passes, passes: Passes) {
   claim every id: Text {
     if state.notebooks.row(id) is some(notebook) and notebook.topic == topic {
       rules.is_backed_by(notebook, passes)
@@ -163,6 +164,7 @@ fn drop_stale_claims_and_doubts(edit state: State, topic: Str, passes: Passes) {
     }
   }
 
+  fallen = earlier.pupils().filter(pupil => not passes.has(pupil))
   rows = state.notebooks_in(topic)
   prove every id: Text {
     if state.notebooks.row(id) is some(notebook) and notebook.topic == topic {
@@ -185,6 +187,7 @@ fn drop_stale_claims_and_doubts(edit state: State, topic: Str, passes: Passes) {
     var notebook = copy was
     if was.last_claim is some(last) and not passes.has(last.checker) { notebook.last_claim = none }
     notebook.doubters.retain(doubter => passes.has(doubter))
+    notebook.fallen_checkers += fallen.filter(checker => earlier.has_approved(checker, was.pupil))
     if notebook != was { state.notebooks.put(id, notebook) }
   }
 }
