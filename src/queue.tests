@@ -1,6 +1,6 @@
 import server/scenarios
 import ./classroom {
-  add_topic, check_as, claim_as, class_of_six, hand_in, new_class, owners, ranking, refusal,
+  Class, add_topic, check_as, claim_as, class_of_six, hand_in, new_class, owners, ranking, refusal,
   review_as, with_server,
 }
 
@@ -55,6 +55,62 @@ test "a topic that nobody has passed offers its oldest waiting notebook" with sc
     expect owners(class.teacher.get("/review"), "unstarted") == []
     _ = class.review("bo", "fail")
     expect owners(class.teacher.get("/review"), "unstarted") == ["cy"]
+  })
+}
+
+fn stuck_in(class: Class, query: Str = "") -> List<Text> {
+  owners(class.teacher.get("/review{query}"), "stuck")
+}
+
+test "a notebook is stuck while everyone with a pass is barred from it" with scenarios {
+  with_server(() => {
+    var class = new_class(["ann"], ["bo", "cy", "di", "ed", "flo"])
+    for pupil in ["bo", "cy"] { _ = class.check("ann", pupil) }
+    for pupil in ["bo", "cy"] { _ = class.review(pupil, "fail") }
+    expect stuck_in(class) == []
+
+    for pupil in ["cy", "bo"] { class.register_again(pupil) }
+    expect stuck_in(class) == ["cy", "bo"] and stuck_in(class, "?limit=1") == ["cy"]
+    expect owners(class.teacher.get("/review"), "unstarted") == []
+    _ = class.check("ann", "di")
+    expect stuck_in(class) == []
+
+    _ = class.teacher.put("/daily-limit", `{"notebooks":0}`)
+    expect stuck_in(class) == []
+  })
+}
+
+test "a reopened notebook is stuck while only its disputer has a pass" with scenarios {
+  with_server(() => {
+    class = new_class(["ann", "di"], ["bo", "cy", "ed", "flo"])
+    _ = class.check("ann", "bo")
+    _ = class.check("di", "bo", "fail")
+    _ = class.review("ann", "fail")
+    expect stuck_in(class) == ["bo"]
+    expect class.teacher.get("/review").text_at("stuck.0.status") == "reopened"
+
+    _ = class.review("di", "fail")
+    expect stuck_in(class) == [] and owners(class.teacher.get("/review"), "unstarted") == ["bo"]
+  })
+}
+
+test "stuck notebooks come oldest first, whatever their topics" with scenarios {
+  with_server(() => {
+    var class = new_class([], ["ann", "bo"])
+    _ = class.teacher.put("/daily-limit", `{"notebooks":11}`)
+    topics = List.filled_by(11, i => add_topic(class.teacher, "Topic {i}"))
+    for topic in topics.reversed() {
+      class.topic = topic
+      for name in ["ann", "bo"] { class.register_again(name) }
+      _ = class.review("ann", "pass")
+      _ = class.check("ann", "bo")
+      _ = class.review("bo", "fail")
+      class.register_again("bo")
+    }
+
+    queue = class.teacher.get("/review")
+    expect queue.int_at("stuck.size") == 10 and stuck_in(class, "?limit=200").size == 11
+    for i in 0..10 { expect queue.text_at("stuck.{i}.topic") == "Topic {10 - i}" }
   })
 }
 
