@@ -113,6 +113,19 @@ fn Twins.expect_passes(self, reply: Reply, path: Str, topic_number: Size) {
   expect texts_at(reply, "{path}.confirmed") == holders.filter(it => topic.is_confirmed(it))
 }
 
+// Whatever the reason that no pupil may check a notebook, the teacher is shown it, or another that
+// would start its topic, unless her page is full.
+fn Twins.expect_nobody_stranded(self, queue: Reply, page_size: Int) {
+  stuck = json.decode<List<NotebookView>>(queue.json_at("stuck"))
+  unstarted = json.decode<List<NotebookView>>(queue.json_at("unstarted"))
+  for book in @model.waiting() {
+    if pupil_names.any(name => @model.objections(name, book).is_empty()) { continue }
+    expect stuck.any(it => it.id == @book_ids[book])
+      or unstarted.any(it => it.topic_id == @topic_ids[book.topic])
+      or stuck.size == page_size
+  }
+}
+
 // Compares all that the teacher and this pupil can see.
 fn Twins.expect_agreement(self, name: Str, page_size: Int) {
   (teacher, pupil) = (@class.teacher, @class.pupils[name])
@@ -125,6 +138,8 @@ fn Twins.expect_agreement(self, name: Str, page_size: Int) {
   queue = teacher.get("/review?limit={page_size}")
   @expect_ranking(queue, @model.queue().first_items(page_size), "unverified")
   @expect_books(queue, @model.unstarted(), "unstarted")
+  @expect_books(queue, @model.stuck().first_items(page_size), "stuck")
+  @expect_nobody_stranded(queue, page_size)
 
   disputes = teacher.get("/disputes?limit={page_size}")
   @expect_ranking(disputes, @model.disputes().first_items(page_size), "disputes")

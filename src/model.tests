@@ -93,7 +93,7 @@ pub fn Model.register(edit self, book: Book) -> List<Text> {
   []
 }
 
-fn Model.objections(self, checker: Str, book: Book) -> List<Text> {
+pub fn Model.objections(self, checker: Str, book: Book) -> List<Text> {
   (topic, pupil) = (@topics[book.topic], book.pupil)
   var found = List<Text>()
   if checker == pupil { found.push("403 own_work") }
@@ -264,4 +264,16 @@ pub fn Model.unstarted(self) -> List<Book> {
   }
 
   found
+}
+
+pub fn Model.waiting(self) -> List<Book> {
+  @books.filter(book => @topics[book.topic].statuses[book.pupil] is "waiting" | "reopened")
+}
+
+pub fn Model.stuck(self) -> List<Book> {
+  @waiting().filter(book => {
+    topic = @topics[book.topic]
+    holders = topic.statuses.keys().filter(pupil => topic.has_pass(pupil))
+    holders.size > 0 and holders.all(it => (topic.bars + topic.doubts).has((it, book.pupil)))
+  })
 }

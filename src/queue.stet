@@ -228,7 +228,7 @@ fn first_unreturned(state: State, topic: Str) -> (Text, Notebook)? {
 
 data Wanted is http.Query { limit: PageSize = 10 }
 data Entry is Json { dependents: Int, notebook: NotebookView }
-data Queue is Json { unverified: List<Entry>, unstarted: List<NotebookView> }
+data Queue is Json { unverified: List<Entry>, unstarted: List<NotebookView>, stuck: List<NotebookView> }
 data DisputeList is Json { disputes: List<Entry>, total: Int }
 
 fn Candidate.entry(self, state: State, today: Int) -> Entry {
@@ -242,7 +242,7 @@ fn show(_: Staff<Text>, request: Request, wanted: Wanted) -> Queue {
   today = day_of(Clock.now())
   database.read(request, state => {
     unverified = next_to_verify(state, wanted.limit).map(it => it.entry(state, today))
-    Queue { unverified, unstarted: notebooks.views(state, first_in_unstarted_topics(state), today) }
+    Queue { unverified, unstarted: notebooks.views(state, first_in_unstarted_topics(state), today), stuck: [] }
   })
 }
 
