@@ -80,7 +80,7 @@ has 2,000 gets 429 for a new one.
 | `POST`, `DELETE /notebooks/:id/claim` | pupil | Claims a notebook until midnight, or gives it back |
 | `POST /notebooks/:id/check` `{verdict}` | pupil | Says `pass` or `fail` of a claimed notebook |
 | `DELETE /notebooks/:id/check` | pupil | Takes their own name out of its `passed_by` |
-| `GET /review?limit=10` | teacher | The `unverified` passes with the most `dependents`, and a notebook from each `unstarted` topic, which nobody has passed |
+| `GET /review?limit=10` | teacher | The `unverified` passes with the most `dependents`, a notebook from each `unstarted` topic, which nobody has passed, and the oldest that are `stuck` |
 | `GET /disputes?limit=10` | teacher | The standing passes that are disputed, by the most `dependents` and then the oldest, and their `total`. A review settles one |
 | `POST /notebooks/:id/review` `{verdict}` | teacher | Verifies or overturns. Shows who is `reopened`, and who still has a pass |
 | `GET /topics/:id/notebooks` | teacher | Every notebook in a topic |
@@ -134,6 +134,10 @@ off, is barred for good from checking that pupil in that topic. `/me/available` 
 the pupil's notebooks there, and their claim or verdict gets 403 `check_overturned`. That includes a
 checker whose name left `passed_by` when they lost their own pass, unless it left before the service
 kept such names. A reopening alone bars nobody, and nor does a pass of the pupil's earlier notebook.
+
+A notebook is `stuck` if it's `waiting` or `reopened`, in a topic where someone has a pass, and
+everyone with a pass there is barred from it or disputes it. `/review` lists up to `limit` of them,
+oldest first. The daily limit plays no part.
 
 ## What's proved
 

@@ -4,7 +4,7 @@ import server/http { Request, Staff }
 import server/verbs { Verbs }
 import ./notebooks { NotebookView, PageSize }
 import ./rules
-import ./state { database, day_of, Notebook, State }
+import ./state { Bar, database, day_of, Notebook, State }
 
 pub fn add_routes(edit router: http.Router<Text>) {
   router.read("GET /review", show)
@@ -226,9 +226,66 @@ fn first_unreturned(state: State, topic: Str) -> (Text, Notebook)? {
   state.notebooks_in(topic).first_where(((_, notebook)) => notebook.mark is not :failed)
 }
 
+spec fn is_stuck(state: State, notebook: Notebook) -> Bool {
+  Notebook { topic, pupil, mark, doubters, .. } = notebook
+  state.topics.row(topic) is some(found)
+    and mark is not :failed
+    and not found.passes.has(pupil)
+    and not found.passes.is_empty()
+    and every checker: Text {
+      if found.passes.has(checker) {
+        state.bars.has(Bar { topic, pupil, checker }) or doubters.has(checker)
+      }
+    }
+}
+
+// The notebooks that need a check which only the teacher can give, though their topic has started.
+fn oldest_stuck(state: State, limit: PageSize) -> List<(Text, Notebook)> {
+  claim result.size <= limit
+  claim every (id, notebook) in result {
+    state.notebooks.row(id) == notebook and is_stuck(state, notebook)
+  }
+
+  claim every j in 0..result.size {
+    every i in 0..j { result[i].0 < result[j].0 }
+  }
+
+  // None escapes her. One is only left out of a full page of older ones.
+  claim every id: Text {
+    if state.notebooks.row(id) is some(notebook) and is_stuck(state, notebook) {
+      (any (shown, _) in result { shown == id })
+        or (result.size == limit and every (shown, _) in result { shown < id })
+    }
+  }
+
+  var found =
+    state.notebooks.all().to_list().filter(((_, notebook)) => lacks_checker(state, notebook))
+  found.truncate(limit)
+  found
+}
+
+fn lacks_checker(state: State, notebook: Notebook) -> Bool {
+  claim result == is_stuck(state, notebook)
+
+  state.topics.read(notebook.topic, topic => {
+    notebook.status(topic.passes) is :waiting | :reopened
+      and not topic.passes.is_empty()
+      and topic.passes.pupils().all(checker => {
+        bar = Bar { topic: notebook.topic, pupil: notebook.pupil, checker }
+        state.bars.has(bar) or notebook.doubters.has(checker)
+      })
+  }) == true
+}
+
 data Wanted is http.Query { limit: PageSize = 10 }
 data Entry is Json { dependents: Int, notebook: NotebookView }
-data Queue is Json { unverified: List<Entry>, unstarted: List<NotebookView>, stuck: List<NotebookView> }
+
+data Queue is Json {
+  unverified: List<Entry>,
+  unstarted: List<NotebookView>,
+  stuck: List<NotebookView>,
+}
+
 data DisputeList is Json { disputes: List<Entry>, total: Int }
 
 fn Candidate.entry(self, state: State, today: Int) -> Entry {
@@ -242,7 +299,9 @@ fn show(_: Staff<Text>, request: Request, wanted: Wanted) -> Queue {
   today = day_of(Clock.now())
   database.read(request, state => {
     unverified = next_to_verify(state, wanted.limit).map(it => it.entry(state, today))
-    Queue { unverified, unstarted: notebooks.views(state, first_in_unstarted_topics(state), today), stuck: [] }
+    unstarted = notebooks.views(state, first_in_unstarted_topics(state), today)
+    stuck = notebooks.views(state, oldest_stuck(state, wanted.limit), today)
+    Queue { unverified, unstarted, stuck }
   })
 }
 
