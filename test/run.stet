@@ -10,7 +10,7 @@ data Session is Json { token: Text }
 data Made is Json { id: Text }
 data Notebook is Json { id: Text, pupil: Text, chain: List<Text> }
 data Entry is Json { dependents: Int, notebook: Notebook }
-data Queue is Json { unverified: List<Entry> }
+data Queue is Json { unverified: List<Entry>, stuck: List<Notebook> }
 data Disputes is Json { disputes: List<Entry>, total: Int }
 data NotebookList is Json { notebooks: List<Notebook> }
 data Topic is Json { verified: List<Text>, unverified: List<Text> }
@@ -123,6 +123,12 @@ fn main() {
 
   outcome = teacher.post_json<Outcome>("/notebooks/{top.notebook.id}/review", `{"verdict":"fail"}`)
   if outcome.reopened.size != class_size - 2 { panic("the wrong passes were reopened") }
+
+  // The only pupil who still has a pass there has disputed them all.
+  stuck = teacher.get_json<Queue>("/review?limit={page_size}").stuck
+  if stuck.map(it => copy it.pupil).sorted() != outcome.reopened {
+    panic("the wrong notebooks are stuck")
+  }
 
   // The passes and the overturn are really on the disk.
   _ = exec.stop(server, :kill, 0s)
