@@ -60,6 +60,17 @@ fn decide(edit state: State, id: Str, verdict: Verdict) -> List<Text> {
       }
   }
 
+  // Only this notebook loses its returner's name, and each remembers its checkers who fell.
+  claim every key: Text {
+    if (old state).notebooks.row(key) is some(a) and state.notebooks.row(key) is some(b) {
+      b.returned_by == (if key == id { none } else { a.returned_by })
+        and match ((old state).topics.row(a.topic), state.topics.row(a.topic)) {
+          (some(was), some(now)) => gains_fallen(a, b, was.passes, now.passes)
+          else => a == b
+        }
+    }
+  }
+
   // Her verdict ends this notebook's doubts, and no other gains one.
   claim every key: Text {
     if (old state).notebooks.row(key) is some(was) and state.notebooks.row(key) is some(now) {
@@ -164,6 +175,12 @@ fn follow_lost_passes(edit state: State, topic: Str, earlier: Passes, passes: Pa
     }
   }
 
+  claim every id: Text {
+    if (old state).notebooks.row(id) is some(was) and was.topic == topic {
+      state.notebooks.row(id) is some(now) and gains_fallen(was, now, earlier, passes)
+    }
+  }
+
   fallen = earlier.pupils().filter(pupil => not passes.has(pupil))
   rows = state.notebooks_in(topic)
   prove every id: Text {
@@ -181,13 +198,18 @@ fn follow_lost_passes(edit state: State, topic: Str, earlier: Passes, passes: Pa
     }
 
     invariant every i in 0..done {
-      state.notebooks.row(rows[i].0) is some(notebook) and rules.is_backed_by(notebook, passes)
+      state.notebooks.row(rows[i].0) is some(notebook)
+        and rules.is_backed_by(notebook, passes)
+        and gains_fallen(rows[i].1, notebook, earlier, passes)
     }
+
+    invariant every i in done..rows.size { state.notebooks.row(rows[i].0) == rows[i].1 }
 
     var notebook = copy was
     if was.last_claim is some(last) and not passes.has(last.checker) { notebook.last_claim = none }
     notebook.doubters.retain(doubter => passes.has(doubter))
     notebook.fallen_checkers += fallen.filter(checker => earlier.has_approved(checker, was.pupil))
+    prove gains_fallen(was, notebook, earlier, passes)
     if notebook != was { state.notebooks.put(id, notebook) }
   }
 }
@@ -196,10 +218,19 @@ spec fn only_drops_stale(was: Notebook, now: Notebook, passes: Passes) -> Bool {
   was.pupil == now.pupil
     and was.topic == now.topic
     and was.mark == now.mark
+    and was.returned_by == now.returned_by
     and (now.last_claim is none or now.last_claim == was.last_claim)
     and (if was.last_claim is some(last) and passes.has(last.checker) { now.last_claim == last })
     and (every doubter in now.doubters { was.doubters.has(doubter) })
     and every doubter in was.doubters {
       if passes.has(doubter) { now.doubters.has(doubter) }
     }
+}
+
+spec fn gains_fallen(was: Notebook, now: Notebook, earlier: Passes, later: Passes) -> Bool {
+  every checker: Text {
+    now.fallen_checkers.has(checker)
+      == (was.fallen_checkers.has(checker)
+        or (earlier.has_approved(checker, was.pupil) and not later.has(checker)))
+  }
 }

@@ -8,22 +8,19 @@ import ./state { Bar, Check, Claim, Mark, Notebook, State }
 
 // Whether each name that's new is no other pupil's. Older data may have two with one name.
 pub fn enrolls_no_namesake(before: State, after: State) -> Bool {
-  after.pupils.all_changes(before.pupils, (id, was, now) => {
+  after.pupils.all_changes(before.pupils, (_, was, now) => {
     pupil = now else return true
-    was?.name == pupil.name or after.pupils.all().to_list().all(((other_id, other)) => {
-      other_id == id or names.key(other.name) != names.key(pupil.name)
-    })
+    was?.name == pupil.name or after.pupils.count_by(it => it.name, names.key(pupil.name)) == 1
   })
 }
 
 // The same for topics, whose new names also have to be visible.
 pub fn names_topics_clearly(before: State, after: State) -> Bool {
-  after.topics.all_changes(before.topics, (id, was, now) => {
+  after.topics.all_changes(before.topics, (_, was, now) => {
     topic = now else return true
     if was?.name == topic.name { return true }
-    names.is_visible(topic.name) and after.topics.all().to_list().all(((other_id, other)) => {
-      other_id == id or names.key(other.name) != names.key(topic.name)
-    })
+    names.is_visible(topic.name)
+      and after.topics.count_by(it => it.name, names.key(topic.name)) == 1
   })
 }
 
@@ -220,11 +217,7 @@ pub fn only_reviews(before: State, after: State) -> Bool {
   passes_follow_marks = after.topics.all_changes(before.topics, (id, was, now) => {
     earlier = was?.passes else Passes.new()
     later = now?.passes else return false
-    only_verifies(earlier, later) or earlier.pupils().any(pupil => {
-      not later.has(pupil)
-        and finds_mark(after, pupil, id, :failed)
-        and overturns(earlier, later, pupil)
-    })
+    only_verifies(earlier, later) or overturns_returned(after, id, earlier, later)
   })
 
   passes_follow_marks and after.notebooks.all_changes(before.notebooks, (_, was, now) => {
@@ -237,6 +230,21 @@ pub fn only_reviews(before: State, after: State) -> Bool {
       :failed => overturns(earlier, later, notebook.pupil)
       :unmarked => false
     }
+  })
+}
+
+// Whether the passes change by the overturn of one pupil, whose notebook is returned.
+fn overturns_returned(after: State, topic: Str, earlier: Passes, later: Passes) -> Bool {
+  claim result == any pupil: Text {
+    earlier.has(pupil)
+      and has_mark(after, pupil, topic, :failed)
+      and later.is_overturn_of(earlier, pupil)
+  }
+
+  earlier.pupils().any(pupil => {
+    not later.has(pupil)
+      and finds_mark(after, pupil, topic, :failed)
+      and overturns(earlier, later, pupil)
   })
 }
 
@@ -271,6 +279,9 @@ fn is_failed_by_teacher(notebook: Notebook) -> Bool {
 }
 
 fn has_approved(state: State, topic: Str, checker: Str, pupil: Str) -> Bool {
+  claim result
+    == (state.topics.row(topic) is some(found) and found.passes.has_approved(checker, pupil))
+
   state.topics.read(topic, it => it.passes.has_approved(checker, pupil)) == true
 }
 
@@ -280,24 +291,45 @@ pub fn bars_overturned_checkers(before: State, after: State) -> Bool {
   bars_all = after.notebooks.all_changes(before.notebooks, (_, was, now) => {
     notebook = now else return true
     if not is_failed_by_teacher(notebook) { return true }
-    if was is some(earlier) and is_failed_by_teacher(earlier) { return true }
-    passes = before.topics.get(notebook.topic)?.passes else return false
-    (passes.checkers_of(notebook.pupil) + notebook.fallen_checkers).all(checker => {
-      after.bars.has(Bar { topic: notebook.topic, pupil: notebook.pupil, checker })
-    })
+    (was is some(earlier) and is_failed_by_teacher(earlier))
+      or bars_each_checker(before, after, notebook)
   })
 
   bars_all and after.bars.all_changes(before.bars, (bar, _, _) => is_called_for(before, after, bar))
 }
 
+fn bars_each_checker(before: State, after: State, notebook: Notebook) -> Bool {
+  claim result
+    == (before.topics.row(notebook.topic) is some(topic) and every checker: Text {
+      if topic.passes.has_approved(checker, notebook.pupil)
+          or notebook.fallen_checkers.has(checker) {
+        after.bars.has(Bar { topic: notebook.topic, pupil: notebook.pupil, checker })
+      }
+    })
+
+  passes = before.topics.get(notebook.topic)?.passes else return false
+  (passes.checkers_of(notebook.pupil) + notebook.fallen_checkers).all(checker => {
+    after.bars.has(Bar { topic: notebook.topic, pupil: notebook.pupil, checker })
+  })
+}
+
 // Whether the teacher has failed a notebook of that pupil's that this checker had passed.
 pub fn is_called_for(before: State, after: State, bar: Bar) -> Bool {
+  claim result == any id: Text {
+    after.notebooks.row(id) is some(notebook)
+      and notebook.pupil == bar.pupil
+      and notebook.topic == bar.topic
+      and calls_for(before, notebook, bar.checker)
+  }
+
   rows = after.notebooks.all_with_key(it => it.pupil_and_topic, (bar.pupil, bar.topic)).to_list()
-  rows.any(((_, notebook)) => {
-    is_failed_by_teacher(notebook)
-      and (notebook.fallen_checkers.has(bar.checker)
-        or has_approved(before, bar.topic, bar.checker, bar.pupil))
-  })
+  rows.any(((_, notebook)) => calls_for(before, notebook, bar.checker))
+}
+
+fn calls_for(before: State, notebook: Notebook, checker: Str) -> Bool {
+  is_failed_by_teacher(notebook)
+    and (notebook.fallen_checkers.has(checker)
+      or has_approved(before, notebook.topic, checker, notebook.pupil))
 }
 
 // Whether a notebook's fallen checkers gain just those who had passed it and now lose their own
@@ -305,21 +337,56 @@ pub fn is_called_for(before: State, after: State, bar: Bar) -> Bool {
 pub fn remembers_fallen_checkers(before: State, after: State) -> Bool {
   gains_all = after.topics.all_changes(before.topics, (id, was, now) => {
     (some(earlier), some(later)) = (was?.passes, now?.passes) else return true
-    fallen = earlier.pupils().filter(pupil => not later.has(pupil))
-    fallen.is_empty() or after.notebooks_in(id).all(((_, notebook)) => fallen.all(checker => {
-      notebook.fallen_checkers.has(checker) or not earlier.has_approved(checker, notebook.pupil)
-    }))
+    notes_each_fall(after, id, earlier, later)
   })
 
   gains_all and after.notebooks.all_changes(before.notebooks, (_, was, now) => {
-    Notebook { topic, pupil, fallen_checkers, .. } = now else return true
-    earlier = was?.fallen_checkers else []
-    earlier.all(it => fallen_checkers.has(it) or has_approved(after, topic, it, pupil))
-      and fallen_checkers.all(it => {
-        earlier.has(it)
-          or (has_approved(before, topic, it, pupil) and not has_approved(after, topic, it, pupil))
-      })
+    notebook = now else return true
+    has_right_fallen(before, after, was?.fallen_checkers else [], notebook)
   })
+}
+
+// Whether each notebook in the topic has all of its checkers who have just lost their pass.
+fn notes_each_fall(after: State, topic: Str, earlier: Passes, later: Passes) -> Bool {
+  claim result == every id: Text {
+    every checker: Text {
+      if after.notebooks.row(id) is some(notebook)
+          and notebook.topic == topic
+          and earlier.has_approved(checker, notebook.pupil) {
+        later.has(checker) or notebook.fallen_checkers.has(checker)
+      }
+    }
+  }
+
+  if earlier.pupils().all(pupil => later.has(pupil)) { return true }
+  rows = after.notebooks_in(topic)
+  prove every (id, notebook) in rows {
+    after.notebooks.row(id) == notebook and notebook.topic == topic
+  }
+
+  rows.all(((_, notebook)) => {
+    checkers = earlier.checkers_of(notebook.pupil)
+    checkers.all(checker => later.has(checker) or notebook.fallen_checkers.has(checker))
+  })
+}
+
+// Whether each name that joins the list has just left the pass, and each that leaves is back on it.
+fn has_right_fallen(before: State, after: State, earlier: [Text], notebook: Notebook) -> Bool {
+  claim result == every checker: Text {
+    match (earlier.has(checker), notebook.fallen_checkers.has(checker)) {
+      (true, false) => has_approved(after, notebook.topic, checker, notebook.pupil)
+      (false, true) => has_approved(before, notebook.topic, checker, notebook.pupil)
+        and not has_approved(after, notebook.topic, checker, notebook.pupil)
+      else => true
+    }
+  }
+
+  Notebook { topic, pupil, fallen_checkers, .. } = notebook
+  earlier.all(it => fallen_checkers.has(it) or has_approved(after, topic, it, pupil))
+    and fallen_checkers.all(it => {
+      earlier.has(it)
+        or (has_approved(before, topic, it, pupil) and not has_approved(after, topic, it, pupil))
+    })
 }
 
 // Whether no new check or claim is by someone who is barred from that pupil in that topic.

@@ -125,6 +125,10 @@ pub fn State.pupils_named(self, name: Str) -> List<(Text, Pupil)> {
   @pupils.all_with_key(it => it.name, names.key(name)).to_list()
 }
 
+pub fn State.topics_named(self, name: Str) -> List<(Text, Topic)> {
+  @topics.all_with_key(it => it.name, names.key(name)).to_list()
+}
+
 pub fn State.topic(self, id: Str) -> Topic { @topics.get(id) else panic("a stored topic exists") }
 
 pub fn State.notebook_of(self, pupil: Str, topic: Str) -> (Text, Notebook)? {

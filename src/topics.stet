@@ -57,14 +57,22 @@ fn list(_: SignedIn<Text>, request: Request) -> TopicList {
 
 fn add(teacher: Staff<Text>, request: Request, new: NewTopic) -> Response {
   database.write(request, teacher, (state, tx) => {
-    if state.topics.count_by(it => it.name, names.key(new.name)) > 0 {
-      fail error.conflict("There's already a topic with that name.", code: "taken")
-    }
-
     (id, topic) = (tx.new_id(), Topic { name: new.name, passes: Passes.new() })
-    state.topics.insert(id, topic)
+    insert_named(edit state, id, topic)
     Created(view(state, id, topic)).respond()
   })
+}
+
+fn insert_named(edit state: State, id: Str, topic: Topic) {
+  claim if succeeds {
+    state.topics.count_by(it => it.name, names.key(topic.name)) == 1
+  }
+
+  if not state.topics_named(topic.name).is_empty() {
+    fail error.conflict("There's already a topic with that name.", code: "taken")
+  }
+
+  state.topics.insert(id, topic)
 }
 
 data NewOpinions is Json { opinions: Opinions }
