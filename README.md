@@ -146,9 +146,11 @@ oldest first. The daily limit plays no part.
   supported by their own check (src/passes.stet).
 - Passes are only taken away by an overturn, which returns that pupil's notebook. It leaves standing
   exactly those in the topic that have a chain without that pupil.
-- When the teacher fails a notebook, she bars exactly those whose names are on its pass at that
-  moment. Nothing else bars anyone, and no bar is lifted. A barred classmate never claims, checks or
-  supports that pupil's work in that topic.
+- When the teacher fails a notebook, she bars exactly those whose names are on its pass, or left it
+  when they lost their own and haven't come back. Nothing else bars anyone, and no bar is lifted. A
+  barred classmate never claims, checks or supports that pupil's work in that topic.
+- For as long as a notebook lasts, it remembers everyone who has passed it, unless they're barred or
+  take their own name off.
 - Each verdict by a pupil has one record, under their name and that day, which is never edited or
   removed. The request gives just the recorded verdict, on the recorded notebook, and changes no
   other pass or notebook.
@@ -157,6 +159,10 @@ oldest first. The daily limit plays no part.
   returned or verified, or that they already support or dispute.
 - No second opinion is accepted on a pass that's disputed or already has its topic's number, or from
   a pupil whose own pass depends on it at that moment. Theirs may come to depend on it later.
+- No pupil's check is accepted on a classmate whose name is on their own pass, and no two pupils
+  come to have each other's names on their passes.
+- A notebook gets a `returned_by` just when a classmate's check returns it, and it's that classmate.
+  Only the teacher clears it.
 - Apart from a check, a pupil can change a pass only by taking their own name off it, while it's
   unverified. Doing so leaves every pass standing, and changes no claim, dispute or record of a
   check.
@@ -168,16 +174,19 @@ oldest first. The daily limit plays no part.
   outlasts its maker's pass, and a returned or verified notebook has no disputes.
 - While its maker has a pass, a dispute lasts until the notebook is returned or verified, even
   through a reopening. So does a claim, unless its holder ends it or the day is over.
+- No new pupil or topic gets a name that's the same as another's, and a new topic's name is visible.
+  Which names count as the same, or as visible, is only tested (src/names.stet).
 - No pupil's request can verify a pass, take one away, enroll a pupil, add a topic or set the limit.
 
-Most of these are also checked on every write. Three are only proved: that chains reach the teacher,
-that claims and disputes end when they should, and that no pass has a barred checker. The proofs
-assume that the data started empty and was only changed by these routes, so they don't vouch for what
-an older release wrote.
+Most of these are also checked on every write. Five are only proved: that chains reach the teacher,
+that claims and disputes end when they should, that no pass has a barred checker, that no new pair is
+made, and that a notebook forgets no checker. The proofs assume that the data started empty and was
+only changed by these routes, so they don't vouch for what an older release wrote.
 
 **Of the functions behind five routes:**
-- A review is accepted for any notebook that exists. It gives the teacher's verdict on that one, and
-  lists exactly who else lost their pass (src/review.stet).
+- A review is accepted for any notebook that exists. It gives the teacher's verdict on that one,
+  clears just that one's `returned_by`, and lists exactly who else lost their pass
+  (src/review.stet).
 - A check records the verdict and the notebook that were sent. It's accepted unless one of the rules
   above forbids it (src/checking.stet).
 - Taking a name off removes just the caller's, from the notebook that was named, and changes
@@ -189,6 +198,8 @@ an older release wrote.
   then the oldest. A pass is only left out of a full page whose every entry has at least as many
   dependents. Each topic in which nobody has a pass offers her a notebook, if one is waiting or
   reopened (src/queue.stet).
+- The queue's `stuck` has only notebooks that are stuck, each once, and oldest first. One is only
+  left out of a full page of older ones (src/queue.stet).
 - Her list of disputes counts exactly the standing passes that are disputed. Its page has only
   those, each once, with the most dependents first and then the oldest. One is only left out of a
   full page whose entries all come before it (src/queue.stet).
@@ -203,7 +214,10 @@ out a panic or a time limit.
 - Who may use each route, and so who can replace a pupil's password.
 - When a registration or a claim is accepted, and which refusal is given.
 - What `/me/available` and `/me/claims` list, and how `claims_left` is counted.
-- That data from before topics had a number still opens, with its opinions.
+- Which spellings log in to which account, and that their wrong guesses count together.
+- That being barred or a disputer is all that can leave a notebook with no checker, in a topic that
+  has been started.
+- That older data still opens, with its extra opinions, its pairs and its names that are the same.
 - That taking a name off leaves alone the chains that didn't use it.
 - When sessions end, and that a pupil's repeated requests can't fill the store.
 - That a new teacher's account shuts out the earlier ones, and that no start, even one that crashes,
@@ -215,8 +229,8 @@ out a panic or a time limit.
 
 Random school days, with two topics, open claims, names taken off, changing limits and numbers, and
 restarts, are compared with a plain model after every step (src/model.tests). src/state.tests breaks
-each rule that's checked on a write, to see it refused. test/run.stet takes 150 pupils and 60 topics
-through the built server.
+each rule that's checked on a write, to see it refused. src/names.tests types names in random ways.
+test/run.stet takes 150 pupils and 60 topics through the built server.
 
 With 150 pupils, 60 topics and a year's checks (90,000), the teacher's queue took 0.5 to 0.8 s, a
 pupil's lists took under 30 ms, and the server used under 100 MB. The queue's time grows with the

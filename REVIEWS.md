@@ -1,5 +1,8 @@
 # Reviews
 
+Cases 2, 4, 11, 13 and 17 have since been fixed, and the open question in case 6 is settled:
+`still_needed` stays. The other cases stay as they are.
+
 ## 2027-01-08, at 06c4801
 
 **No bug was found.**
