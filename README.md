@@ -179,9 +179,9 @@ oldest first. The daily limit plays no part.
 - No pupil's request can verify a pass, take one away, enroll a pupil, add a topic or set the limit.
 
 Most of these are also checked on every write. Five are only proved: that chains reach the teacher,
-that claims and disputes end when they should, that no pass has a barred checker, that no new pair is
-made, and that a notebook forgets no checker. The proofs assume that the data started empty and was
-only changed by these routes, so they don't vouch for what an older release wrote.
+that claims and disputes end when they should, that no pass has a barred checker, that no new pair
+is made, and that a notebook forgets no checker. The proofs assume that the data started empty and
+was only changed by these routes, so they don't vouch for what an older release wrote.
 
 **Of the functions behind five routes:**
 - A review is accepted for any notebook that exists. It gives the teacher's verdict on that one,

@@ -1,5 +1,6 @@
 // The longer conditions in `State.rules`. Each looks only at the rows before and after a change,
 // and calls nothing that a route uses to make that one, so a slip in a route isn't repeated here.
+// They do share names.stet, which says what a name is.
 import ./names
 import ./passes { Passes }
 import ./state { Bar, Check, Claim, Mark, Notebook, State }
