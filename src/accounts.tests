@@ -4,7 +4,7 @@ import server/members
 import server/saved_state
 import server/scenarios { TestClient, anonymous, as_user, kill, power_loss, start, wait }
 import ./classroom {
-  class_of_five, enroll, log_in, login_body, new_pupil, refusal, try_login, with_server,
+  class_of_six, enroll, log_in, login_body, new_pupil, refusal, try_login, with_server,
   with_settings,
 }
 import ./main
@@ -191,7 +191,7 @@ fn start_with(name: Str, password: Str) {
 
 test "a new teacher's account shuts out the old one, for good" with scenarios {
   with_server(() => {
-    class = class_of_five()
+    class = class_of_six()
     start_with("phiri", "phiri password")
     expect class.review("bo", "pass").status() == 401
     expect login_status("teacher", "teacher password") == 401
@@ -222,7 +222,7 @@ test "a thief who changed the teacher's password is shut out too" with scenarios
 
 test "a start that makes no account changes nothing" with scenarios {
   with_server(() => {
-    class = class_of_five()
+    class = class_of_six()
     for (name, password) in [("", ""), ("ann", "a good password"), ("phiri", "short")] {
       start_with(name, password)
       expect class.teacher.get("/review").status() == 200

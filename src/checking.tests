@@ -1,8 +1,8 @@
 import tasks
 import server/scenarios
 import ./classroom {
-  Class, add_topic, check_as, claim_as, class_of_five, class_of_six, hand_in, new_class, owners,
-  ranking, refusal, review_as, status_of, with_server, withdraw_as,
+  add_topic, check_as, claim_as, class_of_six, hand_in, new_class, owners, ranking, refusal,
+  review_as, with_server, withdraw_as,
 }
 
 test "a claim needs a pass in that topic, and someone else's free notebook" with scenarios {
@@ -98,16 +98,16 @@ test "a returned notebook names the classmate who failed it, until the teacher d
     expect class.check("ann", "bo", "fail").text_at("returned_by") == "ann"
     list = class.teacher.get("/topics/{class.topic}/notebooks")
     expect list.text_at("notebooks.1.returned_by") == "ann"
-    expect class.shown("bo", "returned_by") == `"ann"`
+    expect class.notebook("bo").returned_by == "ann"
     expect not class.review("ann", "fail").contains("returned_by")
     scenarios.start([])
-    expect class.shown("bo", "returned_by") == `"ann"`
+    expect class.notebook("bo").returned_by == "ann"
 
     class.register_again("bo")
-    expect not class.pupils["bo"].get("/me/notebooks").contains("returned_by")
+    expect class.notebook("bo").returned_by is none
     expect class.check("di", "bo", "fail").text_at("returned_by") == "di"
     expect not class.review("bo", each("fail", "pass")).contains("returned_by")
-    expect not class.pupils["bo"].get("/me/notebooks").contains("returned_by")
+    expect class.notebook("bo").returned_by is none
 
     _ = class.check("di", "cy")
     disputed = class.check("ed", "cy", "fail")
@@ -170,7 +170,7 @@ test "a verdict that's sent from two phones at once is counted once" with scenar
       () => tasks.map_index(2, i => check_as(ann, class.books["bo"], verdicts[i])),
     )
     expect replies.map(reply => reply.status()).sorted() == [200, 409]
-    expect status_of(class.pupils["bo"])
+    expect class.notebook("bo").status
       == if replies[0].status() == 200 { "passed" } else { "returned" }
     expect ann.get("/me/claims").int_at("claims_left") == 2
   })
@@ -188,7 +188,7 @@ test "verdicts that arrive together stay within a lowered limit" with scenarios 
 
     expect replies.filter(reply => reply.status() != 200).map(refusal) == ["409 daily_limit"]
     for i, reply in replies {
-      expect status_of(class.pupils[names[i]])
+      expect class.notebook(names[i]).status
         == if reply.status() == 200 { "passed" } else { "waiting" }
     }
   })
@@ -203,9 +203,7 @@ test "a second opinion keeps a pass standing when its first checker falls" with 
     expect class.check("bo", "cy").json_at("passed_by") == `["ann","bo"]`
 
     expect class.review("ann", "fail").json_at("reopened") == "[]"
-    own = class.pupils["cy"].get("/me/notebooks")
-    expect own.json_at("notebooks.0.chain") == `["cy","bo"]`
-    expect own.json_at("notebooks.0.passed_by") == `["bo"]`
+    expect class.notebook("cy").chain == ["cy", "bo"] and class.notebook("cy").passed_by == ["bo"]
   })
 }
 
@@ -230,24 +228,18 @@ test "a second opinion can dispute a pass, but not take it away" with scenarios 
 
     _ = class.review("bo", "fail")
     _ = class.check("cy", "di", "fail")
-    expect class.pupils["di"].get("/me/notebooks").json_at("notebooks.0.disputed_by") == `["cy"]`
+    expect class.notebook("di").disputed_by == ["cy"]
     expect class.review("di", "pass").json_at("notebook.disputed_by") == "[]"
   })
 }
 
-// The status of the pupil's notebook, and whom it's disputed by.
-fn standing(class: Class, pupil: Str) -> Text {
-  own = class.pupils[pupil].get("/me/notebooks")
-  "{own.text_at("notebooks.0.status")} {own.json_at("notebooks.0.disputed_by")}"
-}
-
 test "a dispute outlasts a reopening, and counts once the notebook passes again" with scenarios {
   with_server(() => {
-    class = class_of_five()
+    class = class_of_six()
     _ = class.check("ann", "cy")
     _ = class.check("di", "cy", "fail")
     _ = class.review("ann", "fail")
-    expect standing(class, "cy") == `reopened ["di"]`
+    expect class.notebook("cy").status == "reopened" and class.notebook("cy").disputed_by == ["di"]
     expect refusal(class.claim_book("di", "cy")) == "409 already_checked"
 
     for pupil in ["bo", "cy"] { _ = class.check("ed", pupil) }
@@ -259,7 +251,7 @@ test "a dispute outlasts a reopening, and counts once the notebook passes again"
 
 test "a reopened notebook's dispute ends when it's returned, or its maker falls" with scenarios {
   with_server(() => {
-    class = class_of_five()
+    class = class_of_six()
     for pupil in ["bo", "cy"] {
       _ = class.check("ann", pupil)
       _ = class.check("di", pupil, "fail")
@@ -267,16 +259,16 @@ test "a reopened notebook's dispute ends when it's returned, or its maker falls"
 
     _ = class.review("ann", "fail")
     _ = class.check("ed", "bo", "fail")
-    expect standing(class, "bo") == "returned []"
-    expect standing(class, "cy") == `reopened ["di"]`
+    expect class.notebook("bo").status == "returned" and class.notebook("bo").disputed_by == []
+    expect class.notebook("cy").status == "reopened" and class.notebook("cy").disputed_by == ["di"]
     _ = class.review("di", "fail")
-    expect standing(class, "cy") == "reopened []"
+    expect class.notebook("cy").status == "reopened" and class.notebook("cy").disputed_by == []
   })
 }
 
 test "the teacher's verdict ends a reopened notebook's dispute" with scenarios {
   with_server(() => {
-    class = class_of_five()
+    class = class_of_six()
     _ = class.check("ann", "cy")
     _ = class.check("di", "cy", "fail")
     _ = class.review("ann", "fail")
@@ -326,7 +318,6 @@ test "second opinions are offered last, with the fewest checkers first" with sce
 test "a lowered number refuses a verdict, but keeps its claim and earlier opinions" with scenarios {
   with_server(() => {
     class = class_of_six()
-    bo = class.pupils["bo"]
     _ = class.check("ann", "bo")
     _ = class.claim_book("di", "bo")
     class.set_opinions(1)
@@ -335,13 +326,13 @@ test "a lowered number refuses a verdict, but keeps its claim and earlier opinio
       expect refusal(class.claim_book(checker, "bo")) == "409 enough_opinions"
     }
 
-    expect bo.get("/me/notebooks").text_at("notebooks.0.claimed_by") == "di"
+    expect class.notebook("bo").claimed_by == "di"
     _ = class.check("di", "cy")
 
     class.set_opinions(2)
     expect class.send_verdict("di", "bo").status() == 200
     class.set_opinions(1)
-    expect bo.get("/me/notebooks").json_at("notebooks.0.passed_by") == `["ann","di"]`
+    expect class.notebook("bo").passed_by == ["ann", "di"]
     expect class.confirmed() == `["bo"]`
   })
 }
@@ -357,9 +348,7 @@ test "of pupils who race to give the last opinion that's wanted, one does" with 
     }))
 
     expect statuses.sorted() == [200, 409, 409]
-    own = class.pupils["bo"].get("/me/notebooks")
-    expect own.int_at("notebooks.0.passed_by.size") + own.int_at("notebooks.0.disputed_by.size")
-      == 2
+    expect class.notebook("bo").passed_by.size + class.notebook("bo").disputed_by.size == 2
   })
 }
 
@@ -420,7 +409,7 @@ test "a pupil can't check a classmate whose name is on their own pass" with scen
     }
 
     expect refusal(class.claim_book("cy", "bo")) == "403 passed_you"
-    expect class.shown("bo", "claimed_by") == `"cy"` and class.claims_left("cy") == 9
+    expect class.notebook("bo").claimed_by == "cy" and class.claims_left("cy") == 9
 
     expect class.pupils["cy"].delete("/notebooks/{class.books["bo"]}/claim").status() == 204
     expect refusal(class.claim_book("cy", "bo")) == "403 passed_you"
@@ -484,7 +473,7 @@ test "a checker can take their name off once, unless it's the only one" with sce
 
     expect refusal(class.withdraw("di", "bo")) == "409 not_passed_by_you"
     expect refusal(class.withdraw("ann", "bo")) == "409 still_needed"
-    expect class.shown("bo", "passed_by") == `["ann"]`
+    expect class.notebook("bo").passed_by == ["ann"]
   })
 }
 
@@ -518,8 +507,8 @@ test "when the first checker takes their name off, chains go by the other" with 
 
     _ = class.withdraw("ann", "bo")
     scenarios.start([])
-    expect class.shown("bo", "passed_by") == `["di"]`
-    expect class.shown("cy", "chain") == `["cy","bo","di"]`
+    expect class.notebook("bo").passed_by == ["di"]
+    expect class.notebook("cy").chain == ["cy", "bo", "di"]
     expect class.review("di", "fail").json_at("reopened") == `["bo","cy"]`
   })
 }
@@ -562,8 +551,8 @@ test "taking a name off keeps the notebook's claim and its dispute" with scenari
       expect class.withdraw("di", pupil).json_at("passed_by") == `["ann"]`
     }
 
-    expect class.shown("bo", "claimed_by") == `"ed"`
-    expect class.shown("cy", "disputed_by") == `["ed"]`
+    expect class.notebook("bo").claimed_by == "ed"
+    expect class.notebook("cy").disputed_by == ["ed"]
   })
 }
 
@@ -578,7 +567,7 @@ test "no name comes off a notebook that's verified, waiting or unknown" with sce
       expect withdraw_as(caller, "unknown").status() == 404
     }
 
-    expect class.shown("bo", "passed_by") == `["ann","di"]`
+    expect class.notebook("bo").passed_by == ["ann", "di"]
     expect withdraw_as(scenarios.anonymous(), class.books["bo"]).status() == 401
   })
 }
@@ -589,7 +578,7 @@ test "a name is still needed while the others there depend on that pass" with sc
     class.pass_in_a_ring()
     expect class.withdraw("ann", "bo").json_at("chain") == `["bo","flo","cy","di"]`
     expect refusal(class.withdraw("di", "cy")) == "409 still_needed"
-    expect class.shown("cy", "passed_by") == `["bo","di"]`
+    expect class.notebook("cy").passed_by == ["bo", "di"]
 
     _ = class.check("ed", "bo")
     expect class.withdraw("di", "cy").json_at("chain") == `["cy","bo","ed"]`
@@ -603,8 +592,8 @@ test "of two checkers who take their names off at once, one is still needed" wit
     for checker in checkers { _ = class.check(checker, "bo") }
     replies = simulate(only: [], () => tasks.map_index(2, i => class.withdraw(checkers[i], "bo")))
     expect replies.filter(reply => reply.status() != 200).map(refusal) == ["409 still_needed"]
-    expect class.shown("bo", "passed_by")
-      == if replies[0].status() == 200 { `["di"]` } else { `["ann"]` }
+    expect class.notebook("bo").passed_by
+      == if replies[0].status() == 200 { ["di"] } else { ["ann"] }
   })
 }
 
@@ -616,8 +605,8 @@ test "names that come off two notebooks at once don't leave a loop" with scenari
     replies =
       simulate(only: [], () => tasks.map_index(2, i => class.withdraw(checks[i].0, checks[i].1)))
     expect replies.filter(reply => reply.status() != 200).map(refusal) == ["409 still_needed"]
-    expect class.shown("bo", "chain")
-      == if replies[0].status() == 200 { `["bo","flo","cy","di"]` } else { `["bo","ann"]` }
+    expect class.notebook("bo").chain
+      == if replies[0].status() == 200 { ["bo", "flo", "cy", "di"] } else { ["bo", "ann"] }
   })
 }
 
@@ -631,6 +620,6 @@ test "a chain that didn't use the name stays, even if there's a shorter one" wit
     for checker in ["ann", "di"] { _ = class.check(checker, "cy") }
     scenarios.start([])
     expect class.withdraw("ann", "cy").json_at("chain") == `["cy","di"]`
-    expect class.shown("bo", "chain") == `["bo","flo","ann"]`
+    expect class.notebook("bo").chain == ["bo", "flo", "ann"]
   })
 }

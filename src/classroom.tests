@@ -1,5 +1,5 @@
 // Helpers for the scenes, which run the real server on a simulated network, disk and clock.
-import json
+import json { Json }
 import server/scenarios { Reply, TestClient, anonymous, as_user }
 import ./main
 
@@ -66,11 +66,6 @@ pub fn set_opinions_as(teacher: TestClient, topic: Str, opinions: Int) -> Reply 
   teacher.put("/topics/{topic}/opinions", json.object().put("opinions", opinions).finish())
 }
 
-// The status of the pupil's notebook in the first topic.
-pub fn status_of(pupil: TestClient) -> Text {
-  pupil.get("/me/notebooks").text_at("notebooks.0.status")
-}
-
 // The status and the code of a refusal, as in "409 taken".
 pub fn refusal(reply: Reply) -> Text { "{reply.status()} {reply.text_at("error")}" }
 
@@ -97,14 +92,8 @@ pub fn new_class(passed: [Str], waiting: [Str]) -> Class {
   class
 }
 
-// The teacher has passed Ann, Di and Ed, Bo and Cy are waiting, and the daily limit is 10.
-pub fn class_of_five() -> Class {
-  class = new_class(["ann", "di", "ed"], ["bo", "cy"])
-  expect class.teacher.put("/daily-limit", `{"notebooks":10}`).status() == 200
-  class
-}
-
-// The same, but Flo is waiting too, and they have registered in the order of their names.
+// Six pupils have registered in the order of their names. The teacher has passed Ann, Di and Ed,
+// while Bo, Cy and Flo are waiting. The daily limit is 10.
 pub fn class_of_six() -> Class {
   class = new_class([], ["ann", "bo", "cy", "di", "ed", "flo"])
   for name in ["ann", "di", "ed"] { expect class.review(name, "pass").status() == 200 }
@@ -163,9 +152,24 @@ pub fn Class.withdraw(self, checker: Str, pupil: Str) -> Reply {
   withdraw_as(@pupils[checker], @books[pupil])
 }
 
-// One field of the pupil's notebook in the first topic, as JSON.
-pub fn Class.shown(self, pupil: Str, field: Str) -> Text {
-  @pupils[pupil].get("/me/notebooks").json_at("notebooks.0.{field}")
+// What a reply shows of a notebook. It isn't the server's type, so a change to that one is noticed.
+pub data ShownNotebook {
+  id: Text,
+  topic_id: Text,
+  status: Text,
+  chain: List<Text>,
+  passed_by: List<Text>,
+  disputed_by: List<Text>,
+  claimed_by: Text?,
+  returned_by: Text?,
+}
+
+ShownNotebook is Json { null_is_none = false }
+
+// The pupil's notebook in the class's topic, as they see it themselves.
+pub fn Class.notebook(self, pupil: Str) -> ShownNotebook {
+  own = json.decode<List<ShownNotebook>>(@pupils[pupil].get("/me/notebooks").json_at("notebooks"))
+  own.first_where(it => it.topic_id == @topic) else panic("the pupil has no notebook there")
 }
 
 // Whose notebooks the pupil is offered, in order.

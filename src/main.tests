@@ -7,7 +7,7 @@ import server/request_search
 import server/scenarios { Reply, TestClient, kill, start }
 import ./classroom {
   Class, add_topic, check_as, claim_as, hand_in, log_in, new_class, new_pupil, ranking, refusal,
-  review_as, set_opinions_as, status_of, with_server, withdraw_as,
+  review_as, set_opinions_as, with_server, withdraw_as,
 }
 import ./model { Book, checkers_in, Model, Topic }
 import ./notebooks { NotebookView }
@@ -232,7 +232,7 @@ test "whatever fails, an acknowledged check is kept, and a retry isn't counted t
     for name in names { _ = class.claim_book("ann", name) }
     replies = simulate(() => tasks.map_index(2, i => pass_with_key(class, names[i])))
     for i, reply in replies {
-      if reply.end is :status(200) { expect status_of(class.pupils[names[i]]) == "passed" }
+      if reply.end is :status(200) { expect class.notebook(names[i]).status == "passed" }
     }
 
     for name in names {
@@ -249,7 +249,7 @@ test "whatever fails, an overturn happens whole or not at all" with scenarios {
     _ = class.check("ann", "bo")
     _ = class.check("bo", "cy")
     reply = simulate(() => class.review("bo", "fail"))
-    statuses = "{status_of(class.pupils["bo"])} {status_of(class.pupils["cy"])}"
+    statuses = "{class.notebook("bo").status} {class.notebook("cy").status}"
     expect statuses == "returned reopened"
       or (statuses == "passed passed" and reply.end is not :status(200))
   })
@@ -263,12 +263,12 @@ test "whatever fails, a name that came off stays off, and its check still counts
     _ = class.check("di", "bo")
     ann = with_key(class.pupils["ann"], "off")
     reply = simulate(() => withdraw_as(ann, class.books["bo"]))
-    if reply.end is :status(200) { expect class.shown("bo", "passed_by") == `["di"]` }
+    if reply.end is :status(200) { expect class.notebook("bo").passed_by == ["di"] }
     expect withdraw_as(ann, class.books["bo"]).status() == 200
 
     // A late repeat of the pass doesn't put the name back.
     _ = pass_with_key(class, "bo")
-    expect class.shown("bo", "passed_by") == `["di"]` and class.claims_left("ann") == 2
+    expect class.notebook("bo").passed_by == ["di"] and class.claims_left("ann") == 2
   })
 }
 

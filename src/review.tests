@@ -1,50 +1,48 @@
 import tasks
 import server/scenarios
 import ./classroom {
-  add_topic, check_as, claim_as, class_of_five, class_of_six, hand_in, log_in, new_class, new_pupil,
-  owners, refusal, review_as, status_of, with_server,
+  add_topic, check_as, claim_as, class_of_six, hand_in, new_class, owners, refusal, review_as,
+  with_server,
 }
 
 test "the teacher's pass is verified, in that topic alone" with scenarios {
   with_server(() => {
-    teacher = log_in("teacher")
-    ann = new_pupil(teacher, "ann")
-    (fractions, _) = (add_topic(teacher, "Fractions"), add_topic(teacher, "Angles"))
-    id = hand_in(ann, fractions)
-    expect review_as(ann, id, "pass").status() == 403
-    expect review_as(teacher, id, "maybe").status() == 400
-    expect review_as(teacher, id, "pass").json_at("notebook.chain") == `["ann"]`
-    expect status_of(ann) == "passed"
+    class = new_class([], ["ann"])
+    ann = class.pupils["ann"]
+    _ = add_topic(class.teacher, "Angles")
+    expect review_as(ann, class.books["ann"], "pass").status() == 403
+    expect class.review("ann", "maybe").status() == 400
+    expect class.review("ann", "pass").json_at("notebook.chain") == `["ann"]`
+    expect class.notebook("ann").status == "passed"
 
     board = ann.get("/topics")
     expect board.json_at("topics.0.verified") == `["ann"]`
     expect board.json_at("topics.0.unverified") == "[]"
       and board.json_at("topics.1.verified") == "[]"
 
-    again = ann.post("/topics/{fractions}/notebooks", `{"exercise":"Page 13"}`)
+    again = ann.post("/topics/{class.topic}/notebooks", `{"exercise":"Page 13"}`)
     expect refusal(again) == "409 already_passed"
   })
 }
 
 test "a returned notebook is replaced by new work, which a late verdict misses" with scenarios {
   with_server(() => {
-    teacher = log_in("teacher")
-    (ann, topic) = (new_pupil(teacher, "ann"), add_topic(teacher, "Fractions"))
-    first = hand_in(ann, topic)
-    expect review_as(teacher, first, "fail").text_at("notebook.status") == "returned"
-    expect hand_in(ann, topic) != first
-    expect review_as(teacher, first, "pass").status() == 404
-    expect status_of(ann) == "waiting"
+    var class = new_class([], ["ann"])
+    first = class.books["ann"]
+    expect class.review("ann", "fail").text_at("notebook.status") == "returned"
+    class.register_again("ann")
+    expect class.books["ann"] != first
+    expect review_as(class.teacher, first, "pass").status() == 404
+    expect class.notebook("ann").status == "waiting"
   })
 }
 
 test "the teacher can change her mind either way" with scenarios {
   with_server(() => {
-    teacher = log_in("teacher")
-    id = hand_in(new_pupil(teacher, "ann"), add_topic(teacher, "Fractions"))
-    expect review_as(teacher, id, "pass").json_at("topic.verified") == `["ann"]`
-    expect review_as(teacher, id, "fail").json_at("topic.verified") == "[]"
-    expect review_as(teacher, id, "pass").json_at("topic.verified") == `["ann"]`
+    class = new_class([], ["ann"])
+    expect class.review("ann", "pass").json_at("topic.verified") == `["ann"]`
+    expect class.review("ann", "fail").json_at("topic.verified") == "[]"
+    expect class.review("ann", "pass").json_at("topic.verified") == `["ann"]`
   })
 }
 
@@ -67,12 +65,11 @@ test "an overturn reopens the passes that rested on it, until each is checked ag
     expect outcome.json_at("reopened") == `["cy","di"]`
     expect outcome.json_at("topic.verified") == `["ann","ed"]`
     expect outcome.json_at("topic.unverified") == `["fay"]`
-    expect status_of(class.pupils["bo"]) == "returned"
-      and status_of(class.pupils["di"]) == "reopened"
+    expect class.notebook("bo").status == "returned" and class.notebook("di").status == "reopened"
     expect refusal(class.claim_book("cy", "di")) == "403 topic_not_passed"
 
     expect class.check("fay", "cy").json_at("chain") == `["cy","fay","ed"]`
-    expect status_of(class.pupils["di"]) == "reopened"
+    expect class.notebook("di").status == "reopened"
   })
 }
 
@@ -90,17 +87,17 @@ test "a verdict that races with its checker's overturn leaves no pass behind" wi
 
     if replies[0].status() == 200 {
       expect replies[1].json_at("reopened") == `["bo"]`
-        and status_of(class.pupils["bo"]) == "reopened"
+        and class.notebook("bo").status == "reopened"
     } else {
       expect refusal(replies[0]) == "403 topic_not_passed"
-        and status_of(class.pupils["bo"]) == "waiting"
+        and class.notebook("bo").status == "waiting"
     }
   })
 }
 
 test "those whose pass was overturned can't check that pupil again" with scenarios {
   with_server(() => {
-    var class = class_of_five()
+    var class = class_of_six()
     for checker in ["ann", "di"] { _ = class.check(checker, "bo") }
     _ = class.review("bo", "fail")
     class.register_again("bo")
@@ -114,7 +111,7 @@ test "those whose pass was overturned can't check that pupil again" with scenari
     }
 
     ann = class.pupils["ann"]
-    expect owners(ann.get("/me/available")) == ["cy"]
+    expect owners(ann.get("/me/available")) == ["cy", "flo"]
     expect ann.get("/me/claims").int_at("claims_left") == 9
 
     expect class.check("ed", "bo").json_at("chain") == `["bo","ed"]`
@@ -126,7 +123,7 @@ test "those whose pass was overturned can't check that pupil again" with scenari
 
 test "a bar is for one pupil in one topic, and a classmate's failure makes none" with scenarios {
   with_server(() => {
-    var class = class_of_five()
+    var class = class_of_six()
     _ = class.check("ann", "bo")
     _ = class.review("bo", "fail")
     class.register_again("bo")
@@ -148,7 +145,7 @@ test "a bar is for one pupil in one topic, and a classmate's failure makes none"
 
 test "a pass that was only reopened bars nobody" with scenarios {
   with_server(() => {
-    var class = class_of_five()
+    var class = class_of_six()
     _ = class.check("ann", "bo")
     _ = class.check("bo", "cy")
     expect class.review("bo", "fail").json_at("reopened") == `["cy"]`
@@ -205,7 +202,7 @@ test "a name that went with a lost pass is barred, and one that was taken off is
     for checker in ["ann", "di", "ed"] { _ = class.check(checker, "bo") }
     _ = class.withdraw("di", "bo")
     expect class.review("ann", "fail").json_at("reopened") == "[]"
-    expect class.shown("bo", "passed_by") == `["ed"]`
+    expect class.notebook("bo").passed_by == ["ed"]
     _ = class.review("bo", "fail")
 
     for pupil in ["ann", "bo"] { class.register_again(pupil) }
@@ -221,7 +218,7 @@ test "a name that went with a lost pass is barred, and one that was taken off is
 test "a checker who fell is barred whoever has passed or returned the notebook since"
     with scenarios {
   with_server(() => {
-    var class = class_of_five()
+    var class = class_of_six()
     _ = class.check("ann", "bo")
     for verdict in ["fail", "pass"] { _ = class.review("ann", verdict) }
     _ = match each(0..3) {
@@ -239,7 +236,7 @@ test "a checker who fell is barred whoever has passed or returned the notebook s
 test "a checker who fell, passed the notebook again and took their name off isn't barred"
     with scenarios {
   with_server(() => {
-    var class = class_of_five()
+    var class = class_of_six()
     for checker in ["ann", "di"] { _ = class.check(checker, "bo") }
     for verdict in ["fail", "pass"] { _ = class.review("ann", verdict) }
     expect refusal(class.withdraw("ann", "bo")) == "409 not_passed_by_you"

@@ -3,8 +3,8 @@
 import json
 import server/scenarios
 import ./classroom {
-  check_as, claim_as, hand_in, log_in, login_body, try_topic, ranking, try_login, refusal,
-  review_as, set_opinions_as, withdraw_as,
+  Class, check_as, claim_as, hand_in, log_in, login_body, owners, ranking, refusal, review_as,
+  set_opinions_as, try_login, try_topic,
 }
 import ./main
 
@@ -38,60 +38,68 @@ fn with_old_data(old_files: [(Str, [u8])], scene: fn()) {
   })
 }
 
-fn notebook_of(pupil: Str, topic: Int) -> Text {
-  log_in(pupil).get("/me/notebooks").text_at("notebooks.{topic}.id")
+// The six pupils, in one of the old data's two topics.
+fn old_class(topic_name: Str) -> Class {
+  teacher = log_in("phiri")
+  place = ["Fractions", "Angles"].find(topic_name) else panic("the old data has no such topic")
+  topic = teacher.get("/topics").text_at("topics.{place}.id")
+  var class = Class { teacher, topic, pupils: Map(), books: Map() }
+  notebooks = teacher.get("/topics/{topic}/notebooks")
+  for i, name in owners(notebooks) {
+    class.pupils[name] = log_in(name)
+    class.books[name] = notebooks.text_at("notebooks.{i}.id")
+  }
+
+  class
 }
 
 test "an old topic's number is 2, and its opinions stay and count" with scenarios {
   with_old_data(old_opinions, () => {
-    teacher = log_in("phiri")
-    topics = teacher.get("/topics")
-    expect topics.int_at("topics.0.opinions") == 2
-      and topics.json_at("topics.0.confirmed") == `["bo"]`
-    expect log_in("bo").get("/me/notebooks").json_at("notebooks.0.passed_by") == `["ann","cy","di"]`
-    expect refusal(claim_as(log_in("ed"), notebook_of("bo", 0))) == "409 enough_opinions"
+    class = old_class("Fractions")
+    expect class.teacher.get("/topics").int_at("topics.0.opinions") == 2
+    expect class.confirmed() == `["bo"]` and class.notebook("bo").passed_by == ["ann", "cy", "di"]
+    expect refusal(class.claim_book("ed", "bo")) == "409 enough_opinions"
 
-    expect review_as(teacher, notebook_of("ann", 0), "fail").json_at("reopened") == "[]"
-    expect set_opinions_as(teacher, topics.text_at("topics.0.id"), 3).status() == 200
+    expect class.review("ann", "fail").json_at("reopened") == "[]"
+    class.set_opinions(3)
     scenarios.start([])
-    expect claim_as(log_in("ed"), notebook_of("bo", 0)).status() == 200
+    expect class.claim_book("ed", "bo").status() == 200
   })
 }
 
 test "an old pass with two disputes is listed once, until both have ended" with scenarios {
   with_old_data(old_opinions, () => {
-    teacher = log_in("phiri")
+    class = old_class("Angles")
     for (disputed_by, disputer) in [(`["di","ed"]`, "di"), (`["ed"]`, "ed")] {
-      list = teacher.get("/disputes")
+      list = class.teacher.get("/disputes")
       expect ranking(list, "disputes") == ["bo 0"] and list.int_at("total") == 1
       expect list.json_at("disputes.0.notebook.disputed_by") == disputed_by
-      _ = review_as(teacher, notebook_of(disputer, 1), "fail")
+      _ = class.review(disputer, "fail")
     }
 
-    expect teacher.get("/disputes").int_at("total") == 0
+    expect class.teacher.get("/disputes").int_at("total") == 0
   })
 }
 
 test "a name comes off an old pass, unless the one that's left depends on it" with scenarios {
   with_old_data(old_opinions, () => {
-    bos = notebook_of("bo", 0)
-    reply = withdraw_as(log_in("ann"), bos)
+    class = old_class("Fractions")
+    reply = class.withdraw("ann", "bo")
     expect reply.json_at("passed_by") == `["cy","di"]` and reply.json_at("chain") == `["bo","di"]`
-    expect refusal(withdraw_as(log_in("di"), bos)) == "409 still_needed"
-    expect withdraw_as(log_in("cy"), bos).json_at("passed_by") == `["di"]`
+    expect refusal(class.withdraw("di", "bo")) == "409 still_needed"
+    expect class.withdraw("cy", "bo").json_at("passed_by") == `["di"]`
   })
 }
 
 test "an old pair of friends stays and counts, and its names can be barred" with scenarios {
   with_old_data(old_names, () => {
-    teacher = log_in("phiri")
-    expect teacher.get("/topics").json_at("topics.0.confirmed") == `["bo","cy"]`
-    expect log_in("bo").get("/me/notebooks").json_at("notebooks.0.passed_by") == `["ann","cy"]`
+    var class = old_class("Fractions")
+    expect class.confirmed() == `["bo","cy"]` and class.notebook("bo").passed_by == ["ann", "cy"]
 
-    _ = review_as(teacher, notebook_of("bo", 0), "fail")
-    bos = hand_in(log_in("bo"), teacher.get("/topics").text_at("topics.0.id"))
+    _ = class.review("bo", "fail")
+    class.register_again("bo")
     for checker in ["ann", "cy"] {
-      expect refusal(claim_as(log_in(checker), bos)) == "403 check_overturned"
+      expect refusal(class.claim_book(checker, "bo")) == "403 check_overturned"
     }
   })
 }
@@ -99,19 +107,19 @@ test "an old pair of friends stays and counts, and its names can be barred" with
 test "an old name is barred if it goes after the upgrade, but not if it went before"
     with scenarios {
   with_old_data(old_names, () => {
-    teacher = log_in("phiri")
-    angles = teacher.get("/topics").text_at("topics.1.id")
-    for pupil in ["di", "bo", "cy"] { _ = review_as(teacher, notebook_of(pupil, 1), "fail") }
-    for pupil in ["ann", "di"] { _ = review_as(teacher, notebook_of(pupil, 1), "pass") }
-    expect claim_as(log_in("ann"), hand_in(log_in("bo"), angles)).status() == 200
-    expect refusal(claim_as(log_in("di"), hand_in(log_in("cy"), angles))) == "403 check_overturned"
+    var class = old_class("Angles")
+    for pupil in ["di", "bo", "cy"] { _ = class.review(pupil, "fail") }
+    for pupil in ["ann", "di"] { _ = class.review(pupil, "pass") }
+    for pupil in ["bo", "cy"] { class.register_again(pupil) }
+    expect class.claim_book("ann", "bo").status() == 200
+    expect refusal(class.claim_book("di", "cy")) == "403 check_overturned"
   })
 }
 
 test "a notebook that was returned before doesn't say by whom" with scenarios {
   with_old_data(old_names, () => {
-    own = log_in("flo").get("/me/notebooks")
-    expect own.text_at("notebooks.0.status") == "returned" and not own.contains("returned_by")
+    notebook = old_class("Fractions").notebook("flo")
+    expect notebook.status == "returned" and notebook.returned_by is none
   })
 }
 
