@@ -4,8 +4,8 @@ import server/members
 import server/saved_state
 import server/scenarios { TestClient, anonymous, as_user, kill, power_loss, start, wait }
 import ./classroom {
-  class_of_six, enroll, log_in, login_body, new_pupil, refusal, try_login, with_server,
-  with_settings,
+  class_of_six, enroll, log_in, login_body, new_pupil, refusal, set_daily_limit_as, try_login,
+  with_server, with_settings,
 }
 import ./main
 import ./state { store_options, teacher_role }
@@ -211,11 +211,11 @@ test "a thief who changed the teacher's password is shut out too" with scenarios
     change = `{"old_password":"teacher password","password":"only the thief knows"}`
     thief = as_user("thief").with_login(log_in("teacher").put("/me/password", change))
     retrying = thief.with_header("idempotency-key", "1")
-    expect retrying.put("/daily-limit", `{"notebooks":9}`).status() == 200
+    expect set_daily_limit_as(retrying, 9).status() == 200
 
     start_with("phiri", "phiri password")
     expect thief.get("/review").status() == 401
-    expect retrying.put("/daily-limit", `{"notebooks":9}`).status() == 401
+    expect set_daily_limit_as(retrying, 9).status() == 401
     expect login_status("teacher", "only the thief knows") == 401
   })
 }
@@ -243,7 +243,7 @@ fn Teacher.statuses(self) -> List<Int> {
   [
     login_status(@name, @password),
     @session.get("/review").status(),
-    @session.put("/daily-limit", `{"notebooks":10}`).status(),
+    set_daily_limit_as(@session, 10).status(),
   ]
 }
 

@@ -1,30 +1,28 @@
 import tasks
 import server/scenarios
 import ./classroom {
-  add_topic, check_as, claim_as, class_of_six, hand_in, new_class, owners, ranking, refusal,
-  review_as, with_server, withdraw_as,
+  class_of_six, new_class, owners, ranking, refusal, set_daily_limit_as, with_server, withdraw_as,
 }
 
 test "a claim needs a pass in that topic, and someone else's free notebook" with scenarios {
   with_server(() => {
     class = new_class(["ann", "bo"], ["cy", "di", "ed"])
-    (ann, bo, cy) = (class.pupils["ann"], class.pupils["bo"], class.pupils["cy"])
-    angles = hand_in(cy, add_topic(class.teacher, "Angles"))
+    angles = class.in_new_topic("Angles", [], ["cy"])
     _ = class.review("ed", "fail")
-    expect owners(ann.get("/me/available")) == ["cy", "di"]
-    expect owners(ann.get("/me/available?limit=1")) == ["cy"]
-    expect owners(cy.get("/me/available")) == []
+    expect class.available_to("ann") == ["cy", "di"]
+    expect owners(class.pupils["ann"].get("/me/available?limit=1")) == ["cy"]
+    expect class.available_to("cy") == []
 
     expect refusal(class.claim_book("ann", "ann")) == "403 own_work"
     expect refusal(class.claim_book("cy", "di")) == "403 topic_not_passed"
-    expect refusal(claim_as(ann, angles)) == "403 topic_not_passed"
+    expect refusal(angles.claim_book("ann", "cy")) == "403 topic_not_passed"
     expect refusal(class.claim_book("ann", "bo")) == "409 needs_no_check"
     expect refusal(class.claim_book("ann", "ed")) == "409 needs_no_check"
 
     expect class.claim_book("ann", "cy").text_at("claimed_by") == "ann"
     expect refusal(class.claim_book("bo", "cy")) == "409 taken"
-    expect refusal(bo.delete("/notebooks/{class.books["cy"]}/claim")) == "409 not_claimed"
-    expect owners(ann.get("/me/claims")) == ["cy"] and owners(bo.get("/me/available")) == ["di"]
+    expect refusal(class.give_back("bo", "cy")) == "409 not_claimed"
+    expect class.claimed_by("ann") == ["cy"] and class.available_to("bo") == ["di"]
   })
 }
 
@@ -34,13 +32,13 @@ test "claims stop at the daily limit, and one that's given back is free again" w
     ann = class.pupils["ann"]
     for name in ["bo", "cy", "di", "di"] { expect class.claim_book("ann", name).status() == 200 }
     expect refusal(class.claim_book("ann", "ed")) == "409 daily_limit"
-    expect ann.delete("/notebooks/{class.books["bo"]}/claim").status() == 204
-    expect ann.get("/me/claims").int_at("claims_left") == 1
+    expect class.give_back("ann", "bo").status() == 204
+    expect class.claims_left("ann") == 1
     expect class.claim_book("ann", "ed").status() == 200
 
-    expect ann.put("/daily-limit", `{"notebooks":4}`).status() == 403
-    expect class.teacher.put("/daily-limit", `{"notebooks":-1}`).status() == 400
-    expect class.teacher.put("/daily-limit", `{"notebooks":4}`).status() == 200
+    expect set_daily_limit_as(ann, 4).status() == 403
+    expect set_daily_limit_as(class.teacher, -1).status() == 400
+    class.set_daily_limit(4)
     expect ann.get("/daily-limit").int_at("notebooks") == 4
     expect class.claim_book("ann", "bo").status() == 200
   })
@@ -62,7 +60,7 @@ test "the teacher's verdict ends a claim on that notebook, or by that pupil" wit
     class = new_class(["ann", "bo"], ["cy", "di"])
     for name in ["cy", "di"] { _ = class.claim_book("ann", name) }
     _ = class.review("cy", "pass")
-    expect owners(class.pupils["ann"].get("/me/claims")) == ["di"]
+    expect class.claimed_by("ann") == ["di"]
     _ = class.review("ann", "fail")
     expect class.claim_book("bo", "di").status() == 200
   })
@@ -83,7 +81,7 @@ test "of pupils who claim one notebook at once, one gets it" with scenarios {
 test "passes spread in a chain, and a failed notebook is returned" with scenarios {
   with_server(() => {
     class = new_class(["ann"], ["bo", "cy", "di"])
-    expect refusal(check_as(class.pupils["ann"], class.books["bo"], "pass")) == "409 not_claimed"
+    expect refusal(class.send_verdict("ann", "bo")) == "409 not_claimed"
     _ = class.check("ann", "bo")
     expect class.check("bo", "cy").json_at("chain") == `["cy","bo","ann"]`
     expect class.check("cy", "di", "fail").text_at("status") == "returned"
@@ -103,7 +101,7 @@ test "a returned notebook names the classmate who failed it, until the teacher d
     scenarios.start([])
     expect class.notebook("bo").returned_by == "ann"
 
-    class.register_again("bo")
+    class.register("bo")
     expect class.notebook("bo").returned_by is none
     expect class.check("di", "bo", "fail").text_at("returned_by") == "di"
     expect not class.review("bo", each("fail", "pass")).contains("returned_by")
@@ -118,16 +116,14 @@ test "a returned notebook names the classmate who failed it, until the teacher d
 test "the limit counts passes and failures in every topic, until midnight" with scenarios {
   with_server(() => {
     var class = new_class(["ann"], ["bo", "cy", "di", "ed"])
-    angles = add_topic(class.teacher, "Angles")
-    _ = review_as(class.teacher, hand_in(class.pupils["ann"], angles), "pass")
-    other = hand_in(class.pupils["bo"], angles)
+    angles = class.in_new_topic("Angles", ["ann"], ["bo"])
     for (name, verdict) in [("bo", "pass"), ("cy", "fail"), ("di", "pass")] {
       _ = class.check("ann", name, verdict)
     }
 
-    expect refusal(claim_as(class.pupils["ann"], other)) == "409 daily_limit"
+    expect refusal(angles.claim_book("ann", "bo")) == "409 daily_limit"
     class.come_back_after(13h)
-    expect class.pupils["ann"].get("/me/claims").int_at("claims_left") == 3
+    expect class.claims_left("ann") == 3
     _ = class.check("ann", "ed")
   })
 }
@@ -137,13 +133,12 @@ test "neither yesterday's claim nor a lowered limit allows an extra check" with 
     var class = new_class(["ann"], ["bo", "cy", "di"])
     _ = class.claim_book("ann", "bo")
     class.come_back_after(13h)
-    ann = class.pupils["ann"]
-    expect refusal(check_as(ann, class.books["bo"], "pass")) == "409 not_claimed"
+    expect refusal(class.send_verdict("ann", "bo")) == "409 not_claimed"
 
     for name in ["cy", "di"] { _ = class.claim_book("ann", name) }
-    _ = class.teacher.put("/daily-limit", `{"notebooks":1}`)
-    expect check_as(ann, class.books["cy"], "pass").status() == 200
-    expect refusal(check_as(ann, class.books["di"], "pass")) == "409 daily_limit"
+    class.set_daily_limit(1)
+    expect class.send_verdict("ann", "cy").status() == 200
+    expect refusal(class.send_verdict("ann", "di")) == "409 daily_limit"
   })
 }
 
@@ -163,16 +158,16 @@ test "a pupil who claims on several phones at once stays within the limit" with 
 test "a verdict that's sent from two phones at once is counted once" with scenarios {
   with_server(() => {
     class = new_class(["ann"], ["bo"])
-    (ann, verdicts) = (class.pupils["ann"], ["pass", "fail"])
+    verdicts = ["pass", "fail"]
     _ = class.claim_book("ann", "bo")
     replies = simulate(
       only: [],
-      () => tasks.map_index(2, i => check_as(ann, class.books["bo"], verdicts[i])),
+      () => tasks.map_index(2, i => class.send_verdict("ann", "bo", verdicts[i])),
     )
     expect replies.map(reply => reply.status()).sorted() == [200, 409]
     expect class.notebook("bo").status
       == if replies[0].status() == 200 { "passed" } else { "returned" }
-    expect ann.get("/me/claims").int_at("claims_left") == 2
+    expect class.claims_left("ann") == 2
   })
 }
 
@@ -181,11 +176,8 @@ test "verdicts that arrive together stay within a lowered limit" with scenarios 
     names: [Str] = ["bo", "cy"]
     class = new_class(["ann"], names)
     for name in names { _ = class.claim_book("ann", name) }
-    _ = class.teacher.put("/daily-limit", `{"notebooks":1}`)
-    replies = simulate(only: [], () => tasks.map_index(2, i => {
-      check_as(class.pupils["ann"], class.books[names[i]], "pass")
-    }))
-
+    class.set_daily_limit(1)
+    replies = simulate(only: [], () => tasks.map_index(2, i => class.send_verdict("ann", names[i])))
     expect replies.filter(reply => reply.status() != 200).map(refusal) == ["409 daily_limit"]
     for i, reply in replies {
       expect class.notebook(names[i]).status
@@ -199,7 +191,7 @@ test "a second opinion keeps a pass standing when its first checker falls" with 
     class = new_class(["ann", "bo"], ["cy", "di"])
     _ = class.check("ann", "cy")
     expect refusal(class.claim_book("ann", "cy")) == "409 already_checked"
-    expect owners(class.pupils["bo"].get("/me/available")) == ["di", "cy"]
+    expect class.available_to("bo") == ["di", "cy"]
     expect class.check("bo", "cy").json_at("passed_by") == `["ann","bo"]`
 
     expect class.review("ann", "fail").json_at("reopened") == "[]"
@@ -370,7 +362,7 @@ test "a pupil can't judge a pass that their own depends on" with scenarios {
     }
 
     expect class.claims_left("flo") == 9
-    expect class.pupils["flo"].delete("/notebooks/{class.books["bo"]}/claim").status() == 204
+    expect class.give_back("flo", "bo").status() == 204
     expect class.claims_left("flo") == 10
 
     _ = class.claim_book("ed", "bo")
@@ -392,7 +384,7 @@ test "a repeated claim gets the refusal that now applies, and is kept" with scen
     expect refusal(class.claim_book("cy", "bo")) == "403 depends_on_it"
     class.set_opinions(1)
     expect refusal(class.claim_book("cy", "bo")) == "409 enough_opinions"
-    expect owners(class.pupils["cy"].get("/me/claims")) == ["bo"] and class.claims_left("cy") == 9
+    expect class.claimed_by("cy") == ["bo"] and class.claims_left("cy") == 9
   })
 }
 
@@ -411,7 +403,7 @@ test "a pupil can't check a classmate whose name is on their own pass" with scen
     expect refusal(class.claim_book("cy", "bo")) == "403 passed_you"
     expect class.notebook("bo").claimed_by == "cy" and class.claims_left("cy") == 9
 
-    expect class.pupils["cy"].delete("/notebooks/{class.books["bo"]}/claim").status() == 204
+    expect class.give_back("cy", "bo").status() == 204
     expect refusal(class.claim_book("cy", "bo")) == "403 passed_you"
     expect class.claims_left("cy") == 10 and class.available_to("cy") == ["flo"]
     expect class.confirmed() == `["cy"]`
@@ -492,7 +484,7 @@ test "a checker who took their name off can dispute the pass, and isn't barred" 
 
     _ = class.review("bo", "fail")
     expect refusal(class.withdraw("ann", "bo")) == "409 needs_no_check"
-    class.register_again("bo")
+    class.register("bo")
     expect refusal(class.claim_book("ann", "bo")) == "403 check_overturned"
     expect class.claim_book("di", "bo").status() == 200
   })
@@ -516,7 +508,7 @@ test "when the first checker takes their name off, chains go by the other" with 
 test "a name comes off at the daily limit, and gives no check back" with scenarios {
   with_server(() => {
     class = class_of_six()
-    _ = class.teacher.put("/daily-limit", `{"notebooks":1}`)
+    class.set_daily_limit(1)
     for checker in ["ann", "di"] { _ = class.check(checker, "bo") }
     expect class.withdraw("di", "bo").status() == 200
     for pupil in ["bo", "cy"] {

@@ -11,6 +11,9 @@ pub fn with_settings(more: List<Text>, scene: fn()) {
   scenarios.run(main.main, settings: settings, scene)
 }
 
+// ## Single requests
+// These take any client and any id. A scene that has a `Class` can use its methods instead.
+
 pub fn login_body(name: Str, password: Str) -> Text {
   json.object().put("name", name).put("password", password).finish()
 }
@@ -50,6 +53,10 @@ pub fn claim_as(checker: TestClient, notebook: Str) -> Reply {
   checker.post("/notebooks/{notebook}/claim", "")
 }
 
+pub fn give_back_as(checker: TestClient, notebook: Str) -> Reply {
+  checker.delete("/notebooks/{notebook}/claim")
+}
+
 pub fn check_as(checker: TestClient, notebook: Str, verdict: Str) -> Reply {
   checker.post("/notebooks/{notebook}/check", json.object().put("verdict", verdict).finish())
 }
@@ -66,10 +73,16 @@ pub fn set_opinions_as(teacher: TestClient, topic: Str, opinions: Int) -> Reply 
   teacher.put("/topics/{topic}/opinions", json.object().put("opinions", opinions).finish())
 }
 
+pub fn set_daily_limit_as(teacher: TestClient, notebooks: Int) -> Reply {
+  teacher.put("/daily-limit", json.object().put("notebooks", notebooks).finish())
+}
+
 // The status and the code of a refusal, as in "409 taken".
 pub fn refusal(reply: Reply) -> Text { "{reply.status()} {reply.text_at("error")}" }
 
-// A class with one topic, in which every pupil has registered a notebook.
+// ## A class
+
+// The teacher and her pupils, and their notebooks in one topic.
 pub data Class {
   teacher: TestClient,
   topic: Text,
@@ -80,14 +93,16 @@ pub data Class {
 // The teacher passes the pupils in `passed`, and the others wait.
 pub fn new_class(passed: [Str], waiting: [Str]) -> Class {
   teacher = log_in("teacher")
-  var class = Class { teacher, topic: add_topic(teacher, "Fractions"), pupils: Map(), books: Map() }
-  for names in [passed, waiting] {
-    for name in names {
-      class.pupils[name] = new_pupil(teacher, name)
-      class.books[name] = hand_in(class.pupils[name], class.topic)
-    }
-  }
+  var pupils = Map<Text, TestClient>()
+  for name in passed + waiting { pupils[name] = new_pupil(teacher, name) }
+  Class { teacher, topic: "", pupils, books: Map() }.in_new_topic("Fractions", passed, waiting)
+}
 
+// The same people in another topic. These pupils register there, and the teacher passes those in
+// `passed`.
+pub fn Class.in_new_topic(self, topic_name: Str, passed: [Str], waiting: [Str]) -> Class {
+  var class = Class { ..self, topic: add_topic(@teacher, topic_name), books: Map() }
+  for name in passed + waiting { class.register(name) }
   for name in passed { expect class.review(name, "pass").status() == 200 }
   class
 }
@@ -97,21 +112,22 @@ pub fn new_class(passed: [Str], waiting: [Str]) -> Class {
 pub fn class_of_six() -> Class {
   class = new_class([], ["ann", "bo", "cy", "di", "ed", "flo"])
   for name in ["ann", "di", "ed"] { expect class.review(name, "pass").status() == 200 }
-  expect class.teacher.put("/daily-limit", `{"notebooks":10}`).status() == 200
+  class.set_daily_limit(10)
   class
+}
+
+// ## What a class does
+
+pub fn Class.set_daily_limit(self, notebooks: Int) {
+  expect set_daily_limit_as(@teacher, notebooks).status() == 200
 }
 
 pub fn Class.set_opinions(self, opinions: Int) {
   expect set_opinions_as(@teacher, @topic, opinions).status() == 200
 }
 
-// Who is confirmed in the first topic, as JSON.
-pub fn Class.confirmed(self) -> Text { @teacher.get("/topics").json_at("topics.0.confirmed") }
-
-// Replaces the pupil's returned notebook.
-pub fn Class.register_again(edit self, pupil: Str) {
-  @books[pupil] = hand_in(@pupils[pupil], @topic)
-}
+// Registers the pupil's first notebook in the topic, or replaces their returned one.
+pub fn Class.register(edit self, pupil: Str) { @books[pupil] = hand_in(@pupils[pupil], @topic) }
 
 pub fn Class.review(self, pupil: Str, verdict: Str) -> Reply {
   review_as(@teacher, @books[pupil], verdict)
@@ -121,10 +137,19 @@ pub fn Class.claim_book(self, checker: Str, pupil: Str) -> Reply {
   claim_as(@pupils[checker], @books[pupil])
 }
 
+pub fn Class.give_back(self, checker: Str, pupil: Str) -> Reply {
+  give_back_as(@pupils[checker], @books[pupil])
+}
+
+// Sends a verdict, without claiming the notebook first.
+pub fn Class.send_verdict(self, checker: Str, pupil: Str, verdict: Str = "pass") -> Reply {
+  check_as(@pupils[checker], @books[pupil], verdict)
+}
+
 // Claims the notebook, and gives a verdict on it.
 pub fn Class.check(self, checker: Str, pupil: Str, verdict: Str = "pass") -> Reply {
   expect @claim_book(checker, pupil).status() == 200
-  reply = check_as(@pupils[checker], @books[pupil], verdict)
+  reply = @send_verdict(checker, pupil, verdict)
   expect reply.status() == 200
   reply
 }
@@ -142,15 +167,19 @@ pub fn Class.pass_in_a_ring(self) {
   }
 }
 
-// Sends a verdict, without claiming the notebook first.
-pub fn Class.send_verdict(self, checker: Str, pupil: Str, verdict: Str = "pass") -> Reply {
-  check_as(@pupils[checker], @books[pupil], verdict)
-}
-
 // Takes the checker's name off the pupil's notebook.
 pub fn Class.withdraw(self, checker: Str, pupil: Str) -> Reply {
   withdraw_as(@pupils[checker], @books[pupil])
 }
+
+// Lets time pass, after which everyone has to log in again.
+pub fn Class.come_back_after(edit self, time: Duration) {
+  scenarios.wait(time)
+  @teacher = log_in("teacher")
+  for name in @pupils.keys() { @pupils[name] = log_in(name) }
+}
+
+// ## What a class is shown
 
 // What a reply shows of a notebook. It isn't the server's type, so a change to that one is noticed.
 pub data ShownNotebook {
@@ -177,15 +206,19 @@ pub fn Class.available_to(self, pupil: Str) -> List<Text> {
   owners(@pupils[pupil].get("/me/available"))
 }
 
+// Whose notebooks the pupil has claimed today.
+pub fn Class.claimed_by(self, pupil: Str) -> List<Text> { owners(@pupils[pupil].get("/me/claims")) }
+
 pub fn Class.claims_left(self, pupil: Str) -> Int {
   @pupils[pupil].get("/me/claims").int_at("claims_left")
 }
 
-// Lets time pass, after which everyone has to log in again.
-pub fn Class.come_back_after(edit self, time: Duration) {
-  scenarios.wait(time)
-  @teacher = log_in("teacher")
-  for name in @pupils.keys() { @pupils[name] = log_in(name) }
+// Who is confirmed in the first topic, as JSON.
+pub fn Class.confirmed(self) -> Text { @teacher.get("/topics").json_at("topics.0.confirmed") }
+
+// Whose notebooks are stuck, in order.
+pub fn Class.stuck(self, query: Str = "") -> List<Text> {
+  owners(@teacher.get("/review{query}"), "stuck")
 }
 
 // Whose notebooks a reply lists, in order.

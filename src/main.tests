@@ -6,8 +6,8 @@ import server/access_test { Customer }
 import server/request_search
 import server/scenarios { Reply, TestClient, kill, start }
 import ./classroom {
-  Class, add_topic, check_as, claim_as, hand_in, log_in, new_class, new_pupil, ranking, refusal,
-  review_as, set_opinions_as, with_server, withdraw_as,
+  Class, add_topic, check_as, claim_as, give_back_as, hand_in, log_in, new_class, new_pupil,
+  ranking, refusal, review_as, set_opinions_as, with_server, withdraw_as,
 }
 import ./model { Book, checkers_in, Model, Topic }
 import ./notebooks { NotebookView }
@@ -48,7 +48,7 @@ fn Twins.claim_book(edit self, checker: Str, book: Book) {
 }
 
 fn Twins.give_back(edit self, checker: Str, book: Book) {
-  reply = @class.pupils[checker].delete("/notebooks/{@book_ids[book]}/claim")
+  reply = give_back_as(@class.pupils[checker], @book_ids[book])
   expect_outcome(reply, 204, @model.give_back(checker, book))
 }
 
@@ -70,8 +70,7 @@ fn Twins.review(edit self, book: Book, verdict: Str) {
 }
 
 fn Twins.set_limit(edit self, limit: Int) {
-  expect @class.teacher.put("/daily-limit", json.object().put("notebooks", limit).finish()).status()
-    == 200
+  @class.set_daily_limit(limit)
   @model.limit = limit
 }
 
@@ -239,7 +238,7 @@ test "whatever fails, an acknowledged check is kept, and a retry isn't counted t
       expect pass_with_key(class, name).text_at("status") == "passed"
     }
 
-    expect class.pupils["ann"].get("/me/claims").int_at("claims_left") == 1
+    expect class.claims_left("ann") == 1
   })
 }
 
@@ -309,11 +308,10 @@ test "the teacher has 2,000 keys a day, and using them up stops nothing else" wi
 
 // Each write that a pupil can make as often as they like, under a key of its own.
 fn repeat_free_writes(class: Class, round: Int) {
-  ann = log_in("ann")
-  path = "/notebooks/{class.books["bo"]}/claim"
-  _ = with_key(ann, "claim{round}").post(path, "")
-  _ = with_key(ann, "again{round}").post(path, "")
-  _ = with_key(ann, "back{round}").delete(path)
+  (ann, bos) = (log_in("ann"), class.books["bo"])
+  _ = claim_as(with_key(ann, "claim{round}"), bos)
+  _ = claim_as(with_key(ann, "again{round}"), bos)
+  _ = give_back_as(with_key(ann, "back{round}"), bos)
   _ = with_key(log_in("ann"), "out{round}").post("/logout", "")
   if round % 50 == 0 {
     change = `{"old_password":"ann password","password":"ann password"}`
@@ -352,7 +350,7 @@ fn set_up_group(name: Str) -> Customer {
   _ = claim_as(pupils[1], books[3])
   _ = check_as(pupils[1], books[3], "pass")
   _ = claim_as(pupils[1], books[2])
-  _ = pupils[1].delete("/notebooks/{books[2]}/claim")
+  _ = give_back_as(pupils[1], books[2])
   _ = claim_as(pupils[0], books[2])
   teacher_only: [Str] = [
     "GET /review",

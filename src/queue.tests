@@ -1,8 +1,5 @@
 import server/scenarios
-import ./classroom {
-  Class, add_topic, check_as, claim_as, class_of_six, hand_in, new_class, owners, ranking, refusal,
-  review_as, with_server,
-}
+import ./classroom { add_topic, class_of_six, new_class, owners, ranking, refusal, with_server }
 
 test "the notebook on which most depends comes first, counting only sole support" with scenarios {
   with_server(() => {
@@ -31,13 +28,8 @@ test "the queue ranks all the topics together" with scenarios {
   with_server(() => {
     class = new_class(["ann"], ["bo", "cy"])
     _ = class.check("ann", "bo")
-    angles = add_topic(class.teacher, "Angles")
-    _ = review_as(class.teacher, hand_in(class.pupils["bo"], angles), "pass")
-    for (checker, pupil) in [("bo", "cy"), ("cy", "ann")] {
-      id = hand_in(class.pupils[pupil], angles)
-      _ = claim_as(class.pupils[checker], id)
-      _ = check_as(class.pupils[checker], id, "pass")
-    }
+    angles = class.in_new_topic("Angles", ["bo"], ["cy", "ann"])
+    for (checker, pupil) in [("bo", "cy"), ("cy", "ann")] { _ = angles.check(checker, pupil) }
 
     queue = class.teacher.get("/review")
     expect ranking(queue) == ["cy 1", "bo 0", "ann 0"]
@@ -58,25 +50,21 @@ test "a topic that nobody has passed offers its oldest waiting notebook" with sc
   })
 }
 
-fn stuck_in(class: Class, query: Str = "") -> List<Text> {
-  owners(class.teacher.get("/review{query}"), "stuck")
-}
-
 test "a notebook is stuck while everyone with a pass is barred from it" with scenarios {
   with_server(() => {
     var class = new_class(["ann"], ["bo", "cy", "di", "ed", "flo"])
     for pupil in ["bo", "cy"] { _ = class.check("ann", pupil) }
     for pupil in ["bo", "cy"] { _ = class.review(pupil, "fail") }
-    expect stuck_in(class) == []
+    expect class.stuck() == []
 
-    for pupil in ["cy", "bo"] { class.register_again(pupil) }
-    expect stuck_in(class) == ["cy", "bo"] and stuck_in(class, "?limit=1") == ["cy"]
+    for pupil in ["cy", "bo"] { class.register(pupil) }
+    expect class.stuck() == ["cy", "bo"] and class.stuck("?limit=1") == ["cy"]
     expect owners(class.teacher.get("/review"), "unstarted") == []
     _ = class.check("ann", "di")
-    expect stuck_in(class) == []
+    expect class.stuck() == []
 
-    _ = class.teacher.put("/daily-limit", `{"notebooks":0}`)
-    expect stuck_in(class) == []
+    class.set_daily_limit(0)
+    expect class.stuck() == []
   })
 }
 
@@ -86,30 +74,30 @@ test "a reopened notebook is stuck while only its disputer has a pass" with scen
     _ = class.check("ann", "bo")
     _ = class.check("di", "bo", "fail")
     _ = class.review("ann", "fail")
-    expect stuck_in(class) == ["bo"]
+    expect class.stuck() == ["bo"]
     expect class.teacher.get("/review").text_at("stuck.0.status") == "reopened"
 
     _ = class.review("di", "fail")
-    expect stuck_in(class) == [] and owners(class.teacher.get("/review"), "unstarted") == ["bo"]
+    expect class.stuck() == [] and owners(class.teacher.get("/review"), "unstarted") == ["bo"]
   })
 }
 
 test "stuck notebooks come oldest first, whatever their topics" with scenarios {
   with_server(() => {
     var class = new_class([], ["ann", "bo"])
-    _ = class.teacher.put("/daily-limit", `{"notebooks":11}`)
+    class.set_daily_limit(11)
     topics = List.filled_by(11, i => add_topic(class.teacher, "Topic {i}"))
     for topic in topics.reversed() {
       class.topic = topic
-      for name in ["ann", "bo"] { class.register_again(name) }
+      for name in ["ann", "bo"] { class.register(name) }
       _ = class.review("ann", "pass")
       _ = class.check("ann", "bo")
       _ = class.review("bo", "fail")
-      class.register_again("bo")
+      class.register("bo")
     }
 
     queue = class.teacher.get("/review")
-    expect queue.int_at("stuck.size") == 10 and stuck_in(class, "?limit=200").size == 11
+    expect queue.int_at("stuck.size") == 10 and class.stuck("?limit=200").size == 11
     for i in 0..10 { expect queue.text_at("stuck.{i}.topic") == "Topic {10 - i}" }
   })
 }
@@ -141,17 +129,12 @@ test "disputes are listed by their dependents, while the pass stands" with scena
 
 test "disputes come from all the topics, ten at a time" with scenarios {
   with_server(() => {
-    var class = new_class([], ["ann", "bo", "di"])
-    _ = class.teacher.put("/daily-limit", `{"notebooks":11}`)
+    class = new_class([], ["ann", "bo", "di"])
+    class.set_daily_limit(11)
     for i in 0..11 {
-      class.topic = add_topic(class.teacher, "Topic {i}")
-      for name in ["ann", "bo", "di"] {
-        class.books[name] = hand_in(class.pupils[name], class.topic)
-      }
-
-      for name in ["ann", "di"] { _ = class.review(name, "pass") }
-      _ = class.check("ann", "bo")
-      _ = class.check("di", "bo", "fail")
+      topic = class.in_new_topic("Topic {i}", ["ann", "di"], ["bo"])
+      _ = topic.check("ann", "bo")
+      _ = topic.check("di", "bo", "fail")
     }
 
     list = class.teacher.get("/disputes")

@@ -1,9 +1,6 @@
 import tasks
 import server/scenarios
-import ./classroom {
-  add_topic, check_as, claim_as, class_of_six, hand_in, new_class, owners, refusal, review_as,
-  with_server,
-}
+import ./classroom { add_topic, class_of_six, new_class, refusal, review_as, with_server }
 
 test "the teacher's pass is verified, in that topic alone" with scenarios {
   with_server(() => {
@@ -30,7 +27,7 @@ test "a returned notebook is replaced by new work, which a late verdict misses" 
     var class = new_class([], ["ann"])
     first = class.books["ann"]
     expect class.review("ann", "fail").text_at("notebook.status") == "returned"
-    class.register_again("ann")
+    class.register("ann")
     expect class.books["ann"] != first
     expect review_as(class.teacher, first, "pass").status() == 404
     expect class.notebook("ann").status == "waiting"
@@ -78,11 +75,7 @@ test "a verdict that races with its checker's overturn leaves no pass behind" wi
     class = new_class(["ann"], ["bo"])
     _ = class.claim_book("ann", "bo")
     replies = simulate(only: [], () => tasks.map_index(2, i => {
-      if i == 0 {
-        check_as(class.pupils["ann"], class.books["bo"], "pass")
-      } else {
-        class.review("ann", "fail")
-      }
+      if i == 0 { class.send_verdict("ann", "bo") } else { class.review("ann", "fail") }
     }))
 
     if replies[0].status() == 200 {
@@ -100,19 +93,17 @@ test "those whose pass was overturned can't check that pupil again" with scenari
     var class = class_of_six()
     for checker in ["ann", "di"] { _ = class.check(checker, "bo") }
     _ = class.review("bo", "fail")
-    class.register_again("bo")
+    class.register("bo")
     scenarios.power_loss()
     scenarios.start([])
 
     for checker in ["ann", "di"] {
       expect refusal(class.claim_book(checker, "bo")) == "403 check_overturned"
-      verdict = check_as(class.pupils[checker], class.books["bo"], "pass")
-      expect refusal(verdict) == "403 check_overturned"
+      expect refusal(class.send_verdict(checker, "bo")) == "403 check_overturned"
     }
 
-    ann = class.pupils["ann"]
-    expect owners(ann.get("/me/available")) == ["cy", "flo"]
-    expect ann.get("/me/claims").int_at("claims_left") == 9
+    expect class.available_to("ann") == ["cy", "flo"]
+    expect class.claims_left("ann") == 9
 
     expect class.check("ed", "bo").json_at("chain") == `["bo","ed"]`
     expect refusal(class.claim_book("ann", "bo")) == "403 check_overturned"
@@ -126,17 +117,14 @@ test "a bar is for one pupil in one topic, and a classmate's failure makes none"
     var class = class_of_six()
     _ = class.check("ann", "bo")
     _ = class.review("bo", "fail")
-    class.register_again("bo")
+    class.register("bo")
     _ = class.check("ann", "cy")
 
-    (ann, angles) = (class.pupils["ann"], add_topic(class.teacher, "Angles"))
-    _ = review_as(class.teacher, hand_in(ann, angles), "pass")
-    other = hand_in(class.pupils["bo"], angles)
-    _ = claim_as(ann, other)
-    expect check_as(ann, other, "pass").status() == 200
+    angles = class.in_new_topic("Angles", ["ann"], ["bo"])
+    _ = angles.check("ann", "bo")
 
     _ = class.check("ed", "bo", "fail")
-    class.register_again("bo")
+    class.register("bo")
     expect refusal(class.claim_book("ann", "bo")) == "403 check_overturned"
     expect class.claim_book("ed", "bo").status() == 200
     expect refusal(class.claim_book("ann", "bo")) == "403 check_overturned"
@@ -149,7 +137,7 @@ test "a pass that was only reopened bars nobody" with scenarios {
     _ = class.check("ann", "bo")
     _ = class.check("bo", "cy")
     expect class.review("bo", "fail").json_at("reopened") == `["cy"]`
-    class.register_again("bo")
+    class.register("bo")
     _ = class.check("di", "bo")
     expect class.check("bo", "cy").json_at("chain") == `["cy","bo","di"]`
   })
@@ -162,10 +150,10 @@ test "a checker who falls with the pass is barred too, whatever the teacher deci
     class.pass_in_a_ring()
     _ = class.review("di", "fail")  // Flo's pass now depends on Bo's.
     for verdict in ["pass", "fail", "pass", "fail"] { _ = class.review("bo", verdict) }
-    class.register_again("bo")
+    class.register("bo")
     expect refusal(class.claim_book("flo", "bo")) == "403 topic_not_passed"
     _ = class.review("flo", "pass")
-    _ = class.teacher.put("/daily-limit", `{"notebooks":0}`)
+    class.set_daily_limit(0)
     for checker in ["ann", "flo"] {
       expect refusal(class.claim_book(checker, "bo")) == "403 check_overturned"
     }
@@ -183,10 +171,10 @@ test "a checker who fell first is barred when the teacher fails that same notebo
     scenarios.start([])
     _ = class.review("bo", "fail")
     _ = class.check("di", "flo", "fail")
-    class.register_again("flo")
+    class.register("flo")
     _ = class.review("flo", "fail")
 
-    for pupil in ["ann", "bo", "flo"] { class.register_again(pupil) }
+    for pupil in ["ann", "bo", "flo"] { class.register(pupil) }
     for pupil in ["ann", "bo"] { _ = class.check("di", pupil) }
     expect refusal(class.claim_book("ann", "bo")) == "403 check_overturned"
     expect class.claim_book("ann", "flo").status() == 200
@@ -205,7 +193,7 @@ test "a name that went with a lost pass is barred, and one that was taken off is
     expect class.notebook("bo").passed_by == ["ed"]
     _ = class.review("bo", "fail")
 
-    for pupil in ["ann", "bo"] { class.register_again(pupil) }
+    for pupil in ["ann", "bo"] { class.register(pupil) }
     _ = class.review("ann", "pass")
     for checker in ["ann", "ed"] {
       expect refusal(class.claim_book(checker, "bo")) == "403 check_overturned"
@@ -228,7 +216,7 @@ test "a checker who fell is barred whoever has passed or returned the notebook s
     }
 
     _ = class.review("bo", "fail")
-    class.register_again("bo")
+    class.register("bo")
     expect refusal(class.claim_book("ann", "bo")) == "403 check_overturned"
   })
 }
@@ -244,7 +232,7 @@ test "a checker who fell, passed the notebook again and took their name off isn'
     expect class.withdraw("ann", "bo").status() == 200
 
     _ = class.review("bo", "fail")
-    class.register_again("bo")
+    class.register("bo")
     expect class.claim_book("ann", "bo").status() == 200
   })
 }
@@ -256,7 +244,7 @@ test "a checker is barred in whichever order two overturns arrive" with scenario
     _ = class.check("ann", "bo")
     _ = simulate(only: [], () => tasks.map_index(2, i => class.review(names[i], "fail")))
     _ = class.review("ann", "pass")
-    class.register_again("bo")
+    class.register("bo")
     expect refusal(class.claim_book("ann", "bo")) == "403 check_overturned"
   })
 }
@@ -267,14 +255,10 @@ test "a second opinion that races with the overturn is barred only if it counted
     _ = class.check("ann", "bo")
     _ = class.claim_book("di", "bo")
     replies = simulate(only: [], () => tasks.map_index(2, i => {
-      if i == 0 {
-        check_as(class.pupils["di"], class.books["bo"], "pass")
-      } else {
-        class.review("bo", "fail")
-      }
+      if i == 0 { class.send_verdict("di", "bo") } else { class.review("bo", "fail") }
     }))
 
-    class.register_again("bo")
+    class.register("bo")
     if replies[0].status() == 200 {
       expect refusal(class.claim_book("di", "bo")) == "403 check_overturned"
     } else {

@@ -97,7 +97,7 @@ test "an old pair of friends stays and counts, and its names can be barred" with
     expect class.confirmed() == `["bo","cy"]` and class.notebook("bo").passed_by == ["ann", "cy"]
 
     _ = class.review("bo", "fail")
-    class.register_again("bo")
+    class.register("bo")
     for checker in ["ann", "cy"] {
       expect refusal(class.claim_book(checker, "bo")) == "403 check_overturned"
     }
@@ -110,7 +110,7 @@ test "an old name is barred if it goes after the upgrade, but not if it went bef
     var class = old_class("Angles")
     for pupil in ["di", "bo", "cy"] { _ = class.review(pupil, "fail") }
     for pupil in ["ann", "di"] { _ = class.review(pupil, "pass") }
-    for pupil in ["bo", "cy"] { class.register_again(pupil) }
+    for pupil in ["bo", "cy"] { class.register(pupil) }
     expect class.claim_book("ann", "bo").status() == 200
     expect refusal(class.claim_book("di", "cy")) == "403 check_overturned"
   })
