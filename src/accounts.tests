@@ -4,13 +4,11 @@ import server/members
 import server/saved_state
 import server/scenarios { TestClient, anonymous, as_user, kill, power_loss, start, wait }
 import ./classroom {
-  class_of_six, enroll, log_in, login_body, new_pupil, refusal, set_daily_limit_as, try_login,
-  with_server, with_settings,
+  class_of_six, enroll, log_in, login_body, login_status, new_pupil, refusal, set_daily_limit_as,
+  start_with, with_server, with_settings,
 }
 import ./main
 import ./state { store_options, teacher_role }
-
-fn login_status(name: Str, password: Str) -> Int { try_login(name, password).status() }
 
 test "only the teacher enrolls a pupil, and only once" with scenarios {
   with_server(() => {
@@ -20,66 +18,6 @@ test "only the teacher enrolls a pupil, and only once" with scenarios {
     expect refusal(teacher.post("/pupils", login_body("Ann", "other password"))) == "409 taken"
     pupils = teacher.get("/pupils")
     expect pupils.int_at("pupils.size") == 1 and pupils.text_at("pupils.0.name") == "ann"
-  })
-}
-
-const ngoma_spellings: [Str] = ["Ng\u{2019}oma Phiri", "ng\u{2bc}oma phiri", "Ng'oma  Phiri"]
-
-test "a pupil has one account, however her name is typed" with scenarios {
-  with_server(() => {
-    teacher = log_in("teacher")
-    id = enroll(teacher, "Ng'oma Phiri")
-    for typed in ngoma_spellings {
-      reply = try_login(typed, "Ng'oma Phiri password")
-      expect reply.status() == 200
-      expect reply.text_at("id") == id and reply.text_at("name") == "Ng'oma Phiri"
-      expect login_status(typed, "a wrong guess") == 401
-      expect refusal(teacher.post("/pupils", login_body(typed, "other password"))) == "409 taken"
-    }
-
-    pupils = teacher.get("/pupils")
-    expect pupils.int_at("pupils.size") == 1 and pupils.text_at("pupils.0.name") == "Ng'oma Phiri"
-    expect teacher.post("/pupils", login_body("Ngoma Phiri", "other password")).status() == 201
-  })
-}
-
-test "wrong guesses under all of a name's spellings count together" with scenarios {
-  with_server(() => {
-    _ = enroll(log_in("teacher"), "Ng'oma Phiri")
-    began = Clock.now()
-    for i in 0..5 {
-      expect login_status(ngoma_spellings[i % 3], "a wrong guess") == 401
-    }
-
-    expect Clock.now() - began < 1s
-    expect login_status("Ng`oma Phiri", "a wrong guess") == 401
-    expect Clock.now() - began > 1s
-  })
-}
-
-test "of several spellings that are enrolled at once, one is" with scenarios {
-  with_server(() => {
-    teacher = log_in("teacher")
-    statuses = simulate(only: [], () => tasks.map_index(3, i => {
-      teacher.post("/pupils", login_body(ngoma_spellings[i], "a good password")).status()
-    }))
-
-    expect statuses.sorted() == [201, 409, 409]
-  })
-}
-
-test "a pupil with a name like the teacher's doesn't take over her login" with scenarios {
-  with_server(() => {
-    _ = enroll(log_in("teacher"), "Ng\u{2019}oma")
-    start_with("Ng'oma", "her own password")
-    for typed in ["Ng'oma", " NG'OMA "] {
-      expect try_login(typed, "her own password").int_at("role") == teacher_role
-    }
-
-    for typed in ["Ng\u{2019}oma", "Ng`oma"] {
-      expect try_login(typed, "Ng\u{2019}oma password").int_at("role") == 0
-      expect login_status(typed, "her own password") == 401
-    }
   })
 }
 
@@ -184,10 +122,6 @@ test "behind a proxy, guesses on one phone don't shut the teacher out of another
 }
 
 // ## Replacing the teacher's account
-
-fn start_with(name: Str, password: Str) {
-  start(["TEACHER_NAME={name}", "TEACHER_PASSWORD={password}"])
-}
 
 test "a new teacher's account shuts out the old one, for good" with scenarios {
   with_server(() => {

@@ -1,6 +1,6 @@
 // Helpers for the scenes, which run the real server on a simulated network, disk and clock.
 import json { Json }
-import server/scenarios { Reply, TestClient, anonymous, as_user }
+import server/scenarios { Reply, TestClient, anonymous, as_user, start }
 import ./main
 
 // A scene starts on a Monday, just after 11:00 in Malawi.
@@ -9,6 +9,11 @@ pub fn with_server(scene: fn()) { with_settings([], scene) }
 pub fn with_settings(more: List<Text>, scene: fn()) {
   settings = more + ["TEACHER_NAME=teacher", "TEACHER_PASSWORD=teacher password"]
   scenarios.run(main.main, settings: settings, scene)
+}
+
+// Starts the server again, with these settings for the teacher's account.
+pub fn start_with(name: Str, password: Str) {
+  start(["TEACHER_NAME={name}", "TEACHER_PASSWORD={password}"])
 }
 
 // ## Single requests
@@ -21,6 +26,8 @@ pub fn login_body(name: Str, password: Str) -> Text {
 pub fn try_login(name: Str, password: Str) -> Reply {
   anonymous().post("/login", login_body(name, password))
 }
+
+pub fn login_status(name: Str, password: Str) -> Int { try_login(name, password).status() }
 
 pub fn log_in(name: Str) -> TestClient {
   as_user(name).with_login(try_login(name, "{name} password"))

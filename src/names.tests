@@ -1,6 +1,12 @@
+// The names that only old data can have are tested with that data, in upgrade.tests.
 import random
-import server/scenarios
-import ./classroom { log_in, login_body, refusal, try_login, try_topic, with_server }
+import tasks
+import server/scenarios { kill, start }
+import ./classroom {
+  add_topic, enroll, log_in, login_body, login_status, refusal, start_with, try_login, try_topic,
+  with_server,
+}
+import ./state { teacher_role }
 
 // No two of these are the same name, though some are close.
 const different_names: [Str] = [
@@ -30,6 +36,70 @@ fn any_spelling(edit rng: random.Rng, name: Str) -> Text {
     .join("")
 }
 
+expect key("a\u{200c}b\u{200d}c") == key("abc")
+
+// ## Pupils' names
+
+const ngoma_spellings: [Str] = ["Ng\u{2019}oma Phiri", "ng\u{2bc}oma phiri", "Ng'oma  Phiri"]
+
+test "a pupil has one account, however her name is typed" with scenarios {
+  with_server(() => {
+    teacher = log_in("teacher")
+    id = enroll(teacher, "Ng'oma Phiri")
+    for typed in ngoma_spellings {
+      reply = try_login(typed, "Ng'oma Phiri password")
+      expect reply.status() == 200
+      expect reply.text_at("id") == id and reply.text_at("name") == "Ng'oma Phiri"
+      expect login_status(typed, "a wrong guess") == 401
+      expect refusal(teacher.post("/pupils", login_body(typed, "other password"))) == "409 taken"
+    }
+
+    pupils = teacher.get("/pupils")
+    expect pupils.int_at("pupils.size") == 1 and pupils.text_at("pupils.0.name") == "Ng'oma Phiri"
+    expect teacher.post("/pupils", login_body("Ngoma Phiri", "other password")).status() == 201
+  })
+}
+
+test "wrong guesses under all of a name's spellings count together" with scenarios {
+  with_server(() => {
+    _ = enroll(log_in("teacher"), "Ng'oma Phiri")
+    began = Clock.now()
+    for i in 0..5 {
+      expect login_status(ngoma_spellings[i % 3], "a wrong guess") == 401
+    }
+
+    expect Clock.now() - began < 1s
+    expect login_status("Ng`oma Phiri", "a wrong guess") == 401
+    expect Clock.now() - began > 1s
+  })
+}
+
+test "of several spellings that are enrolled at once, one is" with scenarios {
+  with_server(() => {
+    teacher = log_in("teacher")
+    statuses = simulate(only: [], () => tasks.map_index(3, i => {
+      teacher.post("/pupils", login_body(ngoma_spellings[i], "a good password")).status()
+    }))
+
+    expect statuses.sorted() == [201, 409, 409]
+  })
+}
+
+test "a pupil with a name like the teacher's doesn't take over her login" with scenarios {
+  with_server(() => {
+    _ = enroll(log_in("teacher"), "Ng\u{2019}oma")
+    start_with("Ng'oma", "her own password")
+    for typed in ["Ng'oma", " NG'OMA "] {
+      expect try_login(typed, "her own password").int_at("role") == teacher_role
+    }
+
+    for typed in ["Ng\u{2019}oma", "Ng`oma"] {
+      expect try_login(typed, "Ng\u{2019}oma password").int_at("role") == 0
+      expect login_status(typed, "her own password") == 401
+    }
+  })
+}
+
 test "each name is enrolled once, and all its spellings log in to that account" (seed: u64)
     with scenarios {
   with_server(() => {
@@ -51,6 +121,40 @@ test "each name is enrolled once, and all its spellings log in to that account" 
     }
 
     expect teacher.get("/pupils").int_at("pupils.size") == enrolled.size
+  })
+}
+
+// ## Topics' names
+
+test "a topic's name is its own, even after a crash" with scenarios {
+  with_server(() => {
+    teacher = log_in("teacher")
+    _ = add_topic(teacher, "Fractions")
+    kill()
+    start([])
+    expect refusal(teacher.post("/topics", `{"name":"fractions"}`)) == "409 taken"
+    expect teacher.post("/topics", `{"name":"Angles"}`).status() == 201
+  })
+}
+
+test "a topic's name is its own, whichever apostrophe or spacing is typed" with scenarios {
+  with_server(() => {
+    teacher = log_in("teacher")
+    _ = add_topic(teacher, "Pythagoras' rule")
+    for name in ["pythagoras\u{2019} rule", "Pythagoras'  rule", " Pythagoras' rule "] {
+      expect refusal(try_topic(teacher, name)) == "409 taken"
+    }
+  })
+}
+
+test "a topic's name has no control characters, or invisible ones" with scenarios {
+  with_server(() => {
+    teacher = log_in("teacher")
+    for name in ["\u{200b}", "Frac\u{200b}tions", "a\u{0}b"] {
+      expect try_topic(teacher, name).status() == 400
+    }
+
+    expect teacher.get("/topics").int_at("topics.size") == 0
   })
 }
 
@@ -87,5 +191,3 @@ test "a topic's name is refused for a character that doesn't show, wherever it i
     }
   })
 }
-
-expect key("a\u{200c}b\u{200d}c") == key("abc")

@@ -1,39 +1,6 @@
-import server/scenarios { anonymous, kill, start }
+import server/scenarios { anonymous, start }
 import ./classroom {
-  add_topic, class_of_six, log_in, new_pupil, ranking, refusal, set_opinions_as, try_topic,
-  with_server,
-}
-
-test "a topic's name is its own, even after a crash" with scenarios {
-  with_server(() => {
-    teacher = log_in("teacher")
-    _ = add_topic(teacher, "Fractions")
-    kill()
-    start([])
-    expect refusal(teacher.post("/topics", `{"name":"fractions"}`)) == "409 taken"
-    expect teacher.post("/topics", `{"name":"Angles"}`).status() == 201
-  })
-}
-
-test "a topic's name is its own, whichever apostrophe or spacing is typed" with scenarios {
-  with_server(() => {
-    teacher = log_in("teacher")
-    _ = add_topic(teacher, "Pythagoras' rule")
-    for name in ["pythagoras\u{2019} rule", "Pythagoras'  rule", " Pythagoras' rule "] {
-      expect refusal(try_topic(teacher, name)) == "409 taken"
-    }
-  })
-}
-
-test "a topic's name has no control characters, or invisible ones" with scenarios {
-  with_server(() => {
-    teacher = log_in("teacher")
-    for name in ["\u{200b}", "Frac\u{200b}tions", "a\u{0}b"] {
-      expect try_topic(teacher, name).status() == 400
-    }
-
-    expect teacher.get("/topics").int_at("topics.size") == 0
-  })
+  add_topic, class_of_six, log_in, new_pupil, ranking, set_opinions_as, with_server,
 }
 
 test "a topic needs a name, and someone signed in" with scenarios {
