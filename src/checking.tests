@@ -199,7 +199,7 @@ test "a second opinion keeps a pass standing when its first checker falls" with 
   })
 }
 
-test "pupils can't keep their passes by checking each other" with scenarios {
+test "a ring of three falls together once no chain leads from it to the teacher" with scenarios {
   with_server(() => {
     class = class_of_six()
     class.pass_in_a_ring()

@@ -49,8 +49,21 @@ pub data Model {
 }
 
 // ## Requests
-// Each returns every refusal that applies, and only acts if there's none. But some have a place
-// in the order, and a checker who gets one of those gets none that come after it.
+// Each returns the refusals that the server may give, and only acts if there's none.
+
+// These have a fixed place in the order of refusals.
+const ordered_refusals: [Str] = [
+  "403 check_overturned",
+  "409 enough_opinions",
+  "403 depends_on_it",
+  "403 passed_you",
+]
+
+// An ordered refusal is given only if it's the first that applies, and those after it never are.
+fn may_be_given(objections: [Text]) -> List<Text> {
+  place = objections.find_where(it => ordered_refusals.has(it)) else return copy objections
+  if place == 0 { [copy objections[0]] } else { copy objections[..place] }
+}
 
 fn Model.is_barred(self, checker: Str, book: Book) -> Bool {
   @topics[book.topic].bars.has((checker, book.pupil))
@@ -71,13 +84,6 @@ fn Model.was_passed_by_owner(self, checker: Str, book: Book) -> Bool {
   checkers_in(@topics[book.topic].supports, checker).has(book.pupil)
 }
 
-fn Model.has_ordered_refusal(self, checker: Str, book: Book) -> Bool {
-  @is_barred(checker, book)
-    or @has_enough_opinions(book)
-    or @has_stake(checker, book)
-    or @was_passed_by_owner(checker, book)
-}
-
 pub fn Model.register(edit self, book: Book) -> List<Text> {
   edit topic = @topics[book.topic]
   match topic.statuses.get(book.pupil) else "returned" {
@@ -93,6 +99,7 @@ pub fn Model.register(edit self, book: Book) -> List<Text> {
   []
 }
 
+// Every refusal that applies to both a claim and a verdict, in order.
 pub fn Model.objections(self, checker: Str, book: Book) -> List<Text> {
   (topic, pupil) = (@topics[book.topic], book.pupil)
   var found = List<Text>()
@@ -102,34 +109,21 @@ pub fn Model.objections(self, checker: Str, book: Book) -> List<Text> {
     found.push("409 needs_no_check")
   }
 
-  if @is_barred(checker, book) {
-    return if found.is_empty() { ["403 check_overturned"] } else { found }
-  }
-
+  if @is_barred(checker, book) { found.push("403 check_overturned") }
   if (topic.supports + topic.doubts).has((checker, pupil)) { found.push("409 already_checked") }
-  if @has_enough_opinions(book) {
-    return if found.is_empty() { ["409 enough_opinions"] } else { found }
-  }
-
-  if @has_stake(checker, book) {
-    return if found.is_empty() { ["403 depends_on_it"] } else { found }
-  }
-
-  if @was_passed_by_owner(checker, book) {
-    return if found.is_empty() { ["403 passed_you"] } else { found }
-  }
-
+  if @has_enough_opinions(book) { found.push("409 enough_opinions") }
+  if @has_stake(checker, book) { found.push("403 depends_on_it") }
+  if @was_passed_by_owner(checker, book) { found.push("403 passed_you") }
   if checkers_in(topic.claims, pupil).any(other => other != checker) { found.push("409 taken") }
   found
 }
 
 pub fn Model.claim_book(edit self, checker: Str, book: Book) -> List<Text> {
   var refusals = @objections(checker, book)
-  if @has_ordered_refusal(checker, book) { return refusals }
   is_new = not @claimed_by(checker).has(book)
   if is_new and @claims_left(checker) == 0 { refusals.push("409 daily_limit") }
   if is_new and refusals.is_empty() { @topics[book.topic].claims.push((checker, book.pupil)) }
-  refusals
+  may_be_given(refusals)
 }
 
 pub fn Model.give_back(edit self, checker: Str, book: Book) -> List<Text> {
@@ -140,10 +134,9 @@ pub fn Model.give_back(edit self, checker: Str, book: Book) -> List<Text> {
 
 pub fn Model.check(edit self, checker: Str, book: Book, verdict: Str) -> List<Text> {
   var refusals = @objections(checker, book)
-  if @has_ordered_refusal(checker, book) { return refusals }
   if not @claimed_by(checker).has(book) { refusals.push("409 not_claimed") }
   if @checkers_today.count(it => it == checker) >= @limit { refusals.push("409 daily_limit") }
-  if not refusals.is_empty() { return refusals }
+  if not refusals.is_empty() { return may_be_given(refusals) }
 
   @checkers_today.push(checker)
   edit topic = @topics[book.topic]
