@@ -1,7 +1,8 @@
 import tasks
 import server/scenarios
 import ./classroom {
-  class_of_six, new_class, owners, ranking, refusal, set_daily_limit_as, with_server, withdraw_as,
+  claim_as, class_of_six, give_back_as, new_class, owners, ranking, refusal, set_daily_limit_as,
+  with_server, withdraw_as,
 }
 
 test "a claim needs a pass in that topic, and someone else's free notebook" with scenarios {
@@ -23,6 +24,17 @@ test "a claim needs a pass in that topic, and someone else's free notebook" with
     expect refusal(class.claim_book("bo", "cy")) == "409 taken"
     expect refusal(class.give_back("bo", "cy")) == "409 not_claimed"
     expect class.claimed_by("ann") == ["cy"] and class.available_to("bo") == ["di"]
+  })
+}
+
+test "the teacher neither claims a notebook nor gives back a pupil's claim" with scenarios {
+  with_server(() => {
+    class = class_of_six()
+    _ = class.claim_book("ann", "bo")
+    expect refusal(claim_as(class.teacher, class.books["cy"])) == "403 topic_not_passed"
+    expect refusal(give_back_as(class.teacher, class.books["bo"])) == "409 not_claimed"
+    expect class.notebook("bo").claimed_by == "ann"
+    for path in ["/me/available", "/me/notebooks"] { expect owners(class.teacher.get(path)) == [] }
   })
 }
 
@@ -139,6 +151,21 @@ test "neither yesterday's claim nor a lowered limit allows an extra check" with 
     class.set_daily_limit(1)
     expect class.send_verdict("ann", "cy").status() == 200
     expect refusal(class.send_verdict("ann", "di")) == "409 daily_limit"
+  })
+}
+
+test "a claim outlasts a limit of 0, and is good for a verdict once that's raised" with scenarios {
+  with_server(() => {
+    class = class_of_six()
+    _ = class.claim_book("ann", "bo")
+    class.set_daily_limit(0)
+    expect class.claim_book("ann", "bo").status() == 200 and class.claims_left("ann") == 0
+    expect refusal(class.claim_book("ann", "cy")) == "409 daily_limit"
+    expect refusal(class.send_verdict("ann", "bo")) == "409 daily_limit"
+
+    class.set_daily_limit(1)
+    expect class.send_verdict("ann", "bo").json_at("chain") == `["bo","ann"]`
+    expect class.claims_left("ann") == 0
   })
 }
 
@@ -414,6 +441,21 @@ test "a pupil can't check a classmate whose name is on their own pass" with scen
   })
 }
 
+test "a pupil may check a classmate who passed them in another topic" with scenarios {
+  with_server(() => {
+    class = class_of_six()
+    for pupil in ["bo", "cy"] { _ = class.check("ann", pupil) }
+    _ = class.check("bo", "cy")
+    expect refusal(class.claim_book("cy", "bo")) == "403 passed_you"
+
+    angles = class.in_new_topic("Angles", ["ann"], ["bo", "cy"])
+    for pupil in ["bo", "cy"] { _ = angles.check("ann", pupil) }
+    _ = angles.check("cy", "bo")
+    expect class.confirmed() == `["cy"]`
+    expect class.teacher.get("/topics").json_at("topics.1.confirmed") == `["bo"]`
+  })
+}
+
 test "a ring of three is allowed, but a verified pupil can't check their checker" with scenarios {
   with_server(() => {
     class = class_of_six()
@@ -487,6 +529,23 @@ test "a checker who took their name off can dispute the pass, and isn't barred" 
     class.register("bo")
     expect refusal(class.claim_book("ann", "bo")) == "403 check_overturned"
     expect class.claim_book("di", "bo").status() == 200
+  })
+}
+
+test "a checker who takes their name off after a dispute isn't barred" with scenarios {
+  with_server(() => {
+    var class = class_of_six()
+    class.set_opinions(3)
+    for checker in ["ann", "di"] { _ = class.check(checker, "bo") }
+    _ = class.check("ed", "bo", "fail")
+    expect class.withdraw("ann", "bo").status() == 200
+    expect class.teacher.get("/disputes").int_at("total") == 1
+
+    _ = class.review("bo", "fail")
+    class.register("bo")
+    expect refusal(class.claim_book("di", "bo")) == "403 check_overturned"
+    for checker in ["ann", "ed"] { _ = class.check(checker, "bo") }
+    expect class.confirmed() == `["bo"]`
   })
 }
 

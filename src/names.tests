@@ -60,6 +60,15 @@ test "a pupil has one account, however her name is typed" with scenarios {
   })
 }
 
+test "Straße and Strasse are one name" with scenarios {
+  with_server(() => {
+    teacher = log_in("teacher")
+    _ = enroll(teacher, "Straße")
+    expect refusal(teacher.post("/pupils", login_body("STRASSE", "other password"))) == "409 taken"
+    expect try_login("strasse", "Straße password").text_at("name") == "Straße"
+  })
+}
+
 test "wrong guesses under all of a name's spellings count together" with scenarios {
   with_server(() => {
     _ = enroll(log_in("teacher"), "Ng'oma Phiri")
@@ -155,6 +164,17 @@ test "a topic's name has no control characters, or invisible ones" with scenario
     }
 
     expect teacher.get("/topics").int_at("topics.size") == 0
+  })
+}
+
+test "a topic's name has no no-break space, or variation selector" with scenarios {
+  with_server(() => {
+    teacher = log_in("teacher")
+    for name in ["Long\u{a0}division", "Sets \u{2714}\u{fe0f}"] {
+      expect try_topic(teacher, name).status() == 400
+    }
+
+    expect try_topic(teacher, "Sets \u{2714}").status() == 201
   })
 }
 

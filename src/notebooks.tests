@@ -1,6 +1,8 @@
 import tasks
 import server/scenarios
-import ./classroom { add_topic, hand_in, log_in, new_pupil, refusal, with_server }
+import ./classroom {
+  add_topic, class_of_six, hand_in, log_in, new_pupil, refusal, try_topic, with_server,
+}
 
 const exercise = `{"exercise":"Page 13"}`
 
@@ -30,6 +32,31 @@ test "a notebook needs a pupil, a topic and an exercise" with scenarios {
     expect refusal(teacher.post("/topics/{topic}/notebooks", exercise)) == "403 not_a_pupil"
     expect ann.post("/topics/nothing/notebooks", exercise).status() == 404
     expect ann.post("/topics/{topic}/notebooks", `{"exercise":""}`).status() == 400
+  })
+}
+
+test "a topic's name or an exercise has up to 200 characters, whatever their size" with scenarios {
+  with_server(() => {
+    class = class_of_six()
+    expect try_topic(class.teacher, "ŵ".repeat(201)).status() == 400
+    topic = try_topic(class.teacher, "ŵ".repeat(200))
+    expect topic.status() == 201
+
+    path = "/topics/{topic.text_at("id")}/notebooks"
+    for (length, status) in [(201, 400), (200, 201)] {
+      body = json.object().put("exercise", "ŵ".repeat(length)).finish()
+      expect class.pupils["bo"].post(path, body).status() == status
+    }
+  })
+}
+
+test "a page of notebooks has a limit of 1 to 200" with scenarios {
+  with_server(() => {
+    class = class_of_six()
+    for (limit, status) in [("", 400), ("0", 400), ("1", 200), ("200", 200), ("201", 400)] {
+      expect class.teacher.get("/review?limit={limit}").status() == status
+      expect class.pupils["ann"].get("/me/available?limit={limit}").status() == status
+    }
   })
 }
 

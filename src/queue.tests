@@ -82,6 +82,25 @@ test "a reopened notebook is stuck while only its disputer has a pass" with scen
   })
 }
 
+test "a bar and a dispute together leave a notebook stuck, until it's reviewed" with scenarios {
+  with_server(() => {
+    var class = class_of_six()
+    _ = class.check("ann", "bo")
+    _ = class.review("bo", "fail")
+    class.register("bo")
+    _ = class.check("di", "bo")
+    _ = class.check("ed", "bo", "fail")
+    expect class.review("di", "fail").json_at("reopened") == `["bo"]`
+    expect class.stuck() == ["bo"] and class.teacher.get("/disputes").int_at("total") == 0
+    expect refusal(class.claim_book("ann", "bo")) == "403 check_overturned"
+    expect refusal(class.claim_book("ed", "bo")) == "409 already_checked"
+
+    _ = class.review("bo", "pass")
+    expect class.stuck() == []
+    expect class.notebook("bo").chain == ["bo"] and class.notebook("bo").disputed_by == []
+  })
+}
+
 test "stuck notebooks come oldest first, whatever their topics" with scenarios {
   with_server(() => {
     var class = new_class([], ["ann", "bo"])
