@@ -84,13 +84,13 @@ fn why_not(
     return :check_overturned
   }
 
-  if passes.has_approved(checker, notebook.pupil) or notebook.doubters.has(checker) {
+  if passes.has_approved(checker, notebook.pupil) or notebook.disputed_by.has(checker) {
     return :already_checked
   }
 
   if passes.has(notebook.pupil) {
     has_enough = support.checker_counts[notebook.pupil] >= topic.opinions
-    if has_enough or not notebook.doubters.is_empty() { return :enough_opinions }
+    if has_enough or notebook.is_disputed() { return :enough_opinions }
     if support.relied_on.has(notebook.pupil) { return :depends_on_it }
     if passes.has_approved(notebook.pupil, checker) { return :passed_you }
   }
@@ -205,8 +205,11 @@ fn make_check(
       and was.last_claim == Claim { checker, day: today }
       and state.notebooks.row(id) is some(now)
       and now.last_claim is none
-      and (every doubter in now.doubters { doubter == checker or was.doubters.has(doubter) })
-      and (now.mark is :failed or every doubter in was.doubters { now.doubters.has(doubter) })
+      and (every disputer in now.disputed_by {
+        disputer == checker or was.disputed_by.has(disputer)
+      })
+      and (now.mark is :failed
+        or every disputer in was.disputed_by { now.disputed_by.has(disputer) })
   }
 
   claim if succeeds {
@@ -223,7 +226,7 @@ fn make_check(
   }
 
   claim if succeeds and rules.is_consistent(old state) {
-    rules.has_no_stale_claims_or_doubts(state)
+    rules.has_no_stale_claims_or_disputes(state)
   }
 
   claim if succeeds and rules.overturns_stick(old state) { rules.overturns_stick(state) }
@@ -247,12 +250,12 @@ fn make_check(
       notebook.mark = :passed
       notebook.fallen_checkers.retain(other => other != checker)  // so that it can be taken off
     }
-    // Only the teacher can take a pass away, so this just tells her of the doubt.
-    :fail if topic.passes.has(notebook.pupil) => notebook.doubters.push(checker)
+    // Only the teacher can take a pass away, so this just tells her of the dispute.
+    :fail if topic.passes.has(notebook.pupil) => notebook.disputed_by.push(checker)
     :fail => {
       notebook.mark = :failed
       notebook.returned_by = checker
-      notebook.doubters = []
+      notebook.disputed_by = []
     }
   }
 
@@ -270,11 +273,11 @@ spec fn is_due(state: State, checker: Str, today: Int, id: Str) -> Bool {
     and notebook.mark is not :failed
     and not topic.passes.is_verified(notebook.pupil)
     and not topic.passes.has_approved(checker, notebook.pupil)
-    and not notebook.doubters.has(checker)
+    and not notebook.disputed_by.has(checker)
     and not state.bars.has(Bar { topic: notebook.topic, pupil: notebook.pupil, checker })
     and (if topic.passes.has(notebook.pupil) {
       topic.passes.checkers_of(notebook.pupil).size < topic.opinions
-        and notebook.doubters.is_empty()
+        and notebook.disputed_by.is_empty()
         and topic.passes.without(notebook.pupil) returns _
         and topic.passes.without(notebook.pupil).has(checker)
         and not topic.passes.has_approved(notebook.pupil, checker)

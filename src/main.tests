@@ -85,7 +85,7 @@ fn Twins.expect_book(self, reply: Reply, path: Str, book: Book) {
   expect shown.id == @book_ids[book] and shown.topic_id == @topic_ids[book.topic]
   expect shown.pupil == pupil and shown.status.name == topic.statuses[pupil]
   expect shown.passed_by == checkers_in(topic.supports, pupil)
-  expect shown.disputed_by == checkers_in(topic.doubts, pupil)
+  expect shown.disputed_by == checkers_in(topic.disputes, pupil)
   expect shown.claimed_by == checkers_in(topic.claims, pupil).first()
   expect shown.returned_by == checkers_in(topic.returns, pupil).first()
   chain = shown.chain + ["teacher"]

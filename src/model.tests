@@ -5,7 +5,7 @@ pub data Topic {
   statuses: Map<Text, Text> = Map(),  // for each pupil who has registered a notebook
   supports: List<(Text, Text)> = [],  // who has passed whom
   passers: List<(Text, Text)> = [],   // who has passed whose notebook, and not taken their name off
-  doubts: List<(Text, Text)> = [],
+  disputes: List<(Text, Text)> = [],
   claims: List<(Text, Text)> = [],   // who has claimed whose notebook today
   bars: List<(Text, Text)> = [],     // whose pass of whom the teacher has overturned
   returns: List<(Text, Text)> = [],  // whose verdict returned whose notebook
@@ -33,7 +33,7 @@ pub fn checkers_in(pairs: [(Text, Text)], pupil: Str) -> List<Text> {
   pairs.filter(((a, b)) => a != "teacher" and b == pupil).map(((a, _)) => copy a).sorted()
 }
 
-pub fn Topic.is_disputed(self, pupil: Str) -> Bool { checkers_in(@doubts, pupil).size > 0 }
+pub fn Topic.is_disputed(self, pupil: Str) -> Bool { checkers_in(@disputes, pupil).size > 0 }
 
 pub fn Topic.is_confirmed(self, pupil: Str) -> Bool {
   not @is_verified(pupil) and not @is_disputed(pupil) and checkers_in(@supports, pupil).size > 1
@@ -110,7 +110,7 @@ pub fn Model.objections(self, checker: Str, book: Book) -> List<Text> {
   }
 
   if @is_barred(checker, book) { found.push("403 check_overturned") }
-  if (topic.supports + topic.doubts).has((checker, pupil)) { found.push("409 already_checked") }
+  if (topic.supports + topic.disputes).has((checker, pupil)) { found.push("409 already_checked") }
   if @has_enough_opinions(book) { found.push("409 enough_opinions") }
   if @has_stake(checker, book) { found.push("403 depends_on_it") }
   if @was_passed_by_owner(checker, book) { found.push("403 passed_you") }
@@ -146,11 +146,11 @@ pub fn Model.check(edit self, checker: Str, book: Book, verdict: Str) -> List<Te
     topic.passers.push((checker, book.pupil))
     topic.statuses[book.pupil] = "passed"
   } else if topic.has_pass(book.pupil) {
-    topic.doubts.push((checker, book.pupil))
+    topic.disputes.push((checker, book.pupil))
   } else {
     topic.statuses[book.pupil] = "returned"
     topic.returns.push((checker, book.pupil))
-    topic.doubts.retain(((_, pupil)) => pupil != book.pupil)
+    topic.disputes.retain(((_, pupil)) => pupil != book.pupil)
   }
 
   []
@@ -180,7 +180,7 @@ pub fn Model.withdraw(edit self, checker: Str, book: Book) -> List<Text> {
 // This is never refused. It returns who is reopened.
 pub fn Model.review(edit self, book: Book, verdict: Str) -> List<Text> {
   edit topic = @topics[book.topic]
-  topic.doubts.retain(((_, pupil)) => pupil != book.pupil)
+  topic.disputes.retain(((_, pupil)) => pupil != book.pupil)
   topic.claims.retain(((_, pupil)) => pupil != book.pupil)
   topic.returns.retain(((_, pupil)) => pupil != book.pupil)
   if verdict == "pass" {
@@ -195,7 +195,7 @@ pub fn Model.review(edit self, book: Book, verdict: Str) -> List<Text> {
   topic.statuses[book.pupil] = "returned"
   fallen = reopened + [copy book.pupil]
   topic.supports.retain(((a, b)) => not fallen.has(a) and not fallen.has(b))
-  topic.doubts.retain(((doubter, _)) => not fallen.has(doubter))
+  topic.disputes.retain(((disputer, _)) => not fallen.has(disputer))
   topic.claims.retain(((checker, _)) => not fallen.has(checker))
   reopened
 }
@@ -235,7 +235,7 @@ pub fn Model.queue(self) -> List<Book> {
   })
 
   unverified.sorted_by(book => {
-    (-@dependents(book), checkers_in(@topics[book.topic].doubts, book.pupil).is_empty())
+    (-@dependents(book), checkers_in(@topics[book.topic].disputes, book.pupil).is_empty())
   })
 }
 
@@ -267,6 +267,6 @@ pub fn Model.stuck(self) -> List<Book> {
   @waiting().filter(book => {
     topic = @topics[book.topic]
     holders = topic.statuses.keys().filter(pupil => topic.has_pass(pupil))
-    holders.size > 0 and holders.all(it => (topic.bars + topic.doubts).has((it, book.pupil)))
+    holders.size > 0 and holders.all(it => (topic.bars + topic.disputes).has((it, book.pupil)))
   })
 }

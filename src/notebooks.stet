@@ -43,7 +43,7 @@ pub fn view(state: State, topic: Topic, id: Str, notebook: Notebook, today: Int)
     status: notebook.status(passes),
     chain: state.names_of(chain),
     passed_by: state.names_of(passes.checkers_of(notebook.pupil)).sorted(),
-    disputed_by: state.names_of(notebook.doubters).sorted(),
+    disputed_by: state.names_of(notebook.disputed_by).sorted(),
     claimed_by: notebook.claimant(today).map(checker => state.name_of(checker)),
     returned_by: notebook.returned_by.map(checker => state.name_of(checker)),
   }

@@ -20,6 +20,9 @@ spec fn is_unverified(state: State, pupil: Str, topic: Str) -> Bool {
     and not found.passes.is_verified(pupil)
 }
 
+// The claims' own test, which is kept apart from the code's `Notebook.is_disputed`.
+spec fn is_disputed(notebook: Notebook) -> Bool { not notebook.disputed_by.is_empty() }
+
 // Whether it's a stored notebook with an unverified pass, and has the right count.
 spec fn is_right(state: State, candidate: Candidate) -> Bool {
   Candidate { id, notebook, dependents } = candidate
@@ -38,9 +41,7 @@ spec fn has_no_repeats(candidates: [Candidate]) -> Bool {
 
 type Selection = everything | disputed
 
-fn Selection.has(self, notebook: Notebook) -> Bool {
-  self is :everything or not notebook.doubters.is_empty()
-}
+fn Selection.has(self, notebook: Notebook) -> Bool { self is :everything or notebook.is_disputed() }
 
 spec fn is_selected(state: State, selection: Selection, notebook: Notebook) -> Bool {
   selection.has(notebook) and is_unverified(state, notebook.pupil, notebook.topic)
@@ -91,7 +92,7 @@ fn unverified_passes(state: State, selection: Selection) -> List<Candidate> {
 
 // Among equals, a disputed pass comes first, and then the oldest notebook.
 spec fn may_precede(a: Candidate, b: Candidate) -> Bool {
-  (a_is_disputed, b_is_disputed) = (a.notebook.doubters.size > 0, b.notebook.doubters.size > 0)
+  (a_is_disputed, b_is_disputed) = (is_disputed(a.notebook), is_disputed(b.notebook))
   if a.dependents != b.dependents { return a.dependents > b.dependents }
   if a_is_disputed != b_is_disputed { a_is_disputed } else { a.id <= b.id }
 }
@@ -109,7 +110,7 @@ fn most_depended_on(candidates: [Candidate], limit: PageSize) -> List<Candidate>
   }
 
   var ranked =
-    candidates.sorted_by(it => (-it.dependents, it.notebook.doubters.is_empty(), it.id[..]))
+    candidates.sorted_by(it => (-it.dependents, not it.notebook.is_disputed(), it.id[..]))
   ranked.truncate(limit)
   ranked
 }
@@ -141,7 +142,7 @@ fn next_to_verify(state: State, limit: PageSize) -> List<Candidate> {
 }
 
 spec fn is_disputed_pass(state: State, notebook: Notebook) -> Bool {
-  notebook.doubters.size > 0
+  is_disputed(notebook)
     and state.topics.row(notebook.topic) is some(topic)
     and topic.passes.has(notebook.pupil)
 }
@@ -227,14 +228,14 @@ fn first_unreturned(state: State, topic: Str) -> (Text, Notebook)? {
 }
 
 spec fn is_stuck(state: State, notebook: Notebook) -> Bool {
-  Notebook { topic, pupil, mark, doubters, .. } = notebook
+  Notebook { topic, pupil, mark, disputed_by, .. } = notebook
   state.topics.row(topic) is some(found)
     and mark is not :failed
     and not found.passes.has(pupil)
     and not found.passes.is_empty()
     and every checker: Text {
       if found.passes.has(checker) {
-        state.bars.has(Bar { topic, pupil, checker }) or doubters.has(checker)
+        state.bars.has(Bar { topic, pupil, checker }) or disputed_by.has(checker)
       }
     }
 }
@@ -272,7 +273,7 @@ fn lacks_checker(state: State, notebook: Notebook) -> Bool {
       and not topic.passes.is_empty()
       and topic.passes.pupils().all(checker => {
         bar = Bar { topic: notebook.topic, pupil: notebook.pupil, checker }
-        state.bars.has(bar) or notebook.doubters.has(checker)
+        state.bars.has(bar) or notebook.disputed_by.has(checker)
       })
   }) == true
 }

@@ -71,10 +71,10 @@ fn decide(edit state: State, id: Str, verdict: Verdict) -> List<Text> {
     }
   }
 
-  // Her verdict ends this notebook's doubts, and no other gains one.
+  // Her verdict ends this notebook's disputes, and no other gains one.
   claim every key: Text {
     if (old state).notebooks.row(key) is some(was) and state.notebooks.row(key) is some(now) {
-      now.doubters.is_empty() or (key != id and not was.doubters.is_empty())
+      now.disputed_by.is_empty() or (key != id and not was.disputed_by.is_empty())
     }
   }
 
@@ -128,7 +128,7 @@ fn decide(edit state: State, id: Str, verdict: Verdict) -> List<Text> {
 
   state.topics.put(notebook.topic, topic)
   notebook.last_claim = none
-  notebook.doubters = []
+  notebook.disputed_by = []
   notebook.returned_by = none
   state.notebooks.put(id, notebook)
   follow_lost_passes(edit state, notebook.topic, earlier, topic.passes)
@@ -153,8 +153,8 @@ spec fn is_for_passing(bar: Bar, notebook: Notebook, passes: Passes) -> Bool {
     and (passes.has_approved(bar.checker, bar.pupil) or notebook.fallen_checkers.has(bar.checker))
 }
 
-// Those who have lost their pass lose their claims and doubts too, and the notebooks that they had
-// passed remember them.
+// Those who have lost their pass lose their claims and disputes too, and the notebooks that they
+// had passed remember them.
 fn follow_lost_passes(edit state: State, topic: Str, earlier: Passes, passes: Passes) {
   claim every id: Text {
     if state.notebooks.row(id) is some(notebook) and notebook.topic == topic {
@@ -207,7 +207,7 @@ fn follow_lost_passes(edit state: State, topic: Str, earlier: Passes, passes: Pa
 
     var notebook = copy was
     if was.last_claim is some(last) and not passes.has(last.checker) { notebook.last_claim = none }
-    notebook.doubters.retain(doubter => passes.has(doubter))
+    notebook.disputed_by.retain(disputer => passes.has(disputer))
     notebook.fallen_checkers += fallen.filter(checker => earlier.has_approved(checker, was.pupil))
     prove gains_fallen(was, notebook, earlier, passes)
     if notebook != was { state.notebooks.put(id, notebook) }
@@ -221,9 +221,9 @@ spec fn only_drops_stale(was: Notebook, now: Notebook, passes: Passes) -> Bool {
     and was.returned_by == now.returned_by
     and (now.last_claim is none or now.last_claim == was.last_claim)
     and (if was.last_claim is some(last) and passes.has(last.checker) { now.last_claim == last })
-    and (every doubter in now.doubters { was.doubters.has(doubter) })
-    and every doubter in was.doubters {
-      if passes.has(doubter) { now.doubters.has(doubter) }
+    and (every disputer in now.disputed_by { was.disputed_by.has(disputer) })
+    and every disputer in was.disputed_by {
+      if passes.has(disputer) { now.disputed_by.has(disputer) }
     }
 }
 

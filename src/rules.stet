@@ -43,9 +43,9 @@ pub fn carries_out(before: State, after: State, checker: Str, check: Check) -> B
     if a.topic != check.topic or a.pupil != check.pupil or b.last_claim is not none { return false }
     match (check.verdict, earlier.has(a.pupil)) {
       (:pass, _) =>
-        b.mark is :passed and b.doubters == a.doubters and not b.fallen_checkers.has(checker)
-      (:fail, false) => b.mark is :failed and b.doubters.is_empty()
-      (:fail, true) => b.mark == a.mark and b.doubters == a.doubters + [copy checker]
+        b.mark is :passed and b.disputed_by == a.disputed_by and not b.fallen_checkers.has(checker)
+      (:fail, false) => b.mark is :failed and b.disputed_by.is_empty()
+      (:fail, true) => b.mark == a.mark and b.disputed_by == a.disputed_by + [copy checker]
     }
   })
 
@@ -79,12 +79,12 @@ pub fn may_check(before: State, after: State, checker: Str, today: Int, check: C
     and after.notebooks.all_old_rows(before.notebooks, notebook => {
       notebook.last_claim == Claim { checker, day: today }
         and notebook.mark is not :failed
-        and not notebook.doubters.has(checker)
+        and not notebook.disputed_by.has(checker)
     })
 }
 
 // Whether each new claim is the user's own, for today, on a notebook that was free, and each new
-// doubt is theirs too. Only the teacher can end someone else's claim.
+// dispute is theirs too. Only the teacher can end someone else's claim.
 pub fn acts_in_own_name(
   before: State,
   after: State,
@@ -94,14 +94,15 @@ pub fn acts_in_own_name(
 ) -> Bool {
   after.notebooks.all_changes(before.notebooks, (_, was, now) => {
     notebook = now else return true
-    (last_claim, doubters) = (was?.last_claim, was?.doubters else [])
+    (last_claim, disputed_by) = (was?.last_claim, was?.disputed_by else [])
     is_free = last_claim?.day != today
     is_fair_claim = notebook.last_claim == last_claim or match notebook.last_claim {
       some(new) => is_free and new == Claim { checker: user, day: today }
       none => is_free or is_teacher or last_claim?.checker == user
     }
 
-    is_fair_claim and notebook.doubters.all(doubter => doubter == user or doubters.has(doubter))
+    is_fair_claim
+      and notebook.disputed_by.all(disputer => disputer == user or disputed_by.has(disputer))
   })
 }
 
@@ -125,8 +126,8 @@ pub fn names_who_returned(
   })
 }
 
-// Whether every doubt, and everyone else's claim for today, lasts until its notebook is returned or
-// verified, or its maker's pass has fallen. And a notebook itself lasts until it's returned.
+// Whether every dispute, and everyone else's claim for today, lasts until its notebook is returned
+// or verified, or its maker's pass has fallen. And a notebook itself lasts until it's returned.
 pub fn ends_nothing_early(before: State, after: State, user: Str, today: Int) -> Bool {
   after.notebooks.all_changes(before.notebooks, (_, was, now) => {
     earlier = was else return true
@@ -136,14 +137,15 @@ pub fn ends_nothing_early(before: State, after: State, user: Str, today: Int) ->
     after.topics.read(earlier.topic, topic => {
       passes = topic.passes
       is_settled = later.mark is :failed or passes.is_verified(earlier.pupil)
-      loses_doubt =
-        earlier.doubters.any(doubter => passes.has(doubter) and not later.doubters.has(doubter))
+      loses_dispute = earlier.disputed_by.any(
+        disputer => passes.has(disputer) and not later.disputed_by.has(disputer)
+      )
       loses_claim = earlier.last_claim is some(last)
         and last.day == today
         and last.checker != user
         and passes.has(last.checker)
         and later.last_claim != last
-      is_settled or not (loses_doubt or loses_claim)
+      is_settled or not (loses_dispute or loses_claim)
     }) != false
   })
 }
@@ -156,7 +158,7 @@ pub fn is_wanted(before: State, after: State, check: Check) -> Bool {
   topic = before.topics.get(check.topic) else return false
   if not topic.passes.has(check.pupil) { return true }
   topic.passes.checkers_of(check.pupil).size < topic.opinions
-    and after.notebooks.all_old_rows(before.notebooks, notebook => notebook.doubters.is_empty())
+    and after.notebooks.all_old_rows(before.notebooks, notebook => notebook.disputed_by.is_empty())
 }
 
 // Whether the checker's own pass would stand if the notebook that they check were overturned.
@@ -170,7 +172,7 @@ pub fn returns_no_favor(before: State, checker: Str, check: Check) -> Bool {
   not has_approved(before, check.topic, check.pupil, checker)
 }
 
-// Whether a topic's number is only changed by the teacher, and with no pass, claim or doubt.
+// Whether a topic's number is only changed by the teacher, and with no pass, claim or dispute.
 pub fn sets_opinions_fairly(before: State, after: State, is_teacher: Bool) -> Bool {
   same_numbers = after.topics.all_changes(before.topics, (_, was, now) => {
     (some(earlier), some(later)) = (was, now) else return true
@@ -449,7 +451,7 @@ pub fn passes_keep_their_notebooks(before: State, after: State) -> Bool {
 pub spec fn is_consistent(state: State) -> Bool {
   has_one_notebook_each(state)
     and every_pass_has_notebook(state)
-    and has_no_stale_claims_or_doubts(state)
+    and has_no_stale_claims_or_disputes(state)
 }
 
 pub spec fn has_one_notebook_each(state: State) -> Bool {
@@ -472,24 +474,24 @@ pub spec fn every_pass_has_notebook(state: State) -> Bool {
   }
 }
 
-// A claim or a doubt needs its maker's pass, and a doubt also has to be unsettled.
-pub spec fn has_no_stale_claims_or_doubts(state: State) -> Bool {
+// A claim or a dispute needs its maker's pass, and a dispute also has to be unsettled.
+pub spec fn has_no_stale_claims_or_disputes(state: State) -> Bool {
   every id: Text {
     if state.notebooks.row(id) is some(notebook) {
       state.topics.row(notebook.topic) is some(topic)
         and is_backed_by(notebook, topic.passes)
-        and (notebook.doubters.is_empty() or is_open_to_doubt(notebook, topic.passes))
+        and (notebook.disputed_by.is_empty() or is_open_to_dispute(notebook, topic.passes))
     }
   }
 }
 
 pub spec fn is_backed_by(notebook: Notebook, passes: Passes) -> Bool {
   (if notebook.last_claim is some(last) { passes.has(last.checker) })
-    and every doubter in notebook.doubters { passes.has(doubter) }
+    and every disputer in notebook.disputed_by { passes.has(disputer) }
 }
 
 // Whether a classmate's pass was the last word on the notebook, even if it has been reopened since.
-spec fn is_open_to_doubt(notebook: Notebook, passes: Passes) -> Bool {
+spec fn is_open_to_dispute(notebook: Notebook, passes: Passes) -> Bool {
   notebook.mark is :passed and not passes.is_verified(notebook.pupil)
 }
 

@@ -57,12 +57,18 @@ pub data Notebook {
   registered_at: Moment,
   mark: Mark = :unmarked,
   last_claim: Claim? = none,
-  doubters: List<Text> = [],  // those whose second opinion was that the work is wrong
-  returned_by: Text? = none,  // the classmate who returned it, until the teacher decides on it
+  disputed_by: List<Text> = [],  // those whose second opinion was that the work is wrong
+  returned_by: Text? = none,     // the classmate who returned it, until the teacher decides on it
   // Those who had passed it when they lost their own pass, and haven't passed it again. Their names
   // are no longer shown, but they're barred if the teacher fails it.
   fallen_checkers: List<Text> = [],
 }
+
+// The first release called a disputer a doubter, and the stored data keeps that name.
+pub Notebook is store.Row { disputed_by as "doubters" }
+
+// For the routes. Rules and claims read `disputed_by` themselves, so they'd catch a slip here.
+pub fn Notebook.is_disputed(self) -> Bool { not @disputed_by.is_empty() }
 
 pub fn Notebook.claimant(self, today: Int) -> Text? {
   last = try @last_claim
@@ -233,8 +239,8 @@ pub State is saved_state.Stored {
     has_checked = checks.count_under((user, today)) > before.checks.count_under((user, today))
     same_topics = topics.all_changes(before.topics, (_, _, _) => false)
     same_verdicts = notebooks.all_changes(before.notebooks, (_, was, now) => match (was, now) {
-      (some(a), some(b)) => a.mark == b.mark and a.doubters == b.doubters
-      (none, some(new)) => new.mark is :unmarked and new.doubters.is_empty()
+      (some(a), some(b)) => a.mark == b.mark and a.disputed_by == b.disputed_by
+      (none, some(new)) => new.mark is :unmarked and new.disputed_by.is_empty()
       (_, none) => true
     })
 
@@ -284,7 +290,7 @@ pub State is saved_state.Stored {
     proved require kept_no_favor
 
     in_own_name = rules.acts_in_own_name(before, after, user, is_teacher, today)
-    kept_own_name = tx.keeps_rule("nobody takes or forges another's claim or doubt", in_own_name)
+    kept_own_name = tx.keeps_rule("nobody takes or forges another's claim or dispute", in_own_name)
     proved require kept_own_name
 
     right_returner = rules.names_who_returned(before, after, user, is_teacher, has_checked)
@@ -318,7 +324,7 @@ pub State is saved_state.Stored {
     proved require kept_enrolled
 
     all_last = rules.ends_nothing_early(before, after, user, today)
-    kept_lasting = tx.keeps_rule("a notebook, claim or doubt lasts until it's settled", all_last)
+    kept_lasting = tx.keeps_rule("a notebook, claim or dispute lasts until it's settled", all_last)
     proved require kept_lasting
 
     bars_last = bars.all_changes(before.bars, (_, was, _) => is_teacher and was is none)
@@ -341,7 +347,7 @@ pub State is saved_state.Stored {
     if not tx.skips_proof {
       proved require if rules.has_one_notebook_each(before) { rules.has_one_notebook_each(after) }
       proved require if rules.is_consistent(before) { rules.every_pass_has_notebook(after) }
-      proved require if rules.is_consistent(before) { rules.has_no_stale_claims_or_doubts(after) }
+      proved require if rules.is_consistent(before) { rules.has_no_stale_claims_or_disputes(after) }
       proved require if rules.overturns_stick(before) { rules.overturns_stick(after) }
       proved require rules.makes_no_pair(before, after)
       proved require rules.lets_no_checker_escape(before, after, user)

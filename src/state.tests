@@ -75,7 +75,7 @@ fn apply_verdict(edit state: State, checker: Str, pupil: Str, verdict: Verdict) 
         notebook.mark = :passed
         notebook.fallen_checkers.retain(it => it != checker)
       }
-      :fail if has_pass => notebook.doubters.push(checker)
+      :fail if has_pass => notebook.disputed_by.push(checker)
       :fail => {
         notebook.mark = :failed
         notebook.returned_by = checker
@@ -122,7 +122,7 @@ fn set_opinions(edit state: State, opinions: Opinions) {
   state.topics.put("fractions", Topic { ..state.topic("fractions"), opinions })
 }
 
-test "only the teacher sets a topic's number, and it changes no pass, claim or doubt" {
+test "only the teacher sets a topic's number, and it changes no pass, claim or dispute" {
   expect broken_rule("teacher", state => set_opinions(edit state, 1)) == ""
   expect broken_rule("ann", state => set_opinions(edit state, 1)).contains("a topic's number")
 
@@ -133,7 +133,7 @@ test "only the teacher sets a topic's number, and it changes no pass, claim or d
     match each(0..3) {
       0 => change_passes(edit state, passes => passes.verify("cy"), each("fractions", "angles"))
       1 => set_claim(edit state, "bo", none)
-      else => change_notebook(edit state, "cy", notebook => notebook.doubters.clear())
+      else => change_notebook(edit state, "cy", notebook => notebook.disputed_by.clear())
     }
   })
 
@@ -181,7 +181,7 @@ test "a pupil's verdict is recorded as a check" {
   unrecorded = broken_rule("ann", state => match each(0..3) {
     0 => change_passes(edit state, passes => passes.approve("ann", "bo"))
     1 => state.notebooks.put("bo's", Notebook { ..notebook_by("bo"), mark: :failed })
-    else => state.notebooks.put("bo's", Notebook { ..notebook_by("bo"), doubters: ["ann"] })
+    else => state.notebooks.put("bo's", Notebook { ..notebook_by("bo"), disputed_by: ["ann"] })
   })
 
   expect unrecorded.contains("recorded as a check")
@@ -218,7 +218,7 @@ test "a check does nothing more, and is recorded once" {
       1 => apply_verdict(edit state, "di", "cy", each(Verdict.all))
       2 => change_passes(edit state, passes => passes.approve("di", "bo"))
       3 => change_passes(edit state, passes => passes.approve("ann", "bo"), "angles")
-      4 => change_notebook(edit state, "bo", notebook => notebook.doubters.push("di"))
+      4 => change_notebook(edit state, "bo", notebook => notebook.disputed_by.push("di"))
       5 => set_claim(edit state, "bo", Claim { checker: "ann", day: 0 })
       else => record(edit state, "ann", "bo", verdict: verdict)
     }
@@ -245,12 +245,12 @@ test "a check takes a pass and a claim, and is made once" {
       ("ann", "cy")
     }
     5 => {
-      change_notebook(edit before, "cy", notebook => notebook.doubters.push("di"))
+      change_notebook(edit before, "cy", notebook => notebook.disputed_by.push("di"))
       ("di", "cy")
     }
     6 => {
       set_claim(edit before, "di", Claim { checker: "ann", day: 0 })
-      ("ann", "di")  // The teacher has verified it, so she'd never be shown the doubt.
+      ("ann", "di")  // The teacher has verified it, so she'd never be shown the dispute.
     }
     else => {
       set_mark(edit before, "bo", :failed)
@@ -272,7 +272,7 @@ test "a second opinion is on a pass that's undisputed, and short of its number" 
   }
 
   if is_disputed {
-    change_notebook(edit before, "cy", notebook => notebook.doubters.push("ed"))
+    change_notebook(edit before, "cy", notebook => notebook.disputed_by.push("ed"))
   }
 
   broken = broken_rule("di", state => make_check(edit state, "di", "cy", each(Verdict.all)), before)
@@ -317,7 +317,7 @@ test "only the teacher verifies or removes a pass" {
   expect broken.contains("verifies or removes")
 }
 
-test "nobody takes or forges another's claim or doubt" {
+test "nobody takes or forges another's claim or dispute" {
   own = Claim { checker: "di", day: 0 }
   expect broken_rule("di", state => set_claim(edit state, "ed", own)) == ""
   expect broken_rule("di", state => set_claim(edit state, "cy", none)) == ""
@@ -331,7 +331,7 @@ test "nobody takes or forges another's claim or doubt" {
   )
   expect broken_rule(user, state => set_claim(edit state, pupil, last_claim)).contains("forges")
   expect broken_rule("teacher", state => {
-    change_notebook(edit state, "cy", notebook => notebook.doubters.push("di"))
+    change_notebook(edit state, "cy", notebook => notebook.disputed_by.push("di"))
   }).contains("forges")
 }
 
@@ -401,14 +401,14 @@ test "a name is only taken off by its owner, and not once the pass is verified" 
   }
 }
 
-test "taking a name off changes no other pass, claim or doubt" {
+test "taking a name off changes no other pass, claim or dispute" {
   broken = broken_rule("di", before: class_with_second_opinions(), make_edit: state => {
     withdraw(edit state, "di", "cy")
     match each(0..5) {
       0 => withdraw(edit state, each("ann", "di"), "bo")
       1 => withdraw(edit state, "di", "cy", "angles")
       2 => change_passes(edit state, passes => passes.approve("bo", "cy"))
-      3 => change_notebook(edit state, "cy", notebook => notebook.doubters.push("di"))
+      3 => change_notebook(edit state, "cy", notebook => notebook.disputed_by.push("di"))
       else => set_claim(edit state, "ed", none)
     }
   })
@@ -561,33 +561,33 @@ test "a notebook or a claim lasts until it's settled" {
   expect broken_rule("teacher", state => set_claim(edit state, "bo", none)).contains("settled")
 }
 
-test "a doubt lasts until the teacher decides on that notebook, or its maker's pass falls" {
+test "a dispute lasts until the teacher decides on that notebook, or its maker's pass falls" {
   var before = small_class()
   make_check(edit before, "di", "cy", :fail)
   reviewed = each("ann", "bo", "cy", "di")
   broken = broken_rule("teacher", before: before, make_edit: state => {
     overturn(edit state, reviewed)
-    change_notebook(edit state, "cy", notebook => notebook.doubters.clear())
+    change_notebook(edit state, "cy", notebook => notebook.disputed_by.clear())
   })
 
   expect if reviewed is "ann" | "bo" { broken.contains("settled") } else { broken == "" }
 }
 
-test "a check of a reopened notebook ends its doubts only by returning it" {
+test "a check of a reopened notebook ends its disputes only by returning it" {
   var before = small_class()
   make_check(edit before, "di", "cy", :fail)
   overturn(edit before, "ann")
   change_passes(edit before, passes => passes.verify("ed"))
   set_claim(edit before, "cy", Claim { checker: "ed", day: 0 })
-  (verdict, ends_doubts) = (each(Verdict.all), each(true, false))
+  (verdict, ends_disputes) = (each(Verdict.all), each(true, false))
   broken = broken_rule("ed", before: before, make_edit: state => {
     make_check(edit state, "ed", "cy", verdict)
-    if ends_doubts {
-      change_notebook(edit state, "cy", notebook => notebook.doubters.clear())
+    if ends_disputes {
+      change_notebook(edit state, "cy", notebook => notebook.disputed_by.clear())
     }
   })
 
-  is_fair = ends_doubts == (verdict is :fail)
+  is_fair = ends_disputes == (verdict is :fail)
   expect if is_fair { broken == "" } else { broken.contains("its one record") }
 }
 

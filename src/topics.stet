@@ -32,8 +32,9 @@ pub fn view(state: State, id: Str, topic: Topic) -> TopicView {
   passes = topic.passes
   (pupils, checker_counts) = (passes.pupils(), passes.checker_counts())
   unverified = pupils.filter(pupil => not passes.is_verified(pupil))
-  confirmed =
-    unverified.filter(pupil => checker_counts[pupil] >= 2 and not is_disputed(state, pupil, id))
+  confirmed = unverified.filter(
+    pupil => checker_counts[pupil] >= 2 and not has_disputed_pass(state, pupil, id)
+  )
   TopicView {
     id,
     name: topic.name,
@@ -44,9 +45,9 @@ pub fn view(state: State, id: Str, topic: Topic) -> TopicView {
   }
 }
 
-fn is_disputed(state: State, holder: Str, topic: Str) -> Bool {
+fn has_disputed_pass(state: State, holder: Str, topic: Str) -> Bool {
   (_, notebook) = state.notebook_of(holder, topic) else panic("a standing pass has a notebook")
-  not notebook.doubters.is_empty()
+  notebook.is_disputed()
 }
 
 fn list(_: SignedIn<Text>, request: Request) -> TopicList {
