@@ -84,7 +84,7 @@ fn why_not(
     return :check_overturned
   }
 
-  if passes.has_approved(checker, notebook.pupil) or notebook.disputed_by.has(checker) {
+  if passes.has_passed(checker, notebook.pupil) or notebook.disputed_by.has(checker) {
     return :already_checked
   }
 
@@ -92,7 +92,7 @@ fn why_not(
     has_enough = support.checker_counts[notebook.pupil] >= topic.opinions
     if has_enough or notebook.is_disputed() { return :enough_opinions }
     if support.relied_on.has(notebook.pupil) { return :depends_on_it }
-    if passes.has_approved(notebook.pupil, checker) { return :passed_you }
+    if passes.has_passed(notebook.pupil, checker) { return :passed_you }
   }
 
   if notebook.claimant(today) is some(claimant) and claimant != checker { return :taken }
@@ -245,7 +245,7 @@ fn make_check(
 
   match verdict {
     :pass => {
-      topic.passes.approve(checker, notebook.pupil)
+      topic.passes.add_checker(checker, notebook.pupil)
       state.topics.put(notebook.topic, topic)
       notebook.mark = :passed
       notebook.fallen_checkers.retain(other => other != checker)  // so that it can be taken off
@@ -272,7 +272,7 @@ spec fn is_due(state: State, checker: Str, today: Int, id: Str) -> Bool {
     and notebook.pupil != checker
     and notebook.mark is not :failed
     and not topic.passes.is_verified(notebook.pupil)
-    and not topic.passes.has_approved(checker, notebook.pupil)
+    and not topic.passes.has_passed(checker, notebook.pupil)
     and not notebook.disputed_by.has(checker)
     and not state.bars.has(Bar { topic: notebook.topic, pupil: notebook.pupil, checker })
     and (if topic.passes.has(notebook.pupil) {
@@ -280,7 +280,7 @@ spec fn is_due(state: State, checker: Str, today: Int, id: Str) -> Bool {
         and notebook.disputed_by.is_empty()
         and topic.passes.without(notebook.pupil) returns _
         and topic.passes.without(notebook.pupil).has(checker)
-        and not topic.passes.has_approved(notebook.pupil, checker)
+        and not topic.passes.has_passed(notebook.pupil, checker)
     })
     and notebook.last_claim == Claim { checker, day: today }
     and state.checks.count_in(:under((checker, today))) < state.daily_limit
@@ -303,7 +303,7 @@ fn take_name_off(edit state: State, checker: Str, id: Str) {
       and state.topics.differs_only_at((old state).topics, notebook.topic)
       and (old state).topics.row(notebook.topic) is some(was)
       and state.topics.row(notebook.topic) is some(now)
-      and was.passes.has_approved(checker, notebook.pupil)
+      and was.passes.has_passed(checker, notebook.pupil)
       and now.passes.is_withdrawal_of(was.passes, checker, notebook.pupil)
   }
 
@@ -322,12 +322,12 @@ fn take_name_off(edit state: State, checker: Str, id: Str) {
     fail Refusal.needs_no_check.to_error()
   }
 
-  if not topic.passes.has_approved(checker, notebook.pupil) {
+  if not topic.passes.has_passed(checker, notebook.pupil) {
     fail Refusal.not_passed_by_you.to_error()
   }
 
   topic.passes =
-    topic.passes.without_approval(checker, notebook.pupil) else fail Refusal.still_needed.to_error()
+    topic.passes.without_checker(checker, notebook.pupil) else fail Refusal.still_needed.to_error()
   state.topics.put(notebook.topic, topic)
 }
 
@@ -336,7 +336,7 @@ spec fn may_withdraw(state: State, checker: Str, id: Str) -> Bool {
     and state.topics.row(notebook.topic) is some(topic)
     and notebook.mark is not :failed
     and not topic.passes.is_verified(notebook.pupil)
-    and topic.passes.has_approved(checker, notebook.pupil)
+    and topic.passes.has_passed(checker, notebook.pupil)
     and topic.passes.has_other_support(checker, notebook.pupil)
 }
 

@@ -84,13 +84,13 @@ fn Twins.expect_book(self, reply: Reply, path: Str, book: Book) {
   (topic, pupil) = (@model.topics[book.topic], book.pupil)
   expect shown.id == @book_ids[book] and shown.topic_id == @topic_ids[book.topic]
   expect shown.pupil == pupil and shown.status.name == topic.statuses[pupil]
-  expect shown.passed_by == checkers_in(topic.supports, pupil)
+  expect shown.passed_by == checkers_in(topic.passed_by, pupil)
   expect shown.disputed_by == checkers_in(topic.disputes, pupil)
   expect shown.claimed_by == checkers_in(topic.claims, pupil).first()
   expect shown.returned_by == checkers_in(topic.returns, pupil).first()
   chain = shown.chain + ["teacher"]
   expect (chain[0] == pupil) == topic.has_pass(pupil) and Set.of(chain).size == chain.size
-  for i in 1..chain.size { expect topic.supports.has((chain[i], chain[i - 1])) }
+  for i in 1..chain.size { expect topic.passed_by.has((chain[i], chain[i - 1])) }
 }
 
 fn Twins.expect_books(self, reply: Reply, books: [Book], list: Str = "notebooks") {
@@ -175,7 +175,7 @@ fn Twins.take_step(edit self, edit rng: random.Rng, name: Str) {
       if rng.below(3) == 0 { "pass" } else { "fail" },
     )
     14 => @set_opinions(rng.below(@topic_ids.size), [1, 2, 2, 3, 3, 4, 5][rng.below(7)])
-    15..=17 => @withdraw(name, @pick(edit rng, @model.passed_by(name)))
+    15..=17 => @withdraw(name, @pick(edit rng, @model.books_passed_by(name)))
     else => if @model.unstarted().first() is some(book) and rng.below(2) == 0 {
       @review(book, "pass")
     } else {

@@ -2,9 +2,9 @@
 // nothing of the server's. main.tests takes both through the same days.
 
 pub data Topic {
-  statuses: Map<Text, Text> = Map(),  // for each pupil who has registered a notebook
-  supports: List<(Text, Text)> = [],  // who has passed whom
-  passers: List<(Text, Text)> = [],   // who has passed whose notebook, and not taken their name off
+  statuses: Map<Text, Text> = Map(),     // for each pupil who has registered a notebook
+  passed_by: List<(Text, Text)> = [],    // who has passed whom, including the teacher
+  answers_for: List<(Text, Text)> = [],  // who has passed whom, and not taken their name off
   disputes: List<(Text, Text)> = [],
   claims: List<(Text, Text)> = [],   // who has claimed whose notebook today
   bars: List<(Text, Text)> = [],     // whose pass of whom the teacher has overturned
@@ -14,13 +14,13 @@ pub data Topic {
 
 // Tries every chain from the pupil to the teacher that repeats nobody and avoids these pupils.
 fn Topic.traces_back(self, pupil: Str, avoided: List<Text>) -> Bool {
-  not avoided.has(pupil) and @supports.any(((checker, passed)) => {
+  not avoided.has(pupil) and @passed_by.any(((checker, passed)) => {
     passed == pupil and (checker == "teacher" or @traces_back(checker, avoided + [copy pupil]))
   })
 }
 
 pub fn Topic.has_pass(self, pupil: Str) -> Bool { @traces_back(pupil, []) }
-pub fn Topic.is_verified(self, pupil: Str) -> Bool { @supports.has(("teacher", pupil)) }
+pub fn Topic.is_verified(self, pupil: Str) -> Bool { @passed_by.has(("teacher", pupil)) }
 
 pub fn Topic.falls_with(self, overturned: Str) -> List<Text> {
   @statuses.keys().sorted().filter(pupil => {
@@ -36,7 +36,7 @@ pub fn checkers_in(pairs: [(Text, Text)], pupil: Str) -> List<Text> {
 pub fn Topic.is_disputed(self, pupil: Str) -> Bool { checkers_in(@disputes, pupil).size > 0 }
 
 pub fn Topic.is_confirmed(self, pupil: Str) -> Bool {
-  not @is_verified(pupil) and not @is_disputed(pupil) and checkers_in(@supports, pupil).size > 1
+  not @is_verified(pupil) and not @is_disputed(pupil) and checkers_in(@passed_by, pupil).size > 1
 }
 
 pub data Book { topic: Size, pupil: Text }
@@ -72,7 +72,7 @@ fn Model.is_barred(self, checker: Str, book: Book) -> Bool {
 fn Model.has_enough_opinions(self, book: Book) -> Bool {
   (topic, pupil) = (@topics[book.topic], book.pupil)
   wants_one =
-    checkers_in(topic.supports, pupil).size < topic.opinions and not topic.is_disputed(pupil)
+    checkers_in(topic.passed_by, pupil).size < topic.opinions and not topic.is_disputed(pupil)
   topic.statuses[pupil] == "passed" and not wants_one
 }
 
@@ -81,7 +81,7 @@ fn Model.has_stake(self, checker: Str, book: Book) -> Bool {
 }
 
 fn Model.was_passed_by_owner(self, checker: Str, book: Book) -> Bool {
-  checkers_in(@topics[book.topic].supports, checker).has(book.pupil)
+  checkers_in(@topics[book.topic].passed_by, checker).has(book.pupil)
 }
 
 pub fn Model.register(edit self, book: Book) -> List<Text> {
@@ -93,7 +93,7 @@ pub fn Model.register(edit self, book: Book) -> List<Text> {
   }
 
   topic.returns.retain(((_, pupil)) => pupil != book.pupil)
-  topic.passers.retain(((_, pupil)) => pupil != book.pupil)
+  topic.answers_for.retain(((_, pupil)) => pupil != book.pupil)
   @books.retain(other => other != book)
   @books.push(book)
   []
@@ -110,7 +110,7 @@ pub fn Model.objections(self, checker: Str, book: Book) -> List<Text> {
   }
 
   if @is_barred(checker, book) { found.push("403 check_overturned") }
-  if (topic.supports + topic.disputes).has((checker, pupil)) { found.push("409 already_checked") }
+  if (topic.passed_by + topic.disputes).has((checker, pupil)) { found.push("409 already_checked") }
   if @has_enough_opinions(book) { found.push("409 enough_opinions") }
   if @has_stake(checker, book) { found.push("403 depends_on_it") }
   if @was_passed_by_owner(checker, book) { found.push("403 passed_you") }
@@ -142,8 +142,8 @@ pub fn Model.check(edit self, checker: Str, book: Book, verdict: Str) -> List<Te
   edit topic = @topics[book.topic]
   topic.claims.retain(((_, pupil)) => pupil != book.pupil)
   if verdict == "pass" {
-    topic.supports.push((checker, book.pupil))
-    topic.passers.push((checker, book.pupil))
+    topic.passed_by.push((checker, book.pupil))
+    topic.answers_for.push((checker, book.pupil))
     topic.statuses[book.pupil] = "passed"
   } else if topic.has_pass(book.pupil) {
     topic.disputes.push((checker, book.pupil))
@@ -162,17 +162,17 @@ pub fn Model.withdraw(edit self, checker: Str, book: Book) -> List<Text> {
     return ["409 needs_no_check"]
   }
 
-  names = checkers_in(topic.supports, book.pupil)
+  names = checkers_in(topic.passed_by, book.pupil)
   if not names.has(checker) { return ["409 not_passed_by_you"] }
   if names.size == 1 { return ["409 still_needed"] }
 
   // Every standing pass still has to trace back to the teacher.
-  topic.supports.retain(((a, b)) => a != checker or b != book.pupil)
+  topic.passed_by.retain(((a, b)) => a != checker or b != book.pupil)
   if topic.statuses.any((pupil, status) => status == "passed" and not topic.has_pass(pupil)) {
     return ["409 still_needed"]
   }
 
-  topic.passers.retain(((a, b)) => a != checker or b != book.pupil)
+  topic.answers_for.retain(((a, b)) => a != checker or b != book.pupil)
   @topics[book.topic] = topic
   []
 }
@@ -184,17 +184,20 @@ pub fn Model.review(edit self, book: Book, verdict: Str) -> List<Text> {
   topic.claims.retain(((_, pupil)) => pupil != book.pupil)
   topic.returns.retain(((_, pupil)) => pupil != book.pupil)
   if verdict == "pass" {
-    topic.supports.push(("teacher", book.pupil))
+    topic.passed_by.push(("teacher", book.pupil))
     topic.statuses[book.pupil] = "passed"
     return []
   }
 
-  for checker in checkers_in(topic.passers, book.pupil) { topic.bars.push((checker, book.pupil)) }
+  for checker in checkers_in(topic.answers_for, book.pupil) {
+    topic.bars.push((checker, book.pupil))
+  }
+
   reopened = topic.falls_with(book.pupil)
   for other in reopened { topic.statuses[other] = "reopened" }
   topic.statuses[book.pupil] = "returned"
   fallen = reopened + [copy book.pupil]
-  topic.supports.retain(((a, b)) => not fallen.has(a) and not fallen.has(b))
+  topic.passed_by.retain(((a, b)) => not fallen.has(a) and not fallen.has(b))
   topic.disputes.retain(((disputer, _)) => not fallen.has(disputer))
   topic.claims.retain(((checker, _)) => not fallen.has(checker))
   reopened
@@ -212,8 +215,8 @@ pub fn Model.claimed_by(self, checker: Str) -> List<Book> {
   @books.filter(book => @topics[book.topic].claims.has((checker, book.pupil)))
 }
 
-pub fn Model.passed_by(self, checker: Str) -> List<Book> {
-  @books.filter(book => @topics[book.topic].supports.has((checker, book.pupil)))
+pub fn Model.books_passed_by(self, checker: Str) -> List<Book> {
+  @books.filter(book => @topics[book.topic].passed_by.has((checker, book.pupil)))
 }
 
 pub fn Model.claims_left(self, checker: Str) -> Int {
@@ -223,7 +226,7 @@ pub fn Model.claims_left(self, checker: Str) -> Int {
 pub fn Model.available_to(self, checker: Str) -> List<Book> {
   @books
     .filter(book => @objections(checker, book).is_empty() and not @claimed_by(checker).has(book))
-    .sorted_by(book => checkers_in(@topics[book.topic].supports, book.pupil).size)
+    .sorted_by(book => checkers_in(@topics[book.topic].passed_by, book.pupil).size)
     .sorted_by(book => @topics[book.topic].has_pass(book.pupil))
 }
 

@@ -1,4 +1,5 @@
-// The passes that stand in one topic, and who vouches for whom. Pupils are named by their ids.
+// The passes that stand in one topic, and who has passed whom. A pass's checkers are the names in
+// its notebook's `passed_by`. Pupils are named by their ids.
 import server/store
 
 part reliance
@@ -8,7 +9,8 @@ data Pass {
   sponsor: Text?,
   // A sponsor is always less deep, which is why a chain can't loop.
   depth: Size,
-  // The classmates whose notebooks this pupil has checked and passed.
+  // The classmates whose notebooks this pupil has checked and passed. The first release called
+  // that approving, and this stored field keeps its name so that earlier releases can read it.
   approved: List<Text> = [],
 }
 
@@ -21,7 +23,7 @@ pub type Passes { holders: Map<Text, Pass> = Map() }
         and nearer.approved.has(pupil)
     }
   }
-  // Nobody has passed their own work, and an approval is only kept while its pass stands.
+  // Nobody has passed their own work, and a checker's name is only kept on a pass that stands.
   claim every pupil, pass in @holders {
     every other in pass.approved { other != pupil and @holders.has(other) }
   }
@@ -49,13 +51,13 @@ pub fn Passes.is_verified(self, pupil: Str) -> Bool {
   @holders.get(pupil) is some(pass) and pass.sponsor is none
 }
 
-pub fn Passes.has_approved(self, checker: Str, pupil: Str) -> Bool {
+pub fn Passes.has_passed(self, checker: Str, pupil: Str) -> Bool {
   @holders.get(checker) is some(pass) and pass.approved.has(pupil)
 }
 
 pub fn Passes.checkers_of(self, pupil: Str) -> List<Text> {
-  claim every checker: Text { result.has(checker) == @has_approved(checker, pupil) }
-  claim result.size == @pupils().count(it => @has_approved(it, pupil))
+  claim every checker: Text { result.has(checker) == @has_passed(checker, pupil) }
+  claim result.size == @pupils().count(it => @has_passed(it, pupil))
 
   @holders.filter_map((checker, pass) => if pass.approved.has(pupil) { copy checker } else { none })
 }
@@ -78,7 +80,7 @@ pub fn Passes.checker_counts(self) -> Map<Text, Int> {
   for done, checker in checkers {
     invariant every other in @pupils() {
       counts.get(other) is some(count)
-        and count == checkers[..done].count(it => @has_approved(it, other))
+        and count == checkers[..done].count(it => @has_passed(it, other))
     }
 
     var counted = Set<Text>()
@@ -90,7 +92,7 @@ pub fn Passes.checker_counts(self) -> Map<Text, Int> {
       invariant every other in @pupils() {
         counts.get(other) is some(count)
           and count
-            == checkers[..done].count(it => @has_approved(it, other)) + Int(counted.has(other))
+            == checkers[..done].count(it => @has_passed(it, other)) + Int(counted.has(other))
       }
 
       if counted.add(pupil) { counts[pupil] += 1 }
@@ -101,7 +103,7 @@ pub fn Passes.checker_counts(self) -> Map<Text, Int> {
 }
 
 // Whether `rule(checker, pupil)` is true wherever the one has passed the other.
-pub fn Passes.all_approvals(self, rule: fn(Str, Str) -> Bool) -> Bool {
+pub fn Passes.all_checkers(self, rule: fn(Str, Str) -> Bool) -> Bool {
   @holders.all((checker, pass) => pass.approved.all(pupil => rule(checker, pupil)))
 }
 
@@ -123,7 +125,7 @@ pub fn Passes.verify(edit self, pupil: Str) {
   }
 
   claim every a: Text {
-    every b: Text { @has_approved(a, b) == (old self).has_approved(a, b) }
+    every b: Text { @has_passed(a, b) == (old self).has_passed(a, b) }
   }
 
   approved = @holders.get(pupil)?.approved else []
@@ -131,13 +133,13 @@ pub fn Passes.verify(edit self, pupil: Str) {
 }
 
 // Records that a classmate has passed the pupil. If they had a pass already, it's further support.
-pub fn Passes.approve(edit self, checker: Str, pupil: Str) {
+pub fn Passes.add_checker(edit self, checker: Str, pupil: Str) {
   require @has(checker) and checker != pupil
   claim every other: Text { @has(other) == (other == pupil or (old self).has(other)) }
   claim every other: Text { @is_verified(other) == (old self).is_verified(other) }
   claim every a: Text {
     every b: Text {
-      @has_approved(a, b) == ((a == checker and b == pupil) or (old self).has_approved(a, b))
+      @has_passed(a, b) == ((a == checker and b == pupil) or (old self).has_passed(a, b))
     }
   }
 
@@ -154,7 +156,7 @@ pub spec fn Passes.is_chain(self, pupil: Str, chain: [Text]) -> Bool {
   chain.size > 0
     and chain[0] == pupil
     and @is_verified(chain[chain.size - 1])
-    and (every i in 1..chain.size { @has_approved(chain[i], chain[i - 1]) })
+    and (every i in 1..chain.size { @has_passed(chain[i], chain[i - 1]) })
     and (every j in 0..chain.size {
       every i in 0..j { chain[i] != chain[j] }
     })
@@ -170,7 +172,7 @@ pub fn Passes.chain_from(self, pupil: Str) -> List<Text> {
   while @holders[last].sponsor is some(sponsor) {
     invariant chain.size > 0 and chain[0] == pupil and chain[chain.size - 1] == last
     invariant @has(last)
-    invariant every i in 1..chain.size { @has_approved(chain[i], chain[i - 1]) }
+    invariant every i in 1..chain.size { @has_passed(chain[i], chain[i - 1]) }
     invariant every link in chain { @has(link) and @holders[link].depth >= @holders[last].depth }
     invariant every j in 0..chain.size {
       every i in 0..j { chain[i] != chain[j] }
@@ -187,7 +189,7 @@ pub fn Passes.chain_from(self, pupil: Str) -> List<Text> {
 
 // ## Overturning
 
-// Whether these passes are `earlier` less the overturned one, and less the approvals by those who
+// Whether these passes are `earlier` less the overturned one, and less the names of those who
 // have fallen. The two lemmas below show that this settles exactly who stands.
 pub spec fn Passes.is_overturn_of(self, earlier: Passes, overturned: Str) -> Bool {
   not @has(overturned)
@@ -199,13 +201,13 @@ pub spec fn Passes.is_overturn_of(self, earlier: Passes, overturned: Str) -> Boo
     })
     and (every a: Text {
       every b: Text {
-        @has_approved(a, b) == (earlier.has_approved(a, b) and @has(a) and b != overturned)
+        @has_passed(a, b) == (earlier.has_passed(a, b) and @has(a) and b != overturned)
       }
     })
 }
 
 // The passes that are left once this pupil's is overturned. They're found afresh, outward from the
-// teacher, so pupils who only vouch for each other fall together.
+// teacher, so pupils who have only passed each other fall together.
 pub fn Passes.without(self, overturned: Str) -> Passes {
   claim result.is_overturn_of(self, overturned)
 
@@ -218,22 +220,22 @@ pub fn Passes.without(self, overturned: Str) -> Passes {
     }
 
     if pass.sponsor is none and pupil != overturned {
-      kept[pupil] = Pass { sponsor: none, depth: 0, approved: cut.approvals_left(pupil, pass) }
+      kept[pupil] = Pass { sponsor: none, depth: 0, approved: cut.still_passed_by(pupil, pass) }
     }
   }
 
   @rebuilt_from(kept, cut)
 }
 
-// The approvals that a rebuild leaves out: one checker's of this pupil, or with no checker, all of
-// them, along with the pupil's pass.
+// The names that a rebuild leaves off this pupil's pass: one checker's, or with no checker, all of
+// them, along with the pass itself.
 data Cut { pupil: Text, checker: Text? }
 
 fn Cut.has(self, checker: Str, pupil: Str) -> Bool {
   pupil == @pupil and (@checker is none or @checker == checker)
 }
 
-fn Cut.approvals_left(self, holder: Str, pass: Pass) -> List<Text> {
+fn Cut.still_passed_by(self, holder: Str, pass: Pass) -> List<Text> {
   claim every pupil: Text {
     result.has(pupil) == (pass.approved.has(pupil) and not @has(holder, pupil))
   }
@@ -241,7 +243,7 @@ fn Cut.approvals_left(self, holder: Str, pass: Pass) -> List<Text> {
   pass.approved.filter(pupil => not @has(holder, pupil))
 }
 
-// The passes in `start`, and all that can be reached from them by approvals that aren't cut.
+// The passes in `start`, and all that can be reached from them by names that aren't cut.
 fn Passes.rebuilt_from(self, take start: Map<Text, Pass>, cut: Cut) -> Passes {
   proved require is_rebuilt(start, self, cut)
   proved require every pupil: Text {
@@ -253,7 +255,7 @@ fn Passes.rebuilt_from(self, take start: Map<Text, Pass>, cut: Cut) -> Passes {
     if @is_verified(pupil) and not cut.overturns(pupil) { result.has(pupil) }
   }
 
-  // A Map keeps its order, so it's also the queue of pupils whose approvals are yet to be followed.
+  // A Map keeps its order, so it's also the queue of checkers who are yet to be followed.
   var kept = start, done = 0
   while done < kept.size {
     invariant is_rebuilt(kept, self, cut)
@@ -280,7 +282,7 @@ fn Passes.rebuilt_from(self, take start: Map<Text, Pass>, cut: Cut) -> Passes {
       }
 
       if cut.has(checker, pupil) or kept.has(pupil) { continue }
-      approved = cut.approvals_left(pupil, @holders[pupil])
+      approved = cut.still_passed_by(pupil, @holders[pupil])
       kept[pupil] = Pass { sponsor: checker, depth, approved }
     }
 
@@ -299,7 +301,7 @@ spec fn is_rebuilt(kept: Map<Text, Pass>, all: Passes, cut: Cut) -> Bool {
       and all.has(pupil)
       and (pass.sponsor is none) == all.is_verified(pupil)
       and (every other: Text {
-        pass.approved.has(other) == (all.has_approved(pupil, other) and not cut.has(pupil, other))
+        pass.approved.has(other) == (all.has_passed(pupil, other) and not cut.has(pupil, other))
       })
       and (if pass.sponsor is some(sponsor) {
         kept.get(sponsor) is some(nearer)
@@ -348,11 +350,11 @@ pub proof fn unsupported_pass_falls(passes: Passes, left: Passes, overturned: St
 
 // ## Taking a name off
 
-// Whether these passes are `earlier`, all still standing, less the checker's approval of the pupil.
+// Whether these passes are `earlier`, all still standing, less the checker's name on the pupil's.
 pub spec fn Passes.is_withdrawal_of(self, earlier: Passes, checker: Str, pupil: Str) -> Bool {
   every a: Text {
     @has(a) == earlier.has(a) and @is_verified(a) == earlier.is_verified(a) and every b: Text {
-      @has_approved(a, b) == (earlier.has_approved(a, b) and not (a == checker and b == pupil))
+      @has_passed(a, b) == (earlier.has_passed(a, b) and not (a == checker and b == pupil))
     }
   }
 }
@@ -361,17 +363,17 @@ pub spec fn Passes.is_withdrawal_of(self, earlier: Passes, checker: Str, pupil: 
 // it.
 pub spec fn Passes.has_other_support(self, checker: Str, pupil: Str) -> Bool {
   @without(pupil) returns _ and any other: Text {
-    other != checker and @has_approved(other, pupil) and @without(pupil).has(other)
+    other != checker and @has_passed(other, pupil) and @without(pupil).has(other)
   }
 }
 
-// The same passes, less the checker's approval of the pupil. It's none if the pupil would have no
-// chain left. Another approval isn't enough, since it may be by someone who depends on this pass.
-pub fn Passes.without_approval(self, checker: Str, pupil: Str) -> Passes? {
+// The same passes, less the checker's name on the pupil's. It's none if the pupil would have no
+// chain left. Another checker isn't enough, since their own pass may depend on this one.
+pub fn Passes.without_checker(self, checker: Str, pupil: Str) -> Passes? {
   claim if result is some(left) { left.is_withdrawal_of(self, checker, pupil) }
   claim if @has_other_support(checker, pupil) { result is not none }
 
-  // The chains that don't use this approval stay as they are. One loop finds them all, because a
+  // The chains that don't use this name stay as they are. One loop finds them all, because a
   // pass is always added after its sponsor's.
   cut = Cut { pupil, checker }
   var kept = Map<Text, Pass>()
@@ -390,7 +392,7 @@ pub fn Passes.without_approval(self, checker: Str, pupil: Str) -> Passes? {
       continue
     }
 
-    kept[holder] = Pass { ..pass, approved: cut.approvals_left(holder, pass) }
+    kept[holder] = Pass { ..pass, approved: cut.still_passed_by(holder, pass) }
   }
 
   left = @rebuilt_from(kept, cut)
@@ -404,7 +406,7 @@ pub fn Passes.without_approval(self, checker: Str, pupil: Str) -> Passes? {
 
   if not left.has(pupil) { return none }
 
-  // Every chain that used the approval went through the pupil, so nobody else has lost theirs.
+  // Every chain that used the name went through the pupil, so nobody else has lost theirs.
   prove every other: Text {
     if @has(other) { left.has(other) }
   } by {
@@ -414,12 +416,12 @@ pub fn Passes.without_approval(self, checker: Str, pupil: Str) -> Passes? {
   left
 }
 
-// Following approvals outward from the teacher's own passes reaches every holder.
+// Following who has passed whom outward from the teacher's own passes reaches every holder.
 proof fn holder_is_reached(passes: Passes, reached: Passes, holder: Str) {
   require passes.has(holder)
   require every a: Text {
     (reached.has(a) or not passes.is_verified(a)) and every b: Text {
-      if reached.has(a) and passes.has_approved(a, b) { reached.has(b) }
+      if reached.has(a) and passes.has_passed(a, b) { reached.has(b) }
     }
   }
 

@@ -2,7 +2,7 @@
 fn line_of(pupils: [Str]) -> Passes {
   var passes = Passes.new()
   passes.verify(pupils[0])
-  for i in 1..pupils.size { passes.approve(pupils[i - 1], pupils[i]) }
+  for i in 1..pupils.size { passes.add_checker(pupils[i - 1], pupils[i]) }
   passes
 }
 
@@ -20,7 +20,7 @@ test "the teacher's own check shortens the chain" {
 
 test "pupils who pass each other don't make a loop" {
   var passes = line_of(["ann", "bo", "cy"])
-  passes.approve("cy", "bo")
+  passes.add_checker("cy", "bo")
   expect passes.chain_from("bo") == ["bo", "ann"]
 }
 
@@ -33,29 +33,29 @@ test "an overturn reopens all that rested on it, and nothing above it" {
 
 test "a pass with other support stays, on its other chain" {
   var passes = line_of(["ann", "bo", "cy", "di"])
-  passes.approve("ann", "cy")
+  passes.add_checker("ann", "cy")
   expect passes.dependents("bo") == []
   expect passes.without("bo").chain_from("di") == ["di", "cy", "ann"]
 }
 
-test "pupils who only vouch for each other fall together" {
+test "pupils who have only passed each other fall together" {
   var passes = line_of(["ann", "bo", "cy", "di"])
-  passes.approve("di", "cy")
+  passes.add_checker("di", "cy")
   expect passes.dependents("bo") == ["cy", "di"]
 }
 
-test "a pupil who passes again doesn't bring back their old approvals" {
+test "a pupil who passes again doesn't bring back the passes that they gave" {
   var passes = line_of(["ann", "bo", "cy"]).without("bo")
   passes.verify("bo")
-  expect not passes.has("cy") and not passes.has_approved("ann", "bo")
+  expect not passes.has("cy") and not passes.has_passed("ann", "bo")
 }
 
 test "a pass relies on the links of its chain that no other chain gets around" {
   var passes = line_of(["ann", "bo", "cy", "di", "ed"])
   expect passes.relied_on_by("ed").keys() == ["ann", "bo", "cy", "di"]
   expect passes.relied_on_by("ann").is_empty() and passes.relied_on_by("nobody").is_empty()
-  passes.approve("ann", "flo")
-  passes.approve("flo", "di")
+  passes.add_checker("ann", "flo")
+  passes.add_checker("flo", "di")
   expect passes.relied_on_by("ed").keys() == ["ann", "di"]
   passes.verify("flo")
   expect passes.relied_on_by("ed").keys() == ["di"]
@@ -67,7 +67,7 @@ fn tangle_of(checks: [(u8, u8)]) -> Passes {
   for (a, b) in checks {
     holders = passes.pupils()
     (checker, pupil) = (holders[Int(a) % holders.size], "{b % 12}")
-    if checker == pupil { passes.verify(pupil) } else { passes.approve(checker, pupil) }
+    if checker == pupil { passes.verify(pupil) } else { passes.add_checker(checker, pupil) }
   }
 
   passes
@@ -82,24 +82,24 @@ test "the answers for a whole topic agree with those for one pupil" (checks: Lis
   }
 }
 
-test "taking an approval off changes just the chains that used it" {
+test "taking a name off changes just the chains that used it" {
   var passes = line_of(["ann", "bo", "cy", "di", "ed"])
   passes.verify("flo")
-  for pupil in ["cy", "di"] { passes.approve("flo", pupil) }
-  left = passes.without_approval("cy", "di") else panic("Flo has passed Di too")
+  for pupil in ["cy", "di"] { passes.add_checker("flo", pupil) }
+  left = passes.without_checker("cy", "di") else panic("Flo has passed Di too")
   expect left.checkers_of("di") == ["flo"] and left.chain_from("ed") == ["ed", "di", "flo"]
   expect left.chain_from("cy") == ["cy", "bo", "ann"]
 }
 
-test "an approval stays if it's the only one, or the others depend on it" {
+test "a name stays if it's the only one, or the others depend on it" {
   var passes = line_of(["ann", "bo", "cy"])
-  expect passes.without_approval("ann", "bo") is none
-  passes.approve("cy", "bo")
-  expect passes.without_approval("ann", "bo") is none
-  expect passes.without_approval("cy", "bo") == line_of(["ann", "bo", "cy"])
+  expect passes.without_checker("ann", "bo") is none
+  passes.add_checker("cy", "bo")
+  expect passes.without_checker("ann", "bo") is none
+  expect passes.without_checker("cy", "bo") == line_of(["ann", "bo", "cy"])
 }
 
-test "approvals come off one after another, for as long as the pass has other support" (
+test "names come off one after another, for as long as the pass has other support" (
   checks: List<(u8, u8)>,
 ) {
   var passes = tangle_of(checks)
@@ -107,7 +107,7 @@ test "approvals come off one after another, for as long as the pass has other su
     for checker in passes.checkers_of(pupil) {
       others = passes.checkers_of(pupil).filter(it => it != checker)
       has_support = passes.is_verified(pupil) or others.any(it => passes.without(pupil).has(it))
-      outcome = passes.without_approval(checker, pupil)
+      outcome = passes.without_checker(checker, pupil)
       expect (outcome is not none) == has_support
 
       left = outcome else continue

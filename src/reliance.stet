@@ -106,11 +106,12 @@ spec fn Passes.is_searched(self, reached: Set<Text>, stops: Set<Text>) -> Bool {
     and every pupil in reached { @outlasts(pupil, stops) }
 }
 
-// Whether each approval by those reached, apart from the stops, is followed or is about to be.
+// Whether all whom those reached have passed are reached too, or are about to be. Stops don't
+// count.
 spec fn Passes.is_followed(self, reached: Set<Text>, stops: Set<Text>, pending: [Text]) -> Bool {
   every a in reached {
     every b: Text {
-      if @has_approved(a, b) and not stops.has(a) { reached.has(b) or pending.has(b) }
+      if @has_passed(a, b) and not stops.has(a) { reached.has(b) or pending.has(b) }
     }
   }
 }

@@ -150,7 +150,7 @@ fn bar_checkers(edit bars: store.Table<Bar, ()>, notebook: Notebook, passes: Pas
 spec fn is_for_passing(bar: Bar, notebook: Notebook, passes: Passes) -> Bool {
   bar.topic == notebook.topic
     and bar.pupil == notebook.pupil
-    and (passes.has_approved(bar.checker, bar.pupil) or notebook.fallen_checkers.has(bar.checker))
+    and (passes.has_passed(bar.checker, bar.pupil) or notebook.fallen_checkers.has(bar.checker))
 }
 
 // Those who have lost their pass lose their claims and disputes too, and the notebooks that they
@@ -208,7 +208,7 @@ fn follow_lost_passes(edit state: State, topic: Str, earlier: Passes, passes: Pa
     var notebook = copy was
     if was.last_claim is some(last) and not passes.has(last.checker) { notebook.last_claim = none }
     notebook.disputed_by.retain(disputer => passes.has(disputer))
-    notebook.fallen_checkers += fallen.filter(checker => earlier.has_approved(checker, was.pupil))
+    notebook.fallen_checkers += fallen.filter(checker => earlier.has_passed(checker, was.pupil))
     prove gains_fallen(was, notebook, earlier, passes)
     if notebook != was { state.notebooks.put(id, notebook) }
   }
@@ -231,6 +231,6 @@ spec fn gains_fallen(was: Notebook, now: Notebook, earlier: Passes, later: Passe
   every checker: Text {
     now.fallen_checkers.has(checker)
       == (was.fallen_checkers.has(checker)
-        or (earlier.has_approved(checker, was.pupil) and not later.has(checker)))
+        or (earlier.has_passed(checker, was.pupil) and not later.has(checker)))
   }
 }

@@ -32,7 +32,7 @@ pub fn carries_out(before: State, after: State, checker: Str, check: Check) -> B
   earlier = before.topics.get(check.topic)?.passes else return false
   later = after.topics.get(check.topic)?.passes else return false
   right_passes = match check.verdict {
-    :pass => adds_approval(earlier, later, checker, check.pupil)
+    :pass => adds_checker(earlier, later, checker, check.pupil)
       and after.topics.all_changes(before.topics, (id, _, _) => id == check.topic)
     :fail => after.topics.all_changes(before.topics, (_, _, _) => false)
   }
@@ -53,20 +53,20 @@ pub fn carries_out(before: State, after: State, checker: Str, check: Check) -> B
 }
 
 // Whether the only difference is that the checker has passed the pupil.
-fn adds_approval(earlier: Passes, later: Passes, checker: Str, pupil: Str) -> Bool {
+fn adds_checker(earlier: Passes, later: Passes, checker: Str, pupil: Str) -> Bool {
   claim result == every a: Text {
     later.has(a) == (earlier.has(a) or a == pupil)
       and later.is_verified(a) == earlier.is_verified(a)
       and every b: Text {
-        later.has_approved(a, b) == (earlier.has_approved(a, b) or (a == checker and b == pupil))
+        later.has_passed(a, b) == (earlier.has_passed(a, b) or (a == checker and b == pupil))
       }
   }
 
-  later.has_approved(checker, pupil)
+  later.has_passed(checker, pupil)
     and later.keeps_standing_of(earlier)
     and later.pupils().all(other => earlier.has(other) or other == pupil)
-    and earlier.all_approvals((a, b) => later.has_approved(a, b))
-    and later.all_approvals((a, b) => earlier.has_approved(a, b) or (a == checker and b == pupil))
+    and earlier.all_checkers((a, b) => later.has_passed(a, b))
+    and later.all_checkers((a, b) => earlier.has_passed(a, b) or (a == checker and b == pupil))
 }
 
 // Whether the checker has a pass in the topic, and today's claim on each notebook that changes,
@@ -75,7 +75,7 @@ pub fn may_check(before: State, after: State, checker: Str, today: Int, check: C
   passes = before.topics.get(check.topic)?.passes else return false
   passes.has(checker)
     and not passes.is_verified(check.pupil)
-    and not passes.has_approved(checker, check.pupil)
+    and not passes.has_passed(checker, check.pupil)
     and after.notebooks.all_old_rows(before.notebooks, notebook => {
       notebook.last_claim == Claim { checker, day: today }
         and notebook.mark is not :failed
@@ -169,7 +169,7 @@ pub fn has_no_stake(before: State, checker: Str, check: Check) -> Bool {
 
 // Whether the checker's own pass is free of the name of the pupil whom they check.
 pub fn returns_no_favor(before: State, checker: Str, check: Check) -> Bool {
-  not has_approved(before, check.topic, check.pupil, checker)
+  not has_passed(before, check.topic, check.pupil, checker)
 }
 
 // Whether a topic's number is only changed by the teacher, and with no pass, claim or dispute.
@@ -193,22 +193,22 @@ pub fn only_withdraws(before: State, after: State, user: Str) -> Bool {
   same_notebooks = after.notebooks.all_changes(before.notebooks, (_, _, _) => false)
   same_notebooks and after.topics.all_changes(before.topics, (id, was, now) => {
     (some(earlier), some(later)) = (was, now) else return false
-    drops_approval(earlier.passes, later.passes, user)
+    drops_checker(earlier.passes, later.passes, user)
       and after.topics.all_changes(before.topics, (other, _, _) => other == id)
   })
 }
 
-fn drops_approval(earlier: Passes, later: Passes, checker: Str) -> Bool {
+fn drops_checker(earlier: Passes, later: Passes, checker: Str) -> Bool {
   claim result == any pupil: Text {
-    earlier.has_approved(checker, pupil)
+    earlier.has_passed(checker, pupil)
       and not earlier.is_verified(pupil)
       and later.is_withdrawal_of(earlier, checker, pupil)
   }
 
   later.pupils().any(pupil => {
-    not later.has_approved(checker, pupil)
+    not later.has_passed(checker, pupil)
       and not later.is_verified(pupil)
-      and adds_approval(later, earlier, checker, pupil)
+      and adds_checker(later, earlier, checker, pupil)
   })
 }
 
@@ -256,13 +256,13 @@ pub fn only_verifies(earlier: Passes, later: Passes) -> Bool {
   claim result == every a: Text {
     later.has(a) == (earlier.has(a) or later.is_verified(a))
       and (later.is_verified(a) or not earlier.is_verified(a))
-      and every b: Text { later.has_approved(a, b) == earlier.has_approved(a, b) }
+      and every b: Text { later.has_passed(a, b) == earlier.has_passed(a, b) }
   }
 
   earlier.pupils().all(a => later.has(a) and (later.is_verified(a) or not earlier.is_verified(a)))
     and later.pupils().all(a => earlier.has(a) or later.is_verified(a))
-    and earlier.all_approvals((a, b) => later.has_approved(a, b))
-    and later.all_approvals((a, b) => earlier.has_approved(a, b))
+    and earlier.all_checkers((a, b) => later.has_passed(a, b))
+    and later.all_checkers((a, b) => earlier.has_passed(a, b))
 }
 
 pub fn overturns(earlier: Passes, later: Passes, pupil: Str) -> Bool {
@@ -271,8 +271,8 @@ pub fn overturns(earlier: Passes, later: Passes, pupil: Str) -> Bool {
   not later.has(pupil)
     and later.pupils().all(a => earlier.has(a))
     and earlier.pupils().all(a => a == pupil or later.is_verified(a) == earlier.is_verified(a))
-    and earlier.all_approvals((a, b) => later.has_approved(a, b) or not later.has(a) or b == pupil)
-    and later.all_approvals((a, b) => earlier.has_approved(a, b))
+    and earlier.all_checkers((a, b) => later.has_passed(a, b) or not later.has(a) or b == pupil)
+    and later.all_checkers((a, b) => earlier.has_passed(a, b))
 }
 
 // ## Bars
@@ -281,11 +281,11 @@ fn is_failed_by_teacher(notebook: Notebook) -> Bool {
   notebook.mark is :failed and notebook.returned_by is none
 }
 
-fn has_approved(state: State, topic: Str, checker: Str, pupil: Str) -> Bool {
+fn has_passed(state: State, topic: Str, checker: Str, pupil: Str) -> Bool {
   claim result
-    == (state.topics.row(topic) is some(found) and found.passes.has_approved(checker, pupil))
+    == (state.topics.row(topic) is some(found) and found.passes.has_passed(checker, pupil))
 
-  state.topics.read(topic, it => it.passes.has_approved(checker, pupil)) == true
+  state.topics.read(topic, it => it.passes.has_passed(checker, pupil)) == true
 }
 
 // Whether all who have passed a notebook are barred when the teacher fails it, even those who fell
@@ -304,8 +304,7 @@ pub fn bars_overturned_checkers(before: State, after: State) -> Bool {
 fn bars_each_checker(before: State, after: State, notebook: Notebook) -> Bool {
   claim result
     == (before.topics.row(notebook.topic) is some(topic) and every checker: Text {
-      if topic.passes.has_approved(checker, notebook.pupil)
-          or notebook.fallen_checkers.has(checker) {
+      if topic.passes.has_passed(checker, notebook.pupil) or notebook.fallen_checkers.has(checker) {
         after.bars.has(Bar { topic: notebook.topic, pupil: notebook.pupil, checker })
       }
     })
@@ -332,7 +331,7 @@ pub fn is_called_for(before: State, after: State, bar: Bar) -> Bool {
 fn calls_for(before: State, notebook: Notebook, checker: Str) -> Bool {
   is_failed_by_teacher(notebook)
     and (notebook.fallen_checkers.has(checker)
-      or has_approved(before, notebook.topic, checker, notebook.pupil))
+      or has_passed(before, notebook.topic, checker, notebook.pupil))
 }
 
 // Whether a notebook's fallen checkers gain just those who had passed it and now lose their own
@@ -355,7 +354,7 @@ fn notes_each_fall(after: State, topic: Str, earlier: Passes, later: Passes) -> 
     every checker: Text {
       if after.notebooks.row(id) is some(notebook)
           and notebook.topic == topic
-          and earlier.has_approved(checker, notebook.pupil) {
+          and earlier.has_passed(checker, notebook.pupil) {
         later.has(checker) or notebook.fallen_checkers.has(checker)
       }
     }
@@ -377,18 +376,18 @@ fn notes_each_fall(after: State, topic: Str, earlier: Passes, later: Passes) -> 
 fn has_right_fallen(before: State, after: State, earlier: [Text], notebook: Notebook) -> Bool {
   claim result == every checker: Text {
     match (earlier.has(checker), notebook.fallen_checkers.has(checker)) {
-      (true, false) => has_approved(after, notebook.topic, checker, notebook.pupil)
-      (false, true) => has_approved(before, notebook.topic, checker, notebook.pupil)
-        and not has_approved(after, notebook.topic, checker, notebook.pupil)
+      (true, false) => has_passed(after, notebook.topic, checker, notebook.pupil)
+      (false, true) => has_passed(before, notebook.topic, checker, notebook.pupil)
+        and not has_passed(after, notebook.topic, checker, notebook.pupil)
       else => true
     }
   }
 
   Notebook { topic, pupil, fallen_checkers, .. } = notebook
-  earlier.all(it => fallen_checkers.has(it) or has_approved(after, topic, it, pupil))
+  earlier.all(it => fallen_checkers.has(it) or has_passed(after, topic, it, pupil))
     and fallen_checkers.all(it => {
       earlier.has(it)
-        or (has_approved(before, topic, it, pupil) and not has_approved(after, topic, it, pupil))
+        or (has_passed(before, topic, it, pupil) and not has_passed(after, topic, it, pupil))
     })
 }
 
@@ -409,7 +408,7 @@ pub fn obeys_bars(before: State, after: State) -> Bool {
 
 // ## Passes and notebooks
 
-fn has_pass(state: State, pupil: Str, topic: Str) -> Bool {
+fn holds_pass(state: State, pupil: Str, topic: Str) -> Bool {
   state.topics.get(topic) is some(found) and found.passes.has(pupil)
 }
 
@@ -442,7 +441,7 @@ pub fn passes_keep_their_notebooks(before: State, after: State) -> Bool {
     earlier = was else return true
     earlier.mark is not :passed
       or now?.mark == :passed
-      or not has_pass(after, earlier.pupil, earlier.topic)
+      or not holds_pass(after, earlier.pupil, earlier.topic)
   })
 }
 
@@ -499,7 +498,7 @@ spec fn is_open_to_dispute(notebook: Notebook, passes: Passes) -> Bool {
 pub spec fn overturns_stick(state: State) -> Bool {
   every bar: Bar {
     if state.bars.has(bar) and state.topics.row(bar.topic) is some(topic) {
-      not topic.passes.has_approved(bar.checker, bar.pupil)
+      not topic.passes.has_passed(bar.checker, bar.pupil)
     }
   }
 }
@@ -521,8 +520,7 @@ pub spec fn lets_no_checker_escape(before: State, after: State, user: Str) -> Bo
 spec fn answers_for(state: State, id: Str, checker: Str) -> Bool {
   state.notebooks.row(id) is some(notebook)
     and state.topics.row(notebook.topic) is some(topic)
-    and (topic.passes.has_approved(checker, notebook.pupil)
-      or notebook.fallen_checkers.has(checker))
+    and (topic.passes.has_passed(checker, notebook.pupil) or notebook.fallen_checkers.has(checker))
 }
 
 // Two pupils have each other's names on their passes only if they already had.
@@ -538,8 +536,8 @@ pub spec fn makes_no_pair(before: State, after: State) -> Bool {
 
 spec fn are_a_pair(state: State, topic: Str, a: Str, b: Str) -> Bool {
   state.topics.row(topic) is some(found)
-    and found.passes.has_approved(a, b)
-    and found.passes.has_approved(b, a)
+    and found.passes.has_passed(a, b)
+    and found.passes.has_passed(b, a)
 }
 
 pub proof fn new_state_is_consistent() {

@@ -45,7 +45,7 @@ fn small_class() -> State {
 
   for name in ["ann", "cy", "di"] { set_mark(edit state, name, :passed) }
   change_passes(edit state, passes => passes.verify("di"))
-  change_passes(edit state, passes => passes.approve("ann", "cy"))
+  change_passes(edit state, passes => passes.add_checker("ann", "cy"))
   record(edit state, "ann", "cy")
   set_claim(edit state, "bo", Claim { checker: "ann", day: 0 })
   set_claim(edit state, "cy", Claim { checker: "di", day: 0 })
@@ -65,7 +65,7 @@ fn broken_rule(user: Str, make_edit: fn(edit State), before: State = small_class
 fn apply_verdict(edit state: State, checker: Str, pupil: Str, verdict: Verdict) {
   has_pass = state.topic("fractions").passes.has(pupil)
   if verdict is :pass {
-    change_passes(edit state, passes => passes.approve(checker, pupil))
+    change_passes(edit state, passes => passes.add_checker(checker, pupil))
   }
 
   change_notebook(edit state, pupil, notebook => {
@@ -179,7 +179,7 @@ test "no pupil checks their own work, or more than the limit" {
 
 test "a pupil's verdict is recorded as a check" {
   unrecorded = broken_rule("ann", state => match each(0..3) {
-    0 => change_passes(edit state, passes => passes.approve("ann", "bo"))
+    0 => change_passes(edit state, passes => passes.add_checker("ann", "bo"))
     1 => state.notebooks.put("bo's", Notebook { ..notebook_by("bo"), mark: :failed })
     else => state.notebooks.put("bo's", Notebook { ..notebook_by("bo"), disputed_by: ["ann"] })
   })
@@ -216,8 +216,8 @@ test "a check does nothing more, and is recorded once" {
     match each(0..7) {
       0 => apply_verdict(edit state, "ann", "ed", each(Verdict.all))
       1 => apply_verdict(edit state, "di", "cy", each(Verdict.all))
-      2 => change_passes(edit state, passes => passes.approve("di", "bo"))
-      3 => change_passes(edit state, passes => passes.approve("ann", "bo"), "angles")
+      2 => change_passes(edit state, passes => passes.add_checker("di", "bo"))
+      3 => change_passes(edit state, passes => passes.add_checker("ann", "bo"), "angles")
       4 => change_notebook(edit state, "bo", notebook => notebook.disputed_by.push("di"))
       5 => set_claim(edit state, "bo", Claim { checker: "ann", day: 0 })
       else => record(edit state, "ann", "bo", verdict: verdict)
@@ -268,7 +268,7 @@ test "a second opinion is on a pass that's undisputed, and short of its number" 
   (opinions, has_two, is_disputed) = (each(1..=3), each(true, false), each(true, false))
   set_opinions(edit before, opinions)
   if has_two {
-    change_passes(edit before, passes => passes.approve("ed", "cy"))
+    change_passes(edit before, passes => passes.add_checker("ed", "cy"))
   }
 
   if is_disputed {
@@ -296,7 +296,7 @@ test "nobody checks a classmate who passed them" {
   var before = small_class()
   (has_passed_di, verdict) = (each(true, false), each(Verdict.all))
   if has_passed_di {
-    change_passes(edit before, passes => passes.approve("cy", "di"))
+    change_passes(edit before, passes => passes.add_checker("cy", "di"))
   }
 
   broken = broken_rule("di", state => make_check(edit state, "di", "cy", verdict), before)
@@ -366,7 +366,7 @@ test "only the teacher clears a returner's name, and it doesn't stay on a pass" 
 
 fn withdraw(edit state: State, checker: Str, pupil: Str, topic_id: Str = "fractions") {
   change_passes(edit state, topic_id: topic_id, change: passes => {
-    passes = passes.without_approval(checker, pupil) else panic("the name is still needed")
+    passes = passes.without_checker(checker, pupil) else panic("the name is still needed")
   })
 }
 
@@ -380,7 +380,7 @@ fn class_with_second_opinions() -> State {
 
   change_passes(edit state, topic_id: "angles", change: passes => {
     passes.verify("di")
-    for checker in ["ann", "di"] { passes.approve(checker, "cy") }
+    for checker in ["ann", "di"] { passes.add_checker(checker, "cy") }
   })
 
   set_claim(edit state, "ed", Claim { checker: "di", day: 0 })
@@ -407,7 +407,7 @@ test "taking a name off changes no other pass, claim or dispute" {
     match each(0..5) {
       0 => withdraw(edit state, each("ann", "di"), "bo")
       1 => withdraw(edit state, "di", "cy", "angles")
-      2 => change_passes(edit state, passes => passes.approve("bo", "cy"))
+      2 => change_passes(edit state, passes => passes.add_checker("bo", "cy"))
       3 => change_notebook(edit state, "cy", notebook => notebook.disputed_by.push("di"))
       else => set_claim(edit state, "ed", none)
     }
@@ -603,7 +603,7 @@ test "an overturn reopens no more and no less than what rests on it" {
     change_passes(edit state, passes => {
       passes = Passes.new()
       passes.verify("di")
-      if cy_stands { passes.approve("di", "cy") }
+      if cy_stands { passes.add_checker("di", "cy") }
     })
   })
 
@@ -617,7 +617,7 @@ test "an overturn reopens no more and no less than what rests on it" {
 test "the teacher's request changes passes and marks only as a review does" {
   broken = broken_rule("teacher", state => match each(0..9) {
     0 => change_passes(edit state, passes => passes = passes.without("di"))  // It isn't returned.
-    1 => change_passes(edit state, passes => passes.approve("di", "cy"))
+    1 => change_passes(edit state, passes => passes.add_checker("di", "cy"))
     2 => set_mark(edit state, "ed", :passed)
     3 => {
       overturn(edit state, "ann")
@@ -637,7 +637,7 @@ test "the teacher's request changes passes and marks only as a review does" {
       change_passes(edit state, passes => passes.verify("cy"))
     }
     else => {
-      change_passes(edit state, passes => passes.approve("ann", "bo"))
+      change_passes(edit state, passes => passes.add_checker("ann", "bo"))
       set_mark(edit state, "bo", :passed)
     }
   })
