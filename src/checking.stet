@@ -3,7 +3,7 @@ import error
 import json { Json }
 import server/http { Request, Response, SignedIn, Staff }
 import server/verbs { Verbs }
-import ./notebooks { Decision, NotebookList, NotebookView, PageSize }
+import ./notebooks { Decision, NotebookList, NotebookView, PageQuery }
 import ./rules
 import ./state { Bar, Check, Claim, database, day_of, Notebook, State, Topic, Verdict }
 
@@ -105,11 +105,11 @@ fn claims_left(state: State, checker: Str, today: Int) -> Int {
   max(state.daily_limit - used, 0)  // The teacher may have lowered the limit.
 }
 
-data Wanted is http.Query { limit: PageSize = 20 }
+const default_page_size = 20
 
 // The unclaimed notebooks that the caller is fit to check, oldest first. Those that have a pass,
 // and so only need a second opinion, come last, with the fewest checkers first.
-fn list_available(caller: SignedIn<Text>, request: Request, wanted: Wanted) -> NotebookList {
+fn list_available(caller: SignedIn<Text>, request: Request, query: PageQuery) -> NotebookList {
   today = day_of(Clock.now())
   database.read(request, state => {
     var found = List<(Int, Text, Notebook)>()
@@ -126,7 +126,8 @@ fn list_available(caller: SignedIn<Text>, request: Request, wanted: Wanted) -> N
     }
 
     found.sort_by(((checker_count, id, _)) => (checker_count, id[..]))
-    page = found.first_items(wanted.limit).map(((_, id, notebook)) => (copy id, copy notebook))
+    page = found.first_items(query.limit else default_page_size)
+      .map(((_, id, notebook)) => (copy id, copy notebook))
     NotebookList { notebooks: notebooks.views(state, page, today) }
   })
 }
@@ -176,8 +177,7 @@ fn give_verdict(caller: SignedIn<Text>, request: Request, id: Str, decision: Dec
   database.write(request, caller, (state, tx) => {
     (today, check_id) = (day_of(tx.now), tx.new_id())
     make_check(edit state, tx.user_id, today, check_id, id, decision.verdict)
-    notebook = state.notebooks.get(id) else panic("a checked notebook stays")
-    http.json_of(200, notebooks.view(state, state.topic(notebook.topic), id, notebook, today))
+    http.json_of(200, notebooks.view_by_id(state, id, today))
   })
 }
 
@@ -289,9 +289,7 @@ spec fn is_due(state: State, checker: Str, today: Int, id: Str) -> Bool {
 fn withdraw(caller: SignedIn<Text>, request: Request, id: Str) -> Response {
   database.write(request, caller, (state, tx) => {
     take_name_off(edit state, tx.user_id, id)
-    notebook = state.notebooks.get(id) else panic("a passed notebook stays")
-    topic = state.topic(notebook.topic)
-    http.json_of(200, notebooks.view(state, topic, id, notebook, day_of(tx.now)))
+    http.json_of(200, notebooks.view_by_id(state, id, day_of(tx.now)))
   })
 }
 

@@ -30,6 +30,10 @@ pub data NotebookList is Json { notebooks: List<NotebookView> }
 pub data Decision is Json { verdict: Verdict }
 pub type PageSize = Int where 1 <= it <= 200
 
+// Each list has its own default size.
+pub data PageQuery { limit: PageSize? }
+pub PageQuery is http.Query { null_is_none = false }
+
 pub fn view(state: State, topic: Topic, id: Str, notebook: Notebook, today: Int) -> NotebookView {
   passes = topic.passes
   chain = if passes.has(notebook.pupil) { passes.chain_from(notebook.pupil) } else { List<Text>() }
@@ -52,6 +56,15 @@ pub fn view(state: State, topic: Topic, id: Str, notebook: Notebook, today: Int)
 // The same for notebooks of several topics.
 pub fn views(state: State, rows: [(Text, Notebook)], today: Int) -> List<NotebookView> {
   rows.map(((id, notebook)) => view(state, state.topic(notebook.topic), id, notebook, today))
+}
+
+// The same for a notebook that a request has just acted on, as it's stored now.
+pub fn view_by_id(state: State, id: Str, today: Int) -> NotebookView {
+  notebook = state.notebooks.get(id) else panic("a notebook stays until its owner replaces it")
+
+  // Unlike `get`, this doesn't copy the topic's passes.
+  shown = state.topics.read(notebook.topic, topic => view(state, topic, id, notebook, today))
+  shown else panic("a stored topic exists")
 }
 
 data NewNotebook is Json { exercise: Title }

@@ -2,7 +2,7 @@
 import json { Json }
 import server/http { Request, Staff }
 import server/verbs { Verbs }
-import ./notebooks { NotebookView, PageSize }
+import ./notebooks { NotebookView, PageQuery, PageSize }
 import ./rules
 import ./state { Bar, database, day_of, Notebook, State }
 
@@ -278,7 +278,8 @@ fn lacks_checker(state: State, notebook: Notebook) -> Bool {
   }) == true
 }
 
-data Wanted is http.Query { limit: PageSize = 10 }
+const default_page_size = 10
+
 data Entry is Json { dependents: Int, notebook: NotebookView }
 
 data Queue is Json {
@@ -296,20 +297,20 @@ fn Candidate.entry(self, state: State, today: Int) -> Entry {
   }
 }
 
-fn show(_: Staff<Text>, request: Request, wanted: Wanted) -> Queue {
-  today = day_of(Clock.now())
+fn show(_: Staff<Text>, request: Request, query: PageQuery) -> Queue {
+  (limit, today) = (query.limit else default_page_size, day_of(Clock.now()))
   database.read(request, state => {
-    unverified = next_to_verify(state, wanted.limit).map(it => it.entry(state, today))
+    unverified = next_to_verify(state, limit).map(it => it.entry(state, today))
     unstarted = notebooks.views(state, first_in_unstarted_topics(state), today)
-    stuck = notebooks.views(state, oldest_stuck(state, wanted.limit), today)
+    stuck = notebooks.views(state, oldest_stuck(state, limit), today)
     Queue { unverified, unstarted, stuck }
   })
 }
 
-fn show_disputes(_: Staff<Text>, request: Request, wanted: Wanted) -> DisputeList {
-  today = day_of(Clock.now())
+fn show_disputes(_: Staff<Text>, request: Request, query: PageQuery) -> DisputeList {
+  (limit, today) = (query.limit else default_page_size, day_of(Clock.now()))
   database.read(request, state => {
-    Disputes { page, total } = next_to_settle(state, wanted.limit)
+    Disputes { page, total } = next_to_settle(state, limit)
     DisputeList { disputes: page.map(it => it.entry(state, today)), total }
   })
 }

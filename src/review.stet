@@ -19,13 +19,9 @@ data Outcome is Json { notebook: NotebookView, reopened: List<Text>, topic: Topi
 fn review(teacher: Staff<Text>, request: Request, id: Str, decision: Decision) -> Response {
   database.write(request, teacher, (state, tx) => {
     reopened = decide(edit state, id, decision.verdict)
-    notebook = state.notebooks.get(id) else panic("a reviewed notebook stays")
-    topic = state.topic(notebook.topic)
-    http.json_of(200, Outcome {
-      notebook: notebooks.view(state, topic, id, notebook, day_of(tx.now)),
-      reopened: state.names_of(reopened).sorted(),
-      topic: topics.view(state, notebook.topic, topic),
-    })
+    notebook = notebooks.view_by_id(state, id, day_of(tx.now))
+    topic = topics.view(state, notebook.topic_id, state.topic(notebook.topic_id))
+    http.json_of(200, Outcome { notebook, reopened: state.names_of(reopened).sorted(), topic })
   })
 }
 
