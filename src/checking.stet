@@ -4,6 +4,7 @@ import json { Json }
 import server/http { Request, Response, SignedIn, Staff }
 import server/verbs { Verbs }
 import ./notebooks { Decision, NotebookList, NotebookView, PageQuery }
+import ./refusals { Eligibility, find_checkable, Refusal }
 import ./rules
 import ./state { Bar, Check, Claim, database, day_of, Notebook, State, Topic, Verdict }
 
@@ -16,87 +17,6 @@ pub fn add_routes(edit router: http.Router<Text>) {
   router.write("DELETE /notebooks/:id/check", withdraw)
   router.read("GET /daily-limit", show_limit)
   router.write("PUT /daily-limit", set_limit)
-}
-
-type Refusal =
-  | own_work
-  | topic_not_passed
-  | needs_no_check
-  | check_overturned
-  | already_checked
-  | enough_opinions
-  | depends_on_it
-  | passed_you
-  | taken
-  | not_claimed
-  | daily_limit
-  | not_passed_by_you
-  | still_needed
-
-fn Refusal.to_error(self) -> error.Error {
-  match self {
-    :own_work => error.forbidden("Nobody checks their own work.", code: "{self}")
-    :topic_not_passed => error.forbidden("You need a pass in this topic.", code: "{self}")
-    :needs_no_check => error.conflict("This notebook needs no check.", code: "{self}")
-    :check_overturned =>
-      error.forbidden("The teacher overturned your pass of this classmate.", code: "{self}")
-    :already_checked => error.conflict("You have checked this notebook.", code: "{self}")
-    :enough_opinions => error.conflict("This pass needs no more opinions.", code: "{self}")
-    :depends_on_it => error.forbidden("Your own pass depends on this one.", code: "{self}")
-    :passed_you => error.forbidden("This classmate passed your notebook.", code: "{self}")
-    :taken => error.conflict("A classmate has claimed this notebook.", code: "{self}")
-    :not_claimed => error.conflict("You haven't claimed this notebook today.", code: "{self}")
-    :daily_limit => error.conflict("You have reached the daily limit.", code: "{self}")
-    :not_passed_by_you => error.conflict("Your name isn't on this pass.", code: "{self}")
-    :still_needed => error.conflict("This pass can't stand without your name.", code: "{self}")
-  }
-}
-
-// How a topic's passes are supported. A list works this out once for all of the topic's notebooks.
-data Support {
-  checker_counts: Map<Text, Int>,
-  relied_on: Set<Text>,  // those whose overturn would reopen the checker's own pass
-}
-
-fn Support.new(topic: Topic, checker: Str) -> Support {
-  Support {
-    checker_counts: topic.passes.checker_counts(),
-    relied_on: topic.passes.relied_on_by(checker),
-  }
-}
-
-// Why the pupil may not check this notebook today, apart from their daily limit.
-fn why_not(
-  state: State,
-  topic: Topic,
-  support: Support,
-  notebook: Notebook,
-  checker: Str,
-  today: Int,
-) -> Refusal? {
-  claim if result is none { checker != notebook.pupil and topic.passes.has(checker) }
-
-  passes = topic.passes
-  if checker == notebook.pupil { return :own_work }
-  if not passes.has(checker) { return :topic_not_passed }
-  if notebook.mark is :failed or passes.is_verified(notebook.pupil) { return :needs_no_check }
-  if state.bars.has(Bar { topic: notebook.topic, pupil: notebook.pupil, checker }) {
-    return :check_overturned
-  }
-
-  if passes.has_passed(checker, notebook.pupil) or notebook.disputed_by.has(checker) {
-    return :already_checked
-  }
-
-  if passes.has(notebook.pupil) {
-    has_enough = support.checker_counts[notebook.pupil] >= topic.opinions
-    if has_enough or notebook.is_disputed() { return :enough_opinions }
-    if support.relied_on.has(notebook.pupil) { return :depends_on_it }
-    if passes.has_passed(notebook.pupil, checker) { return :passed_you }
-  }
-
-  if notebook.claimant(today) is some(claimant) and claimant != checker { return :taken }
-  none
 }
 
 fn claims_left(state: State, checker: Str, today: Int) -> Int {
@@ -114,12 +34,12 @@ fn list_available(caller: SignedIn<Text>, request: Request, query: PageQuery) ->
   database.read(request, state => {
     var found = List<(Int, Text, Notebook)>()
     for (topic_id, topic) in state.topics.all().to_list() {
-      support = Support(topic, caller.id)
+      eligibility = Eligibility(topic, caller.id, today)
       for (id, notebook) in state.notebooks_in(topic_id) {
         is_free = notebook.claimant(today) is none
-        if is_free and why_not(state, topic, support, notebook, caller.id, today) is none {
+        if is_free and eligibility.why_not(state, notebook) is none {
           // A first check has none.
-          checker_count = support.checker_counts.get(notebook.pupil) else 0
+          checker_count = eligibility.checker_counts.get(notebook.pupil) else 0
           found.push((checker_count, id, notebook))
         }
       }
@@ -149,11 +69,7 @@ fn list_claims(caller: SignedIn<Text>, request: Request) -> ClaimList {
 fn claim_notebook(caller: SignedIn<Text>, request: Request, id: Str) -> Response {
   database.write(request, caller, (state, tx) => {
     (checker, today) = (tx.user_id, day_of(tx.now))
-    var notebook = error.found(state.notebooks.get(id))
-    topic = state.topic(notebook.topic)
-    support = Support(topic, checker)
-    if why_not(state, topic, support, notebook, checker, today) is some(why) { fail why.to_error() }
-
+    var (notebook, topic) = find_checkable(state, checker, today, id)
     if notebook.claimant(today) is none {
       if claims_left(state, checker, today) == 0 { fail Refusal.daily_limit.to_error() }
       notebook.last_claim = Claim { checker, day: today }
@@ -231,10 +147,7 @@ fn make_check(
 
   claim if succeeds and rules.overturns_stick(old state) { rules.overturns_stick(state) }
 
-  var notebook = error.found(state.notebooks.get(id)), topic = state.topic(notebook.topic)
-  support = Support(topic, checker)
-  if why_not(state, topic, support, notebook, checker, today) is some(why) { fail why.to_error() }
-
+  var (notebook, topic) = find_checkable(state, checker, today, id)
   if notebook.claimant(today) is none { fail Refusal.not_claimed.to_error() }
 
   // The limit may have been lowered since the claim.
