@@ -270,7 +270,7 @@ src/rules.stet says which are only proved.
 - **A check** records the verdict and the notebook that were sent. It's accepted unless one of the
   refusals applies (src/checking.stet).
 - **Taking a name off** removes just the caller's, from the notebook that was named, and changes
-  nobody's `claims_left`. It's accepted unless one of its refusals applies (src/checking.stet).
+  nobody's `claims_left`. It's accepted unless one of its refusals applies (src/withdrawing.stet).
 - **The teacher's queue and her list of disputes** have only the notebooks that belong in them. The
   unverified, disputed and stuck ones come once each and in order, and the counts of `dependents`
   and the `total` are right. One is left out only of a full page, and never for a pass with fewer

@@ -1,92 +1,13 @@
-// Pupils claiming and checking their classmates' notebooks.
-import error
-import json { Json }
-import server/http { Request, Response, SignedIn, Staff }
+// A pupil's verdict on a notebook that they have claimed.
+import server/http { Request, Response, SignedIn }
 import server/verbs { Verbs }
-import ./notebooks { Decision, NotebookList, NotebookView, PageQuery }
-import ./refusals { Eligibility, find_checkable, Refusal }
+import ./notebooks { Decision }
+import ./refusals { find_checkable, Refusal }
 import ./rules
-import ./state { Bar, Check, Claim, database, day_of, Notebook, State, Topic, Verdict }
+import ./state { Bar, Check, Claim, database, day_of, State, Verdict }
 
 pub fn add_routes(edit router: http.Router<Text>) {
-  router.read("GET /me/available", list_available)
-  router.read("GET /me/claims", list_claims)
-  router.write("POST /notebooks/:id/claim", claim_notebook)
-  router.write("DELETE /notebooks/:id/claim", give_back)
   router.write("POST /notebooks/:id/check", give_verdict)
-  router.write("DELETE /notebooks/:id/check", withdraw)
-  router.read("GET /daily-limit", show_limit)
-  router.write("PUT /daily-limit", set_limit)
-}
-
-fn claims_left(state: State, checker: Str, today: Int) -> Int {
-  open_claims = state.notebooks.count_by(it => it.claimant_and_day, (checker, today))
-  used = state.checks_made(checker, today) + open_claims
-  max(state.daily_limit - used, 0)  // The teacher may have lowered the limit.
-}
-
-const default_page_size = 20
-
-// The unclaimed notebooks that the caller is fit to check, oldest first. Those that have a pass,
-// and so only need a second opinion, come last, with the fewest checkers first.
-fn list_available(caller: SignedIn<Text>, request: Request, query: PageQuery) -> NotebookList {
-  today = day_of(Clock.now())
-  database.read(request, state => {
-    var found = List<(Int, Text, Notebook)>()
-    for (topic_id, topic) in state.topics.all().to_list() {
-      eligibility = Eligibility(topic, caller.id, today)
-      for (id, notebook) in state.notebooks_in(topic_id) {
-        is_free = notebook.claimant(today) is none
-        if is_free and eligibility.why_not(state, notebook) is none {
-          // A first check has none.
-          checker_count = eligibility.checker_counts.get(notebook.pupil) else 0
-          found.push((checker_count, id, notebook))
-        }
-      }
-    }
-
-    found.sort_by(((checker_count, id, _)) => (checker_count, id[..]))
-    page = found.first_items(query.limit else default_page_size)
-      .map(((_, id, notebook)) => (copy id, copy notebook))
-    NotebookList { notebooks: notebooks.views(state, page, today) }
-  })
-}
-
-data ClaimList is Json { notebooks: List<NotebookView>, claims_left: Int }
-
-fn list_claims(caller: SignedIn<Text>, request: Request) -> ClaimList {
-  today = day_of(Clock.now())
-  database.read(request, state => {
-    rows = state.notebooks.all_with_key(it => it.claimant_and_day, (caller.id, today)).to_list()
-    ClaimList {
-      notebooks: notebooks.views(state, rows, today),
-      claims_left: claims_left(state, caller.id, today),
-    }
-  })
-}
-
-// Claiming a notebook again changes nothing, so a lost reply costs the pupil nothing.
-fn claim_notebook(caller: SignedIn<Text>, request: Request, id: Str) -> Response {
-  database.write(request, caller, (state, tx) => {
-    (checker, today) = (tx.user_id, day_of(tx.now))
-    var (notebook, topic) = find_checkable(state, checker, today, id)
-    if notebook.claimant(today) is none {
-      if claims_left(state, checker, today) == 0 { fail Refusal.daily_limit.to_error() }
-      notebook.last_claim = Claim { checker, day: today }
-      state.notebooks.put(id, notebook)
-    }
-
-    http.json_of(200, notebooks.view(state, topic, id, notebook, today))
-  })
-}
-
-fn give_back(caller: SignedIn<Text>, request: Request, id: Str) -> Response {
-  database.write(request, caller, (state, tx) => {
-    notebook = error.found(state.notebooks.get(id))
-    if notebook.claimant(day_of(tx.now)) != tx.user_id { fail Refusal.not_claimed.to_error() }
-    state.notebooks.put(id, Notebook { ..notebook, last_claim: none })
-    http.empty(204)
-  })
 }
 
 fn give_verdict(caller: SignedIn<Text>, request: Request, id: Str, decision: Decision) -> Response {
@@ -197,69 +118,4 @@ spec fn is_due(state: State, checker: Str, today: Int, id: Str) -> Bool {
     })
     and notebook.last_claim == Claim { checker, day: today }
     and state.checks.count_in(:under((checker, today))) < state.daily_limit
-}
-
-fn withdraw(caller: SignedIn<Text>, request: Request, id: Str) -> Response {
-  database.write(request, caller, (state, tx) => {
-    take_name_off(edit state, tx.user_id, id)
-    http.json_of(200, notebooks.view_by_id(state, id, day_of(tx.now)))
-  })
-}
-
-// The check's record stays, so it still counts toward the limit of the day when it was made.
-fn take_name_off(edit state: State, checker: Str, id: Str) {
-  // `State.rules` can't see the request, so this says that it's the notebook that was named.
-  claim if succeeds {
-    (old state).notebooks.row(id) is some(notebook)
-      and state.topics.differs_only_at((old state).topics, notebook.topic)
-      and (old state).topics.row(notebook.topic) is some(was)
-      and state.topics.row(notebook.topic) is some(now)
-      and was.passes.has_passed(checker, notebook.pupil)
-      and now.passes.is_withdrawal_of(was.passes, checker, notebook.pupil)
-  }
-
-  claim if may_withdraw(old state, checker, id) { succeeds }
-
-  // Nobody gains or loses a check by it, on any day.
-  claim every pupil: Text {
-    every day: Int {
-      claims_left(state, pupil, day) == claims_left(old state, pupil, day)
-    }
-  }
-
-  notebook = error.found(state.notebooks.get(id))
-  var topic = state.topic(notebook.topic)
-  if notebook.mark is :failed or topic.passes.is_verified(notebook.pupil) {
-    fail Refusal.needs_no_check.to_error()
-  }
-
-  if not topic.passes.has_passed(checker, notebook.pupil) {
-    fail Refusal.not_passed_by_you.to_error()
-  }
-
-  topic.passes =
-    topic.passes.without_checker(checker, notebook.pupil) else fail Refusal.still_needed.to_error()
-  state.topics.put(notebook.topic, topic)
-}
-
-spec fn may_withdraw(state: State, checker: Str, id: Str) -> Bool {
-  state.notebooks.row(id) is some(notebook)
-    and state.topics.row(notebook.topic) is some(topic)
-    and notebook.mark is not :failed
-    and not topic.passes.is_verified(notebook.pupil)
-    and topic.passes.has_passed(checker, notebook.pupil)
-    and topic.passes.has_other_support(checker, notebook.pupil)
-}
-
-data DailyLimit is Json { notebooks: Size }
-
-fn show_limit(_: SignedIn<Text>) -> DailyLimit {
-  DailyLimit { notebooks: database.state().daily_limit }
-}
-
-fn set_limit(teacher: Staff<Text>, request: Request, limit: DailyLimit) -> Response {
-  database.write(request, teacher, (state, _) => {
-    state.daily_limit = limit.notebooks
-    http.json_of(200, limit)
-  })
 }

@@ -11,17 +11,23 @@ import server/members
 import server/saved_state
 import ./accounts
 import ./checking
+import ./claiming
+import ./daily_limit
 import ./notebooks
 import ./queue
 import ./review
 import ./state { database, store_options, teacher_role }
 import ./topics
+import ./withdrawing
 
 fn add_routes(edit router: http.Router<Text>) {
   accounts.add_routes(edit router)
   topics.add_routes(edit router)
   notebooks.add_routes(edit router)
+  claiming.add_routes(edit router)
   checking.add_routes(edit router)
+  withdrawing.add_routes(edit router)
+  daily_limit.add_routes(edit router)
   review.add_routes(edit router)
   queue.add_routes(edit router)
   router.health("/healthz", () => true)
