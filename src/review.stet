@@ -39,8 +39,12 @@ fn decide(edit state: State, id: Str, verdict: Verdict) -> List<Text> {
 
   // Steps that the proofs of `State.rules` need.
   claim marks_no_other(old state, state, id)
-  claim adds_only_earned_bars(old state, state)
   claim if succeeds { counts_as_review(old state, state, id, verdict) }
+  claim every bar: Bar {
+    if state.bars.has(bar) and not (old state).bars.has(bar) {
+      rules.is_called_for(old state, state, bar)
+    }
+  }
 
   var notebook = error.found(state.notebooks.get(id))
   var topic = state.topic(notebook.topic), reopened = List<Text>()
@@ -252,12 +256,6 @@ spec fn marks_no_other(before: State, after: State, id: Str) -> Bool {
         a.pupil == b.pupil and a.topic == b.topic and (key == id or a.mark == b.mark)
       (a, b) => a is none and b is none
     }
-  }
-}
-
-spec fn adds_only_earned_bars(before: State, after: State) -> Bool {
-  every bar: Bar {
-    if after.bars.has(bar) and not before.bars.has(bar) { rules.is_called_for(before, after, bar) }
   }
 }
 
