@@ -42,7 +42,7 @@ fn decide(edit state: State, id: Str, verdict: Verdict) -> List<Text> {
   claim if succeeds { counts_as_review(old state, state, id, verdict) }
   claim every bar: Bar {
     if state.bars.has(bar) and not (old state).bars.has(bar) {
-      rules.is_called_for(old state, state, bar)
+      rules.is_earned(old state, state, bar)
     }
   }
 

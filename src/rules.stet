@@ -1,6 +1,7 @@
 // The longer conditions in `State.rules`. Each looks only at the rows before and after a change,
-// and calls nothing that a route uses to make that one, so a slip in a route isn't repeated here.
-// They do share names.stet, which says what a name is.
+// and calls nothing in a route's module, so a slip in a route isn't repeated here. They do share
+// the routes' ways to read `State` and `Passes`, where all but the plain lookups have claims that
+// say what they return. They also share names.stet, which is only tested.
 import ./names
 import ./passes { Passes }
 import ./state { Bar, Check, Claim, Mark, Notebook, State }
@@ -26,6 +27,14 @@ pub fn names_topics_clearly(before: State, after: State) -> Bool {
 }
 
 // ## A pupil's check
+
+// Whether `rule(checker, check)` is true of each check that the change records. It's false if a
+// record is removed.
+pub inline fn all_new_checks(before: State, after: State, rule: fn(Str, Check) -> Bool) -> Bool {
+  after.checks.all_changes(before.checks, ((checker, _, _), _, now) => {
+    now is some(check) and rule(checker, check)
+  })
+}
 
 // Whether the change gives this check's verdict, on the notebook that it names, and no other.
 pub fn carries_out(before: State, after: State, checker: Str, check: Check) -> Bool {
@@ -277,6 +286,10 @@ pub fn overturns(earlier: Passes, later: Passes, pupil: Str) -> Bool {
 
 // ## Bars
 
+// This is also true of a notebook that a classmate returned before `returned_by` was kept. That's
+// safe, because such a notebook has nobody to bar. It has no pass to carry a name, and no fallen
+// checkers, since no release kept those without `returned_by`. To gain either, it has to be passed
+// first.
 fn is_failed_by_teacher(notebook: Notebook) -> Bool {
   notebook.mark is :failed and notebook.returned_by is none
 }
@@ -298,7 +311,7 @@ pub fn bars_overturned_checkers(before: State, after: State) -> Bool {
       or bars_each_checker(before, after, notebook)
   })
 
-  bars_all and after.bars.all_changes(before.bars, (bar, _, _) => is_called_for(before, after, bar))
+  bars_all and after.bars.all_changes(before.bars, (bar, _, _) => is_earned(before, after, bar))
 }
 
 fn bars_each_checker(before: State, after: State, notebook: Notebook) -> Bool {
@@ -309,26 +322,28 @@ fn bars_each_checker(before: State, after: State, notebook: Notebook) -> Bool {
       }
     })
 
-  passes = before.topics.get(notebook.topic)?.passes else return false
-  (passes.checkers_of(notebook.pupil) + notebook.fallen_checkers).all(checker => {
-    after.bars.has(Bar { topic: notebook.topic, pupil: notebook.pupil, checker })
-  })
+  Notebook { topic, pupil, fallen_checkers, .. } = notebook
+  passes = before.topics.get(topic)?.passes else return false
+  fallen_checkers.all(checker => after.bars.has(Bar { topic, pupil, checker }))
+    and passes.all_checkers((checker, passed) => {
+      passed != pupil or after.bars.has(Bar { topic, pupil, checker })
+    })
 }
 
 // Whether the teacher has failed a notebook of that pupil's that this checker had passed.
-pub fn is_called_for(before: State, after: State, bar: Bar) -> Bool {
+pub fn is_earned(before: State, after: State, bar: Bar) -> Bool {
   claim result == any id: Text {
     after.notebooks.row(id) is some(notebook)
       and notebook.pupil == bar.pupil
       and notebook.topic == bar.topic
-      and calls_for(before, notebook, bar.checker)
+      and teacher_failed_pass_by(before, notebook, bar.checker)
   }
 
   rows = after.notebooks.all_with_key(it => it.pupil_and_topic, (bar.pupil, bar.topic)).to_list()
-  rows.any(((_, notebook)) => calls_for(before, notebook, bar.checker))
+  rows.any(((_, notebook)) => teacher_failed_pass_by(before, notebook, bar.checker))
 }
 
-fn calls_for(before: State, notebook: Notebook, checker: Str) -> Bool {
+fn teacher_failed_pass_by(before: State, notebook: Notebook, checker: Str) -> Bool {
   is_failed_by_teacher(notebook)
     and (notebook.fallen_checkers.has(checker)
       or has_passed(before, notebook.topic, checker, notebook.pupil))
@@ -344,7 +359,7 @@ pub fn remembers_fallen_checkers(before: State, after: State) -> Bool {
 
   gains_all and after.notebooks.all_changes(before.notebooks, (_, was, now) => {
     notebook = now else return true
-    has_right_fallen(before, after, was?.fallen_checkers else [], notebook)
+    fallen_checkers_follow_pass(before, after, was?.fallen_checkers else [], notebook)
   })
 }
 
@@ -373,7 +388,12 @@ fn notes_each_fall(after: State, topic: Str, earlier: Passes, later: Passes) -> 
 }
 
 // Whether each name that joins the list has just left the pass, and each that leaves is back on it.
-fn has_right_fallen(before: State, after: State, earlier: [Text], notebook: Notebook) -> Bool {
+fn fallen_checkers_follow_pass(
+  before: State,
+  after: State,
+  earlier: [Text],
+  notebook: Notebook,
+) -> Bool {
   claim result == every checker: Text {
     match (earlier.has(checker), notebook.fallen_checkers.has(checker)) {
       (true, false) => has_passed(after, notebook.topic, checker, notebook.pupil)
@@ -393,8 +413,7 @@ fn has_right_fallen(before: State, after: State, earlier: [Text], notebook: Note
 
 // Whether no new check or claim is by someone who is barred from that pupil in that topic.
 pub fn obeys_bars(before: State, after: State) -> Bool {
-  checks_obey = after.checks.all_changes(before.checks, ((checker, _, _), _, now) => {
-    check = now else return true
+  checks_obey = all_new_checks(before, after, (checker, check) => {
     not before.bars.has(Bar { topic: check.topic, pupil: check.pupil, checker })
   })
 

@@ -215,8 +215,7 @@ pub State is saved_state.Stored {
       tx.keeps_rule("a check is recorded for good, by its checker and day", checks_are_kept)
     proved require kept_checks
 
-    not_own_work =
-      checks.all_changes(before.checks, ((checker, _, _), _, now) => now?.pupil != checker)
+    not_own_work = rules.all_new_checks(before, after, (checker, check) => check.pupil != checker)
     kept_not_own_work = tx.keeps_rule("no pupil checks their own work", not_own_work)
     proved require kept_not_own_work
 
@@ -253,39 +252,35 @@ pub State is saved_state.Stored {
     proved require kept_recorded
 
     // And without this, one record would cover any number of verdicts.
-    is_carried_out = checks.all_changes(before.checks, (_, _, now) => {
-      now is some(check) and rules.carries_out(before, after, user, check)
-    })
-
+    is_carried_out = rules.all_new_checks(
+      before,
+      after,
+      (_, check) => rules.carries_out(before, after, user, check),
+    )
     matches_record = is_carried_out and checks.size() <= before.checks.size() + 1
     kept_matching = tx.keeps_rule("a check does just what its one record says", matches_record)
     proved require kept_matching
 
-    is_entitled = checks.all_changes(before.checks, (_, _, now) => {
-      now is some(check) and rules.may_check(before, after, user, today, check)
-    })
-
+    is_entitled = rules.all_new_checks(
+      before,
+      after,
+      (_, check) => rules.may_check(before, after, user, today, check),
+    )
     kept_entitled = tx.keeps_rule("a check takes a pass and a claim, and is made once", is_entitled)
     proved require kept_entitled
 
-    is_wanted = checks.all_changes(before.checks, (_, _, now) => {
-      now is some(check) and rules.is_wanted(before, after, check)
-    })
-
+    is_wanted =
+      rules.all_new_checks(before, after, (_, check) => rules.is_wanted(before, after, check))
     kept_wanted = tx.keeps_rule("a second opinion is on a pass that wants one", is_wanted)
     proved require kept_wanted
 
-    has_no_stake = checks.all_changes(before.checks, (_, _, now) => {
-      now is some(check) and rules.has_no_stake(before, user, check)
-    })
-
+    has_no_stake =
+      rules.all_new_checks(before, after, (_, check) => rules.has_no_stake(before, user, check))
     kept_no_stake = tx.keeps_rule("nobody checks a pass that their own depends on", has_no_stake)
     proved require kept_no_stake
 
-    returns_no_favor = checks.all_changes(before.checks, (_, _, now) => {
-      now is some(check) and rules.returns_no_favor(before, user, check)
-    })
-
+    returns_no_favor =
+      rules.all_new_checks(before, after, (_, check) => rules.returns_no_favor(before, user, check))
     kept_no_favor = tx.keeps_rule("nobody checks a classmate who passed them", returns_no_favor)
     proved require kept_no_favor
 
