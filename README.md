@@ -237,7 +237,7 @@ wrote.
 ### Of every route
 
 These hold of any route that's added later too. Most are also checked on every write, and
-src/rules.stet says which are only proved.
+`State.rules` in src/state.stet says which are only proved.
 
 - **Every standing pass traces back to the teacher,** through a chain with no loops. Only her
   overturn takes passes away, and it leaves standing exactly those that have a chain without the
