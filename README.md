@@ -252,9 +252,10 @@ These hold of any route that's added later too. Most are also checked on every w
   topic, or has their name on its pass.
 - **Apart from a check, a pupil can change a pass only by taking their own name off it,** while it's
   unverified. That leaves every pass standing, and changes no claim, dispute or record of a check.
-- **Nobody takes over another's claim,** or claims or disputes in another's name. Claims and
-  disputes end with their maker's pass, and a returned or verified notebook has no disputes. Neither
-  ends before that, unless it's a claim that its holder ends or whose day is over.
+- **Nobody takes over another's claim,** or claims or disputes in another's name. Neither a claim
+  nor a dispute outlasts its maker's pass.
+- **A dispute lasts just until the notebook is returned or verified,** if its maker keeps their
+  pass. A claim lasts at least as long, unless its holder ends it or the day is over.
 - **A notebook names the classmate whose check returned it,** and only the teacher clears the name.
 - **A pupil has at most one notebook in a topic,** which stays for as long as their pass does. Only
   its owner registers it, or replaces it once it's returned. They're enrolled, and stay so.

@@ -4,7 +4,7 @@
 pub data Topic {
   statuses: Map<Text, Text> = Map(),     // for each pupil who has registered a notebook
   passed_by: List<(Text, Text)> = [],    // who has passed whom, including the teacher
-  answers_for: List<(Text, Text)> = [],  // who has passed whom, and not taken their name off
+  answers_for: List<(Text, Text)> = [],  // as `passed_by`, but it outlasts a lost pass
   disputes: List<(Text, Text)> = [],
   claims: List<(Text, Text)> = [],   // who has claimed whose notebook today
   bars: List<(Text, Text)> = [],     // whose pass of whom the teacher has overturned

@@ -106,8 +106,8 @@ spec fn Passes.is_searched(self, reached: Set<Text>, stops: Set<Text>) -> Bool {
     and every pupil in reached { @outlasts(pupil, stops) }
 }
 
-// Whether all whom those reached have passed are reached too, or are about to be. Stops don't
-// count.
+// Whether the search has gone on, or is about to, from each pupil it has reached to everyone whom
+// they have passed. It needn't go on from a stop.
 spec fn Passes.is_followed(self, reached: Set<Text>, stops: Set<Text>, pending: [Text]) -> Bool {
   every a in reached {
     every b: Text {
